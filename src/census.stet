@@ -1,0 +1,103 @@
+// The observer's record of who holds each block, and so of which trios are fatal. No node sees it.
+import ./trio { Block, Machine, Trio }
+
+pub type Census {
+  // The machines that hold each block, by block number.
+  pub readonly holders: List<List<Machine>> = [],
+  // For each fatal trio, how many blocks it would destroy.
+  pub readonly at_stake: Map<Trio, Int> = Map(),
+}
+  claim every machines in @holders { has_no_repeats(machines) }
+  claim every _, blocks in @at_stake { blocks > 0 }
+  claim every trio: Trio {
+    (@at_stake.get(trio) else 0) == @holders.count(machines => as_trio(machines) == trio)
+  }
+
+spec fn has_no_repeats(machines: [Machine]) -> Bool {
+  every i in 0..machines.size {
+    every j in 0..i { machines[i] != machines[j] }
+  }
+}
+
+// Whether a block's holders are these three machines and no others.
+spec fn is_exactly(machines: [Machine], trio: Trio) -> Bool {
+  machines.has(trio.low)
+    and machines.has(trio.middle)
+    and machines.has(trio.high)
+    and every machine in machines { trio.has(machine) }
+}
+
+fn as_trio(machines: [Machine]) -> Trio? {
+  [a, b, c] = machines else return none
+  if a == b or b == c or a == c { none } else { Trio(a, b, c) }
+}
+
+pub fn Census.new() -> Census { Census {} }
+
+pub fn Census.holds(self, machine: Machine, block: Block) -> Bool {
+  0 <= block < @holders.size and @holders[block].has(machine)
+}
+
+// Adds a block that nobody holds yet.
+pub fn Census.add_block(edit self) -> Block {
+  claim result == old @holders.size and @holders == old @holders + [[]]
+
+  @holders.push([])
+  @holders.size - 1
+}
+
+// Records whether the machine now has a copy of the block.
+pub fn Census.record(edit self, machine: Machine, block: Block, is_held: Bool) {
+  require 0 <= block < @holders.size
+  claim @holders.size == old @holders.size
+  claim every other: Machine, each: Block {
+    @holds(other, each)
+      == if other == machine and each == block { is_held } else { (old self).holds(other, each) }
+  }
+
+  if @holders[block].has(machine) == is_held { return }
+
+  if as_trio(@holders[block]) is some(before) {
+    @at_stake[before] -= 1
+    if @at_stake[before] == 0 { @at_stake.swap_remove(before) }
+  }
+
+  if is_held {
+    @holders[block].push(machine)
+  } else {
+    @holders[block].retain(holder => holder != machine)
+  }
+
+  if as_trio(@holders[block]) is some(after) { @at_stake.increment(after) }
+}
+
+pub fn Census.fatal_count(self) -> Size {
+  // The count is the number of keys in `at_stake`, which are just the holder sets of three.
+  claim result == @at_stake.size
+  claim every trio: Trio {
+    @at_stake.has(trio) == any machines in @holders { is_exactly(machines, trio) }
+  }
+
+  @at_stake.size
+}
+
+// Blocks with one or two copies.
+pub fn Census.fragile_count(self) -> Int { @holders.count(machines => 1 <= machines.size <= 2) }
+
+pub fn Census.lost_count(self) -> Int { @holders.count(machines => machines.is_empty()) }
+
+// For each machine that holds anything, how many others could help to rebuild it, because they
+// hold a copy of one of its blocks.
+pub fn Census.partner_counts(self) -> Map<Machine, Int> {
+  var partners = Map<Machine, Set<Machine>>()
+  for machines in @holders {
+    for machine in machines {
+      edit others = partners.get_or_insert(machine, Set())
+      for other in machines {
+        if other != machine { others.add(other) }
+      }
+    }
+  }
+
+  Map.of_pairs(partners.map((machine, others) => (machine, others.size)))
+}
