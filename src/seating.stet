@@ -1,0 +1,78 @@
+// Chooses who sits in which group. It aims to give every machine the same number of seats, and to
+// seat no two machines together twice, since a repeated pair adds a fatal trio and no partner.
+//
+// Every node has to make the same choices, so nothing here may depend on anything but its
+// arguments.
+import ./trio { Machine, Trio }
+
+pub type Seating {
+  machines: List<Machine>,
+  groups: Set<Trio>,
+  // The groups that each machine sits in.
+  seats: Map<Machine, List<Trio>>,
+}
+
+// A group before and after one of its members gives its seat to another machine.
+pub data Handover { before: Trio, after: Trio }
+
+// Every member of `groups` has to be in `machines`.
+pub fn Seating.new(machines: [Machine], groups: [Trio]) -> Seating {
+  var seats = Map.of(machines, machine => (machine, List<Trio>()))
+  for group in groups {
+    for member in group.members() { seats[member].push(group) }
+  }
+
+  Seating { machines, groups: Set.of(groups), seats }
+}
+
+// Returns a trio that isn't a group yet, or none if they all are. It includes as many of
+// `survivors` as it can, since they have the data already, and then the machines with fewest seats.
+pub fn Seating.new_group(self, survivors: [Machine]) -> Trio? {
+  ranked = @candidates(survivors, [])
+  for first in ranked {
+    for second in @candidates(survivors, [first]) {
+      for third in @candidates(survivors, [first, second]) {
+        group = Trio(first, second, third)
+        if not @groups.has(group) { return group }
+      }
+    }
+  }
+
+  none
+}
+
+// Returns a seat for the machine with the fewest to take from the machine with the most, or none
+// if they're within one of each other.
+pub fn Seating.next_handover(self) -> Handover? {
+  taker = try @machines.min_by(machine => @seats[machine].size)
+  giver = try @machines.max_by(machine => @seats[machine].size)
+  if @seats[giver].size - @seats[taker].size <= 1 { return none }
+
+  var choices = List<(Int, Handover)>()
+  for before in @seats[giver] {
+    if before.has(taker) { continue }
+    staying = before.members().filter(member => member != giver)
+    after = Trio(staying[0], staying[1], taker)
+    if not @groups.has(after) {
+      choices.push((@times_met(taker, staying), Handover { before, after }))
+    }
+  }
+
+  // Each of the taker's groups rules out at most one of the giver's, and the giver has more.
+  (_, handover) =
+    choices.min_by(((times_met, _)) => times_met) else panic("the giver has a seat to spare")
+  handover
+}
+
+// The machines that could sit beside those already chosen, best first.
+fn Seating.candidates(self, survivors: [Machine], chosen: [Machine]) -> List<Machine> {
+  @machines
+    .filter(machine => not chosen.has(machine))
+    .sorted_by(
+      machine => (not survivors.has(machine), @times_met(machine, chosen), @seats[machine].size)
+    )
+}
+
+fn Seating.times_met(self, machine: Machine, others: [Machine]) -> Int {
+  others.sum(other => @seats[other].count(group => group.has(machine)))
+}

@@ -1,0 +1,38 @@
+fn machines_up_to(last: Int) -> List<Machine> { List.filled_by(last, index => index + 1) }
+
+test "nine machines form six groups in which no pair meets twice" {
+  var groups = List<Trio>()
+  for _ in 0..6 {
+    groups.push(Seating(machines_up_to(9), groups).new_group([]) else panic("no group"))
+  }
+
+  expect groups
+    == [Trio(1, 2, 3), Trio(4, 5, 6), Trio(7, 8, 9), Trio(1, 4, 7), Trio(2, 5, 8), Trio(3, 6, 9)]
+}
+
+test "a mended group keeps its survivors, and adds a stranger with few seats" {
+  seating = Seating(machines_up_to(7), [Trio(1, 3, 4), Trio(4, 5, 6), Trio(3, 5, 7), Trio(3, 4, 5)])
+  expect seating.new_group([1, 2]) == Trio(1, 2, 6)
+}
+
+test "every trio is found before the choices run out" {
+  count = each(0..=6)
+  var groups = List<Trio>()
+  while Seating(machines_up_to(count), groups).new_group([1]) is some(group) { groups.push(group) }
+
+  expect groups.size == [0, 0, 0, 1, 4, 10, 20][count]
+  expect Set.of(groups).size == groups.size
+}
+
+test "a newcomer takes a seat from the busiest machine, until seats are even" {
+  expect Seating(machines_up_to(6), [Trio(1, 2, 3), Trio(1, 4, 5)]).next_handover()
+    == Handover { before: Trio(1, 2, 3), after: Trio(2, 3, 6) }
+  expect Seating(machines_up_to(7), [Trio(2, 3, 6), Trio(1, 4, 5)]).next_handover() is none
+  expect Seating([], []).next_handover() is none
+}
+
+test "a handover never makes a group that exists" {
+  groups = [Trio(1, 2, 3), Trio(1, 2, 4), Trio(1, 3, 4), Trio(2, 3, 5)]
+  expect Seating(machines_up_to(5), groups).next_handover()
+    == Handover { before: Trio(1, 2, 4), after: Trio(2, 4, 5) }
+}
