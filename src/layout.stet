@@ -11,14 +11,21 @@ pub type Seats = u32 where it >= 1
 pub data Policy { seats: Seats, room: Room }
 
 // What the operator can announce.
-pub type Change = join(List<Machine>) | write(u32)
+pub type Change =
+  | join(List<Machine>)  // With no machines, this only rebalances.
+  | write(u32)
+  | depart(List<Machine>)  // They failed or are retiring, which is all the same to their groups.
 
 pub type Layout {
   seats: Seats,
   // The machines that may sit in groups.
   pub readonly members: List<Machine> = [],
   pub readonly placement: Placement,
+  // Blocks that lost their group when there was no room anywhere. They keep the copies they have.
+  pub readonly waiting: List<Orphan> = [],
 }
+
+pub data Orphan { block: Block, former: Trio }
 
 pub fn Layout.new(policy: Policy) -> Layout {
   Layout { seats: policy.seats, placement: Placement(policy.room) }
@@ -28,6 +35,7 @@ pub fn Layout.apply(edit self, change: Change) {
   match change {
     :join(machines) => @join(machines)
     :write(count) => @write(count)
+    :depart(machines) => @depart(machines)
   }
 }
 
@@ -50,6 +58,7 @@ fn Layout.join(edit self, newcomers: [Machine]) {
     for block in @placement.dissolve(handover.before) { @placement.assign(block, handover.after) }
   }
 
+  @repair_waiting()
   @placement.level()
 }
 
@@ -63,8 +72,44 @@ fn Layout.write(edit self, count: u32) {
   }
 }
 
+fn Layout.depart(edit self, machines: [Machine]) {
+  // If the repair made any group, then it first filled every group that it found.
+  claim if any group, _ in @placement.loads { not (old @placement).loads.has(group) } {
+    every group, load in @placement.loads {
+      if (old @placement).loads.has(group) { load == @placement.room }
+    }
+  }
+
+  @members.retain(member => not machines.has(member))
+
+  for former in @placement.loads.keys() {
+    if machines.any(machine => former.has(machine)) {
+      for block in @placement.dissolve(former) { @waiting.push(Orphan { block, former }) }
+    }
+  }
+
+  @repair_waiting()
+}
+
+fn Layout.repair_waiting(edit self) {
+  for orphan in replace(edit @waiting, []) {
+    if not @repair(orphan) { @waiting.push(orphan) }
+  }
+}
+
+// Puts the block in an existing group with room. Only if there's none does it mend the block's old
+// group, by replacing the members who left. Returns false if every possible trio is full.
+fn Layout.repair(edit self, orphan: Orphan) -> Bool {
+  group =
+    @placement.nearest(orphan.former) else @form_group(orphan.former.members()) else return false
+  @placement.assign(orphan.block, group)
+  true
+}
+
 // Returns none if every trio is a group already.
 fn Layout.form_group(edit self, survivors: [Machine]) -> Trio? {
+  if @placement.loads.size == possible_trios(u32(@members.size)) { return none }
+
   group = try @seating().new_group(survivors)
   @placement.add_group(group)
   group

@@ -56,3 +56,79 @@ test "writes spread over the groups, and form another only when all are full" {
   layout.apply(:write(53))
   expect layout.placement.loads.values() == List.filled(20, 3)
 }
+
+test "a repair fills the groups that have room, and creates none" {
+  layout = layout_after(Policy { seats: 1, room: 6 }, [first_machines(9), :write(12), :depart([9])])
+  expect layout.placement.loads == Map.of_pairs([(Trio(1, 2, 3), 6), (Trio(4, 5, 6), 6)])
+}
+
+test "when the others are full, a broken group is mended around its survivors" {
+  layout = layout_after(Policy { seats: 1, room: 5 }, [first_machines(9), :write(12), :depart([9])])
+  expect layout.placement.loads
+    == Map.of_pairs([(Trio(1, 2, 3), 5), (Trio(4, 5, 6), 5), (Trio(1, 7, 8), 2)])
+}
+
+test "a newcomer takes the place of a machine that left" {
+  layout = layout_after(Policy { seats: 1, room: 5 }, [
+    first_machines(9),
+    :write(12),
+    :depart([9]),
+    :join([10]),
+  ])
+  expect layout.groups().size == 3
+  expect layout.members.all(machine => layout.partners(machine) == 2)
+}
+
+test "blocks wait while there's no room anywhere, and a newcomer ends the wait" {
+  var layout =
+    layout_after(Policy { seats: 1, room: 5 }, [first_machines(3), :write(4), :depart([2])])
+  expect layout.groups().is_empty() and layout.waiting.size == 4
+  layout.apply(:join([4]))
+  expect layout.placement.loads == Map.of_pairs([(Trio(1, 3, 4), 4)]) and layout.waiting.is_empty()
+}
+
+type Few = Int where 0 <= it <= 3
+type Step = join(Few) | write(u8) | depart(List<u8>)
+
+test "the rules for groups hold through any changes" (seats: Few, room: Few, steps: List<Step>) {
+  var layout =
+    layout_after(Policy { seats: u32(seats + 1), room: u32(room + 1) }, [first_machines(6)])
+  var joined = 6
+  for step in steps {
+    before = copy layout
+    match step {
+      :join(count) => {
+        layout.apply(:join(List.filled_by(count, index => joined + 1 + index)))
+        joined += count
+        if before.waiting.is_empty() {
+          wanted = (layout.members.size * (seats + 1)).ceil_div(3)
+          expect layout.groups().size <= max(before.groups().size, wanted)
+        }
+      }
+      :write(count) => layout.apply(:write(u32(min(i128(count % 16), layout.spare_room()))))
+      :depart(picks) => {
+        layout.apply(:depart(picks.first_items(3).map(pick => 1 + Int(pick) % joined)))
+        expect_frugal_repair(before, layout)
+      }
+    }
+
+    homes = layout.placement.homes
+    expect layout.groups().all(group => group.members().all(member => layout.members.has(member)))
+    expect layout.groups().all(group => homes.count(home => home.group == group) <= room + 1)
+    expect homes.count(home => home.group is none) == layout.waiting.size
+    expect layout.waiting.is_empty() or layout.spare_room() == 0
+  }
+}
+
+// The repair left sound groups and their blocks alone, and made as few groups as could hold the
+// rest.
+fn expect_frugal_repair(before: Layout, after: Layout) {
+  sound = before.groups().filter(group => group.members().all(member => after.members.has(member)))
+  placed = after.placement.homes.count(home => home.group is not none)
+  expect after.groups().size == max(sound.size, placed.ceil_div(Int(after.placement.room)))
+  for block, home in before.placement.homes {
+    if home.group is some(group) and sound.has(group) {
+      expect after.placement.homes[block] == home
+    }
+  }
+}
