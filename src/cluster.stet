@@ -1,0 +1,176 @@
+// The simulation: the nodes, the network between them, the operator who announces changes, and a
+// census of what's on their disks.
+import random
+import ./census { Census }
+import ./layout { Change, Layout, Policy }
+import ./network { Faults, Network, Packet }
+import ./node { Letter, Node, Pace, Positive }
+import ./trio { Block, Machine }
+
+pub data Settings { policy: Policy, faults: Faults, rate: Positive, seed: u64 }
+
+// Why the operator's command can't be carried out. A refused command changes nothing.
+pub type Refusal = no_room(spare: i128) | unknown(Machine) | has_failed(Machine) | has_left(Machine)
+
+pub type Cluster {
+  settings: Settings,
+  pub readonly now: Int = 0,
+  network: Network,
+  // The machines that are running.
+  pub readonly nodes: Map<Machine, Node> = Map(),
+  // How many machines have ever joined, which is also the last one's number.
+  pub readonly joined: Int = 0,
+  pub readonly failed: Set<Machine> = Set(),
+  // All that the operator has announced, and the layout that a node reaches when it has heard it.
+  changes: List<Change> = [],
+  pub readonly layout: Layout,
+  pub readonly census: Census = Census(),
+  // The most fatal trios there have been at any moment since `reset_peak`.
+  pub readonly peak: Size = 0,
+  // How many copies nodes have saved from each other.
+  pub readonly copied: Int = 0,
+}
+
+pub fn Cluster.new(settings: Settings) -> Cluster {
+  Cluster {
+    settings,
+    network: Network(settings.faults, settings.seed),
+    layout: Layout(settings.policy),
+  }
+}
+
+pub fn Cluster.join(edit self, count: u32) {
+  pace = Pace { rate: @settings.rate, timeout: @timeout() }
+  newcomers = List.filled_by(count, index => @joined + 1 + index)
+  for id in newcomers { @nodes[id] = Node(id, @settings.policy, pace) }
+  @joined += count
+  @announce(:join(newcomers))
+}
+
+// A client hands each new block to one member of its group, and the nodes make the other copies.
+pub fn Cluster.write(edit self, count: u32) {
+  if count > @layout.spare_room() { fail Refusal.no_room(@layout.spare_room()) }
+
+  @announce(:write(count))
+  for _ in 0..count {
+    block = @census.add_block()
+    group = @layout.placement.homes[block].group else panic("a write is refused unless it fits")
+    contents = contents_of(block)
+    first_holder = group.members()[Int(contents % 3)]
+    @nodes[first_holder].store(block, contents, @now)
+    @census.record(first_holder, block, true)
+  }
+}
+
+// Destroys the machines and their disks at the same moment. What they have sent may still arrive.
+pub fn Cluster.destroy(edit self, machines: [Machine]) {
+  @check_not_failed(machines)
+
+  for machine in machines {
+    @failed.add(machine)
+    node = @nodes.swap_remove(machine) else continue
+    for block, _ in node.disk { @census.record(machine, block, false) }
+  }
+
+  @note_peak()
+  @announce(:depart(machines))
+}
+
+// Takes the machines out of their groups. Each runs until it has handed over all of its copies.
+pub fn Cluster.retire(edit self, machines: [Machine]) {
+  @check_not_failed(machines)
+  for machine in machines {
+    if not @layout.members.has(machine) { fail Refusal.has_left(machine) }
+  }
+
+  @announce(:depart(machines))
+}
+
+pub fn Cluster.cut(edit self, machines: [Machine]) {
+  @check_not_failed(machines)
+  @network.cut(machines)
+}
+
+pub fn Cluster.heal(edit self) { @network.heal() }
+
+pub fn Cluster.reset_peak(edit self) { @peak = @census.fatal_count() }
+
+// Whether no disk will change again until the operator does something.
+pub fn Cluster.is_settled(self) -> Bool {
+  @nodes.all((_, node) => node.heard == @changes.size and node.is_idle())
+    and @network.copies_in_flight().is_empty()
+}
+
+pub fn Cluster.tick(edit self) {
+  @begin_tick()
+  while @deliver_next() {}
+  @stop_retired()
+}
+
+// Lets each node make its offers, and in its turn ask the operator for news.
+fn Cluster.begin_tick(edit self) {
+  @now += 1
+  for id in @nodes.keys() {
+    if (@now + id) % @timeout() == 0 { @network.send(:poll(id, @nodes[id].heard), @now) }
+    for offer in @nodes[id].tick(@now) { @network.send(:letter(offer), @now) }
+  }
+}
+
+// Returns false if nothing more arrives in this tick.
+fn Cluster.deliver_next(edit self) -> Bool {
+  match @network.next_arrival(@now) else return false {
+    :letter(letter) => @deliver_letter(letter)
+    :poll(from, heard) => if heard < @changes.size {
+      @network.send(:news(from, heard, @changes[heard..]), @now)
+    }
+    :news(to, first, changes) => if @nodes.has(to) { @nodes[to].hear(first, changes, @now) }
+  }
+
+  true
+}
+
+fn Cluster.deliver_letter(edit self, letter: Letter) {
+  edit node = @nodes.get(letter.to) else return
+  answer = node.receive(letter, @now)
+  is_held = node.disk.has(letter.block)
+
+  if is_held and not @census.holds(letter.to, letter.block) { @copied += 1 }
+  @census.record(letter.to, letter.block, is_held)
+  @note_peak()
+
+  if answer is some(message) {
+    @network.send(
+      :letter(Letter { from: letter.to, to: letter.from, block: letter.block, message }),
+      @now,
+    )
+  }
+}
+
+fn Cluster.stop_retired(edit self) {
+  @nodes.retain((id, node) => {
+    not (node.disk.is_empty() and node.heard == @changes.size and not @layout.members.has(id))
+  })
+}
+
+fn Cluster.announce(edit self, change: Change) {
+  @layout.apply(change)
+  @changes.push(change)
+}
+
+fn Cluster.note_peak(edit self) { @peak = max(@peak, @census.fatal_count()) }
+
+fn Cluster.check_not_failed(self, machines: [Machine]) {
+  for machine in machines {
+    if not 1 <= machine <= @joined { fail Refusal.unknown(machine) }
+    if @failed.has(machine) { fail Refusal.has_failed(machine) }
+  }
+}
+
+// Long enough for an offer, a request, the contents and a confirmation.
+fn Cluster.timeout(self) -> Size { 4 * Int(@settings.faults.delay) + 1 }
+
+// A number stands in for a block's bytes.
+fn contents_of(block: Block) -> u64 {
+  var rng = random.stream(0, block)
+  rng.next()
+}
