@@ -93,3 +93,151 @@ test "impossible commands are refused" {
   expect cluster.destroy([1]) fails :has_failed(1)
   expect cluster.retire([2]) fails :has_left(2)
 }
+
+// Checks the rules after every packet, by looking at the disks and not at the census.
+type Audit {
+  cluster: Cluster,
+  // Each block's holders when last checked, and those that held it when they failed.
+  holders: List<List<Machine>> = [],
+  died_with: Map<Block, Int> = Map(),
+  peak: Int = 0,
+}
+
+fn holders_on_disk(cluster: Cluster) -> List<List<Machine>> {
+  var holders = List.filled(cluster.layout.placement.homes.size, List<Machine>())
+  for id, node in cluster.nodes {
+    for block, replica in node.disk {
+      expect replica.contents == contents_of(block)
+      holders[block].push(id)
+    }
+  }
+
+  holders.map(machines => machines.sorted())
+}
+
+fn Audit.check(edit self) {
+  holders = holders_on_disk(@cluster)
+  fatal = Set.of(holders.filter(machines => machines.size == 3)).size
+  @peak = max(@peak, fatal)
+  expect @cluster.census.fatal_count() == fatal and @cluster.peak == @peak
+
+  // A drop leaves three copies, counting those that failures have destroyed.
+  for block, before in @holders {
+    gone = before.filter(machine => not holders[block].has(machine))
+    @died_with.get_or_insert(block, 0) += gone.count(machine => @cluster.failed.has(machine))
+    if gone.any(machine => not @cluster.failed.has(machine)) {
+      expect holders[block].size + @died_with[block] >= 3
+    }
+  }
+
+  @holders = holders
+}
+
+fn Audit.tick(edit self) {
+  @cluster.begin_tick()
+  while @cluster.deliver_next() { @check() }
+  @cluster.stop_retired()
+}
+
+// On a healed network, all nodes come to agree, and each surviving block ends up on just its group.
+fn Audit.finish(edit self) {
+  @cluster.heal()
+  deadline = @cluster.now + 20_000
+  while not @cluster.is_settled() {
+    expect @cluster.now < deadline
+    @tick()
+  }
+
+  settled = holders_on_disk(@cluster)
+  for _ in 0..50 { @tick() }
+  expect holders_on_disk(@cluster) == settled
+
+  layout = @cluster.layout
+  expect @cluster.nodes.all((_, node) => node.layout.placement.homes == layout.placement.homes)
+  for block, machines in settled {
+    if machines.is_empty() { continue }
+    if layout.placement.homes[block].group is some(group) {
+      expect machines == group.members()[..]
+    } else {
+      expect layout.spare_room() == 0
+    }
+  }
+}
+
+type Few = Int where 1 <= it <= 3
+type Step = join(Few) | write(Few) | destroy(u8) | retire(u8) | cut(u8) | heal | rebalance | run(u8)
+type Story = List<Step> where it.size <= 30
+
+fn Audit.act(edit self, step: Step) {
+  running = @cluster.nodes.keys()
+  members = copy @cluster.layout.members
+  match step {
+    :join(count) => @cluster.join(u32(count))
+    :write(count) => @cluster.write(u32(count)) catch :no_room(_) {}
+    :destroy(pick) => @cluster.destroy(one_of(running, pick))
+    :retire(pick) => @cluster.retire(one_of(members, pick))
+    :cut(pick) => @cluster.cut(one_of(running, pick))
+    :heal => @cluster.heal()
+    :rebalance => @cluster.join(0)
+    :run(ticks) => for _ in 0..ticks % 64 { @tick() }
+  }
+
+  @check()
+}
+
+fn one_of(machines: [Machine], pick: u8) -> List<Machine> {
+  if machines.is_empty() { [] } else { [machines[Int(pick) % machines.size]] }
+}
+
+fn audit_story(policy: Policy, faults: Faults, seed: u64, story: [Step]) {
+  var audit = Audit { cluster: Cluster(Settings { policy, faults, rate: 2, seed }) }
+  audit.cluster.join(6)
+  audit.cluster.write(8)
+  for step in story { audit.act(step) }
+  audit.finish()
+}
+
+test "the rules hold at every moment of any story" (
+  seats: Few,
+  room: Few,
+  seed: u64,
+  story: Story,
+) {
+  set_time_limit(120s)
+  audit_story(Policy { seats: u32(seats), room: u32(room * 2) }, rough, seed, story)
+}
+
+// Generated stories are mostly short. These are long, and change the groups again while copies
+// and confirmations from earlier changes are still on their way.
+test "the rules hold through constant change on a slow network" {
+  set_time_limit(120s)
+  seed = each(0..40)
+  var rng = random.new(seed), story = List<Step>()
+  for _ in 0..40 {
+    pick = u8(rng.below(256))
+    changes: List<Step> = [
+      :join(1),
+      :join(1),
+      :retire(pick),
+      :retire(pick),
+      :write(1),
+      :cut(pick),
+      :heal,
+    ]
+    story.push(
+      if seed % 2 == 1 and rng.below(8) == 0 {
+        :destroy(pick)
+      } else {
+        changes[rng.below(changes.size)]
+      }
+    )
+    story.push(:run(u8(rng.below(64))))
+  }
+
+  audit_story(
+    Policy { seats: 2, room: 6 },
+    Faults { loss: 15, repeats: 40, delay: 8 },
+    u64(seed),
+    story,
+  )
+}

@@ -1,3 +1,4 @@
+import random
 import ./trio { Trio }
 
 // Block 0 starts in the group 1 2 3, moves to 4 5 6 when machine 3 leaves, and then moves to 1 2 4
@@ -98,4 +99,34 @@ test "a node offers no more blocks in a tick than its rate" {
   for block in 0..3 { node.store(block, 77, 0) }
   expect node.tick(0).map(letter => letter.block) == [0, 0, 1, 1]
   expect node.tick(1).map(letter => letter.block) == [2, 2]
+}
+
+// Here any letter that was ever sent may arrive again at any time, and each node hears the news
+// when it pleases. Four machines take turns to leave and return, so a block keeps revisiting old
+// groups.
+test "a block never falls below three copies, whatever the mail does" {
+  var rng = random.new(each(0..100))
+  var changes: List<Change> = [:join([1, 2, 3]), :write(1), :join([4])]
+  for _ in 0..8 {
+    machine = 1 + rng.below(4)
+    changes.extend([:depart([machine]), :join([machine])])
+  }
+
+  var nodes = List.filled_by(4, index => node_after(index + 1, 0)), mail = List<Letter>()
+  for edit node in nodes[..3] { node.store(0, 77, 0) }
+
+  for now in 0..3000 {
+    edit node = nodes[rng.below(4)]
+    if node.heard < changes.size and rng.below(40) == 0 {
+      node.hear(0, changes[..node.heard + 1], now)
+    }
+
+    mail.append(node.tick(now))
+    letter = rng.choice(if rng.below(4) == 0 { mail[..] } else { mail.last_items(8) }) else continue
+    if nodes[letter.to - 1].receive(letter, now) is some(message) {
+      mail.push(Letter { from: letter.to, to: letter.from, block: 0, message })
+    }
+
+    expect nodes.count(each => each.disk.has(0)) >= 3
+  }
 }
