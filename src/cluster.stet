@@ -24,6 +24,7 @@ pub type Cluster {
   // All that the operator has announced, and the layout that a node reaches when it has heard it.
   changes: List<Change> = [],
   pub readonly layout: Layout,
+  written_off: Set<Block> = Set(),
   pub readonly census: Census = Census(),
   // The most fatal trios there have been at any moment since `reset_peak`.
   pub readonly peak: Size = 0,
@@ -152,9 +153,24 @@ fn Cluster.stop_retired(edit self) {
   })
 }
 
+// Lost blocks are written off first, so that no repair makes a group for want of their room.
 fn Cluster.announce(edit self, change: Change) {
-  @layout.apply(change)
-  @changes.push(change)
+  lost = @newly_lost()
+  @written_off.add_all(lost)
+  changes: List<Change> = if lost.is_empty() { [change] } else { [:write_off(lost), change] }
+  for each in changes { @layout.apply(each) }
+  @changes.append(changes)
+}
+
+// A block with no holder can still be saved by a copy that's on its way.
+fn Cluster.newly_lost(self) -> Set<Block> {
+  var lost = Set<Block>()
+  for block, machines in @census.holders {
+    if machines.is_empty() and not @written_off.has(block) { lost.add(block) }
+  }
+
+  for letter in @network.copies_in_flight() { lost.swap_remove(letter.block) }
+  lost
 }
 
 fn Cluster.note_peak(edit self) { @peak = max(@peak, @census.fatal_count()) }

@@ -70,6 +70,28 @@ test "a lone survivor restores its blocks once there are machines for a group" {
   expect cluster.census.at_stake == Map.of_pairs([(Trio(2, 4, 5), 5)])
 }
 
+test "lost blocks take up no room, and get no group" {
+  var cluster = loaded(9, 30, Policy { seats: 1, room: 10 })
+  cluster.destroy([7, 8, 9])
+  cluster.settle()
+  expect cluster.census.lost_count() == 10
+  expect cluster.layout.placement.loads.keys() == [Trio(1, 2, 3), Trio(4, 5, 6)]
+}
+
+test "a block whose last copy is in the mail isn't written off" {
+  faults = Faults { loss: 0, repeats: 0, delay: 1 }
+  var cluster = Cluster(Settings { policy: Policy { seats: 1, room: 1 }, faults, rate: 1, seed: 1 })
+  cluster.join(3)
+  cluster.write(1)
+  while cluster.network.copies_in_flight().is_empty() { cluster.tick() }
+
+  cluster.destroy(copy cluster.census.holders[0])
+  expect cluster.census.lost_count() == 1
+  cluster.join(1)
+  cluster.settle()
+  expect cluster.census.lost_count() == 0 and cluster.census.fatal_count() == 1
+}
+
 test "more seats mean more fatal trios, more partners and a faster repair" {
   var few = loaded(30, 900, Policy { seats: 1, room: 90 })
   var many = loaded(30, 900, Policy { seats: 6, room: 15 })
@@ -156,6 +178,7 @@ fn Audit.finish(edit self) {
   expect @cluster.nodes.all((_, node) => node.layout.placement.homes == layout.placement.homes)
   for block, machines in settled {
     if machines.is_empty() { continue }
+    expect not @cluster.written_off.has(block)
     if layout.placement.homes[block].group is some(group) {
       expect machines == group.members()[..]
     } else {

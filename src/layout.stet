@@ -15,6 +15,7 @@ pub type Change =
   | join(List<Machine>)  // With no machines, this only rebalances.
   | write(u32)
   | depart(List<Machine>)  // They failed or are retiring, which is all the same to their groups.
+  | write_off(Set<Block>)  // These are lost for good, and need no room.
 
 pub type Layout {
   seats: Seats,
@@ -36,6 +37,7 @@ pub fn Layout.apply(edit self, change: Change) {
     :join(machines) => @join(machines)
     :write(count) => @write(count)
     :depart(machines) => @depart(machines)
+    :write_off(blocks) => @write_off(blocks)
   }
 }
 
@@ -88,6 +90,12 @@ fn Layout.depart(edit self, machines: [Machine]) {
     }
   }
 
+  @repair_waiting()
+}
+
+fn Layout.write_off(edit self, blocks: Set<Block>) {
+  for block in blocks { @placement.unassign(block) }
+  @waiting.retain(orphan => not blocks.has(orphan.block))
   @repair_waiting()
 }
 

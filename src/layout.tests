@@ -132,3 +132,12 @@ fn expect_frugal_repair(before: Layout, after: Layout) {
     }
   }
 }
+
+test "blocks that are written off leave their room to those that wait" {
+  var layout =
+    layout_after(Policy { seats: 3, room: 1 }, [first_machines(4), :write(4), :depart([4])])
+  expect layout.placement.homes[0].group == Trio(1, 2, 3) and layout.waiting.size == 3
+  layout.apply(:write_off(Set.of([0, 1])))
+  expect layout.placement.homes.map(home => home.group is not none) == [false, false, true, false]
+  expect layout.waiting.map(orphan => orphan.block) == [3]
+}
