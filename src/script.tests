@@ -1,0 +1,42 @@
+test "each command is read" {
+  (text, command) = each(
+    ("join 12", Command.join(12)),
+    ("write 4294967295", :write(4294967295)),
+    ("fail 3 1", :destroy([3, 1])),
+    ("retire 2", :retire([2])),
+    ("rebalance", :rebalance),
+    ("cut 4 5", :cut([4, 5])),
+    ("heal", :heal),
+    ("run 9", :run(9)),
+    ("settle", :settle),
+    ("show trios", :show(:trios)),
+  )
+  expect parse_line(text, 7) == Step { line: 7, text, command }
+}
+
+expect parse_line("\t fail  3 # a comment", 1)
+  == Step { line: 1, text: "fail 3", command: :destroy([3]) }
+
+expect parse_line(" # only a comment", 1) is none and parse_line("", 1) is none
+expect parse_line([0xff], 2) fails BadLine { line: 2, mistake: :not_utf8 }
+
+test "each mistake is named" {
+  (text, mistake) = each(
+    ("Join 3", Mistake.unknown_command),
+    ("join", :bad_count),
+    ("join 0", :bad_count),
+    ("run -1", :bad_count),
+    ("write 1 2", :bad_count),
+    ("write 4294967296", :bad_count),
+    ("fail", :bad_machines),
+    ("fail 1 x", :bad_machines),
+    ("retire 2 2", :bad_machines),
+    ("show blocks", :bad_listing),
+    ("settle 5", :extra_words),
+  )
+  expect parse_line(text, 7) fails BadLine { line: 7, mistake }
+}
+
+test "no line makes the reader panic" (bytes: List<u8>) {
+  _ = parse_line(concat([each("", "join ", "fail "), bytes]), 1) catch _ { none }
+}
