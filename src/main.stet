@@ -26,6 +26,7 @@ data Options {
   delay: Positive = 3,           // the most ticks that a packet takes
   seed: u64 = 1,                 // the same seed gives the same run
   patience: Positive = 100_000,  // the most ticks that one settle may take
+  watch: Bool,                   // also print a row for each tick that changes the risk
 }
 
 Options is cli.Cli { script as "SCRIPT" }
@@ -65,7 +66,12 @@ fn stop(exit_code: u8, line: Int, message: Str) -> u8 {
 
 fn main() -> u8 {
   options = cli.read<Options>("copysets") catch e { return cli.report(e) }
-  session.run(options.settings(), options.patience, read_script(options.script)) catch e {
+  session.run(
+    options.settings(),
+    options.patience,
+    options.watch,
+    read_script(options.script),
+  ) catch e {
     return match e {
       io.Error(reason) => io.report(2, "copysets: {reason}")
       BadLine(bad) => stop(2, bad.line, bad.mistake.message)

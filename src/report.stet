@@ -1,6 +1,8 @@
 // What the command prints about a cluster.
+import unicode
 import ./cluster { Cluster }
-import ./trio { possible_trios }
+import ./script { Listing }
+import ./trio { Machine, possible_trios }
 
 // The figures that say how safe the data is at one moment.
 pub data Risk {
@@ -63,6 +65,69 @@ pub fn row(cluster: Cluster, step: Str) -> Text {
   var line = ""
   for index, cell in cells { line.add(cell.pad_start(columns[index].size) + "  ") }
   line + step
+}
+
+pub fn listing(cluster: Cluster, kind: Listing) -> Text {
+  rows = match kind {
+    :groups => group_rows(cluster)
+    :machines => machine_rows(cluster)
+    :trios => trio_rows(cluster)
+  }
+
+  unicode.format_table(rows, [])
+}
+
+// A block is in place when the group's members hold it, and nobody else does.
+fn group_rows(cluster: Cluster) -> List<List<Text>> {
+  placement = cluster.layout.placement
+  var in_place = Map.of(placement.loads.keys(), group => (group, 0))
+  for block, home in placement.homes {
+    if home.group is some(group) and cluster.census.holders[block].sorted() == group.members()[..] {
+      in_place[group] += 1
+    }
+  }
+
+  var rows: List<List<Text>> = [["group", "blocks", "in place", "room left"]]
+  for group in placement.loads.keys().sorted() {
+    load = placement.loads[group]
+    rows.push(["{group}", "{load}", "{in_place[group]}", "{placement.room - load}"])
+  }
+
+  rows
+}
+
+fn machine_rows(cluster: Cluster) -> List<List<Text>> {
+  partners = cluster.census.partner_counts()
+  var rows: List<List<Text>> = [["machine", "state", "seats", "copies", "partners"]]
+  for machine in 1..=cluster.joined {
+    seats = cluster.layout.placement.loads.count((group, _) => group.has(machine))
+    copies = cluster.nodes.get(machine)?.disk.size else 0
+    rows.push([
+      "{machine}",
+      state_of(cluster, machine),
+      "{seats}",
+      "{copies}",
+      "{partners.get(machine) else 0}",
+    ])
+  }
+
+  rows
+}
+
+fn state_of(cluster: Cluster, machine: Machine) -> Text {
+  if cluster.failed.has(machine) { return "failed" }
+  if cluster.layout.members.has(machine) { return "serving" }
+  if cluster.nodes.has(machine) { "retiring" } else { "retired" }
+}
+
+fn trio_rows(cluster: Cluster) -> List<List<Text>> {
+  var rows: List<List<Text>> = [["fatal trio", "blocks", "kind"]]
+  for trio in cluster.census.at_stake.keys().sorted() {
+    kind = if cluster.layout.placement.loads.has(trio) { "group" } else { "temporary" }
+    rows.push(["{trio}", "{cluster.census.at_stake[trio]}", kind])
+  }
+
+  rows
 }
 
 // `peak` is the most fatal trios that there were at any moment of the whole run.

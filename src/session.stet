@@ -1,29 +1,35 @@
 // Carries out a script's steps on a cluster, and prints a row for each.
 import ./cluster { Cluster, Refusal, Settings }
-import ./report
+import ./report { Risk }
 import ./script { Command, Step }
 
 pub data Refused { line: Int, refusal: Refusal }
 pub data Unsettled { line: Int }
 
-type Session { cluster: Cluster, patience: u32 }
+type Session { cluster: Cluster, patience: u32, is_watching: Bool }
 
-// `patience` is the most ticks that one `settle` may take.
-pub fn run(settings: Settings, patience: u32, steps: [Step]) {
-  var session = Session { cluster: Cluster(settings), patience }, peak: Size = 0
+// `patience` is the most ticks that one `settle` may take. `is_watching` adds a row for each tick
+// that changes the risk.
+pub fn run(settings: Settings, patience: u32, is_watching: Bool, steps: [Step]) {
+  var session = Session { cluster: Cluster(settings), patience, is_watching }, peak: Size = 0
 
-  Console.print(report.heading())
+  var needs_heading = true
   for step in steps {
+    is_listing = step.command is :show(_)
+    if needs_heading and not is_listing { Console.print(report.heading()) }
+    if is_listing and not needs_heading { Console.print("") }
+    needs_heading = is_listing
+
     session.cluster.reset_peak()
     session.perform(step.command) catch refusal { fail Refused { line: step.line, refusal } }
     peak = max(peak, session.cluster.peak)
-    Console.print(report.row(session.cluster, step.text))
+    if not is_listing { Console.print(report.row(session.cluster, step.text)) }
     if step.command is :settle and not session.cluster.is_settled() {
       fail Unsettled { line: step.line }
     }
   }
 
-  Console.print("")
+  if not needs_heading { Console.print("") }
   for line in report.summary(session.cluster, peak) { Console.print(line) }
 }
 
@@ -36,11 +42,19 @@ fn Session.perform(edit self, command: Command) {
     :rebalance => @cluster.join(0)
     :cut(machines) => @cluster.cut(machines)
     :heal => @cluster.heal()
-    :run(ticks) => for _ in 0..ticks { @cluster.tick() }
+    :run(ticks) => for _ in 0..ticks { @tick() }
     :settle => for _ in 0..@patience {
       if @cluster.is_settled() { break }
-      @cluster.tick()
+      @tick()
     }
-    :show(_) => {}
+    :show(kind) => Console.print(report.listing(@cluster, kind))
   }
+}
+
+fn Session.tick(edit self) {
+  if not @is_watching { return @cluster.tick() }
+
+  before = (Risk(@cluster), @cluster.peak)
+  @cluster.tick()
+  if before != (Risk(@cluster), @cluster.peak) { Console.print(report.row(@cluster, "...")) }
 }
