@@ -71,10 +71,25 @@ pub fn Census.record(edit self, machine: Machine, block: Block, is_held: Bool) {
   if as_trio(@holders[block]) is some(after) { @at_stake.increment(after) }
 }
 
+// Records that the machine holds nothing.
+pub fn Census.erase(edit self, machine: Machine) {
+  claim every other: Machine, block: Block {
+    @holds(other, block) == (other != machine and (old self).holds(other, block))
+  }
+
+  for block in 0..@holders.size {
+    invariant @holders.size == old @holders.size
+    invariant every other: Machine, each: Block {
+      @holds(other, each) == ((other != machine or each >= block) and (old self).holds(other, each))
+    }
+
+    @record(machine, block, false)
+  }
+}
+
 pub fn Census.fatal_count(self) -> Size {
   // The count is the number of keys in `at_stake`, which are just the holder sets of three.
-  claim result == @at_stake.size
-  claim every trio: Trio {
+  claim result == @at_stake.size and every trio: Trio {
     @at_stake.has(trio) == any machines in @holders { is_exactly(machines, trio) }
   }
 

@@ -31,6 +31,12 @@ pub type Cluster {
   // How many copies nodes have saved from each other.
   pub readonly copied: Int = 0,
 }
+  // The census is exactly what's on the disks of the machines that are running.
+  claim every machine: Machine, block: Block {
+    @census.holds(machine, block) == (@nodes.get(machine) is some(node) and node.disk.has(block))
+  }
+  claim every machine, _ in @nodes { machine <= @joined }
+  claim @peak >= @census.at_stake.size
 
 pub fn Cluster.new(settings: Settings) -> Cluster {
   Cluster {
@@ -69,11 +75,11 @@ pub fn Cluster.destroy(edit self, machines: [Machine]) {
 
   for machine in machines {
     @failed.add(machine)
-    node = @nodes.swap_remove(machine) else continue
-    for block, _ in node.disk { @census.record(machine, block, false) }
+    @nodes.swap_remove(machine)
+    @census.erase(machine)
   }
 
-  @note_peak()
+  @peak = max(@peak, @census.fatal_count())
   @announce(:depart(machines))
 }
 
@@ -137,7 +143,7 @@ fn Cluster.deliver_letter(edit self, letter: Letter) {
 
   if is_held and not @census.holds(letter.to, letter.block) { @copied += 1 }
   @census.record(letter.to, letter.block, is_held)
-  @note_peak()
+  @peak = max(@peak, @census.fatal_count())
 
   if answer is some(message) {
     @network.send(
@@ -172,8 +178,6 @@ fn Cluster.newly_lost(self) -> Set<Block> {
   for letter in @network.copies_in_flight() { lost.swap_remove(letter.block) }
   lost
 }
-
-fn Cluster.note_peak(edit self) { @peak = max(@peak, @census.fatal_count()) }
 
 fn Cluster.check_not_failed(self, machines: [Machine]) {
   for machine in machines {

@@ -75,22 +75,32 @@ fn Layout.write(edit self, count: u32) {
 }
 
 fn Layout.depart(edit self, machines: [Machine]) {
-  // If the repair made any group, then it first filled every group that it found.
+  // If the repair made any group, then it filled every group that lost no member.
   claim if any group, _ in @placement.loads { not (old @placement).loads.has(group) } {
-    every group, load in @placement.loads {
-      if (old @placement).loads.has(group) { load == @placement.room }
+    every group, _ in (old @placement).loads {
+      machines.any(machine => group.has(machine)) or @placement.loads.get(group) == @placement.room
     }
   }
 
+  // No block is left waiting while a group has room.
+  claim @waiting.is_empty() or @placement.is_full()
+
   @members.retain(member => not machines.has(member))
+  @dissolve_groups_with(machines)
+  @repair_waiting()
+}
+
+fn Layout.dissolve_groups_with(edit self, machines: [Machine]) {
+  claim every group, _ in @placement.loads { (old @placement).loads.has(group) }
+  claim every group, _ in (old @placement).loads {
+    machines.any(machine => group.has(machine)) or @placement.loads.has(group)
+  }
 
   for former in @placement.loads.keys() {
     if machines.any(machine => former.has(machine)) {
       for block in @placement.dissolve(former) { @waiting.push(Orphan { block, former }) }
     }
   }
-
-  @repair_waiting()
 }
 
 fn Layout.write_off(edit self, blocks: Set<Block>) {
@@ -99,15 +109,40 @@ fn Layout.write_off(edit self, blocks: Set<Block>) {
   @repair_waiting()
 }
 
+// `after` has all of `before`'s groups, and has others only if those are full.
+spec fn fills_before_growing(before: Placement, after: Placement) -> Bool {
+  (every group, _ in before.loads { after.loads.has(group) })
+    and if any group, _ in after.loads { not before.loads.has(group) } {
+      every group, _ in before.loads { after.loads.get(group) == after.room }
+    }
+}
+
 fn Layout.repair_waiting(edit self) {
+  claim fills_before_growing(old @placement, @placement)
+  claim @waiting.is_empty() or @placement.is_full()
+
   for orphan in replace(edit @waiting, []) {
-    if not @repair(orphan) { @waiting.push(orphan) }
+    invariant fills_before_growing(old @placement, @placement)
+    invariant @waiting.is_empty() or @placement.is_full()
+
+    // Once one block finds no room, neither will the rest.
+    if not @waiting.is_empty() or not @repair(orphan) { @waiting.push(orphan) }
   }
 }
 
 // Puts the block in an existing group with room. Only if there's none does it mend the block's old
 // group, by replacing the members who left. Returns false if every possible trio is full.
 fn Layout.repair(edit self, orphan: Orphan) -> Bool {
+  // While any group has room, the block goes to one that exists, and no group is made.
+  claim if not (old @placement).is_full() {
+    result
+      and @placement.homes[orphan.block].group is some(group)
+      and (old @placement).has_room(group)
+      and every each: Trio {
+        @placement.loads.has(each) == (old @placement).loads.has(each)
+      }
+  }
+
   group =
     @placement.nearest(orphan.former) else @form_group(orphan.former.members()) else return false
   @placement.assign(orphan.block, group)

@@ -60,6 +60,16 @@ pub fn Node.hear(edit self, first: Size, changes: [Change], now: Int) {
 
 // Saves a block from a client or from another node.
 pub fn Node.store(edit self, block: Block, contents: u64, now: Int) {
+  claim if (old @disk).has(block) {
+    identical(@disk, old @disk)
+  } else {
+    @disk.get(block) is some(replica)
+      and replica.contents == contents
+      and replica.receipts.is_empty()
+  }
+
+  claim every other: Block { other == block or @disk.get(other) == (old @disk).get(other) }
+
   if @disk.has(block) { return }
   @disk[block] = Replica { contents }
   @requested.swap_remove(block)
@@ -103,6 +113,14 @@ pub fn Node.receive(edit self, letter: Letter, now: Int) -> Message? {
       and version == @home(block).version
       and @home(block).group is some(group)
       and group.has(@id)
+  }
+
+  // A receipt is only ever kept for a confirmation that arrived, and for that block.
+  claim if @disk.get(block) is some(replica) {
+    every receipt in replica.receipts {
+      (letter.from == receipt.from and letter.message == :confirm(receipt.version))
+        or ((old @disk).get(block) is some(earlier) and earlier.receipts.has(receipt))
+    }
   }
 
   claim every other: Block { other == block or @disk.get(other) == (old @disk).get(other) }

@@ -25,6 +25,10 @@ pub fn Placement.has_room(self, group: Trio) -> Bool {
   @loads.get(group) is some(load) and load < @room
 }
 
+pub spec fn Placement.is_full(self) -> Bool {
+  every _, load in @loads { load == @room }
+}
+
 // Returns the group with the fewest blocks, or none if no group has room.
 pub fn Placement.emptiest(self) -> Trio? {
   claim if result is some(group) {
@@ -84,10 +88,9 @@ pub fn Placement.add_group(edit self, group: Trio) {
 }
 
 pub fn Placement.assign(edit self, block: Block, group: Trio) {
-  require @has_room(group)
+  require @homes[block].group is none and @has_room(group)
 
-  @unassign(block)
-  @homes[block].group = group
+  @homes[block] = Home { group, version: @homes[block].version + 1 }
   @loads[group] += 1
 }
 
@@ -98,6 +101,10 @@ pub fn Placement.unassign(edit self, block: Block) {
 
 // Removes a group, and returns its blocks, which are left without one.
 pub fn Placement.dissolve(edit self, group: Trio) -> List<Block> {
+  claim every other: Trio {
+    @loads.has(other) == (other != group and (old @loads).has(other))
+  }
+
   var blocks = List<Block>()
   for block in 0..@homes.size {
     if @homes[block].group == group {
@@ -119,6 +126,7 @@ pub fn Placement.level(edit self) {
     for block in 0..@homes.size {
       group = @homes[block].group else continue
       if @loads[group] > share and @emptiest() is some(target) and @loads[target] < share {
+        @unassign(block)
         @assign(block, target)
       }
     }

@@ -25,8 +25,11 @@ test "the nearest group has room, shares the most members, and is the oldest of 
 test "a block that returns to its group has a new version" {
   var placement = with_loads(3, [1, 0])
   first = placement.homes[0]
-  placement.assign(0, groups[1])
-  placement.assign(0, groups[0])
+  for group in [groups[1], groups[0]] {
+    placement.unassign(0)
+    placement.assign(0, group)
+  }
+
   expect placement.homes[0].group == first.group and placement.homes[0].version > first.version
 }
 

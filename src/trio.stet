@@ -32,7 +32,11 @@ pub fn Trio.has(self, machine: Machine) -> Bool {
   machine == @low or machine == @middle or machine == @high
 }
 
-pub fn Trio.members(self) -> [Machine; 3] { [@low, @middle, @high] }
+pub fn Trio.members(self) -> [Machine; 3] {
+  claim every machine: Machine { result.has(machine) == @has(machine) }
+
+  [@low, @middle, @high]
+}
 
 // How many machines the two trios have in common.
 pub fn Trio.overlap(self, other: Trio) -> Int { @members().count(machine => other.has(machine)) }
