@@ -78,7 +78,6 @@ pub fn Census.erase(edit self, machine: Machine) {
   }
 
   for block in 0..@holders.size {
-    invariant @holders.size == old @holders.size
     invariant every other: Machine, each: Block {
       @holds(other, each) == ((other != machine or each >= block) and (old self).holds(other, each))
     }
