@@ -17,7 +17,25 @@
 2. A repair never creates a group while an existing group has room.
 3. An old copy is never dropped until its replacement is confirmed, whatever the network loses,
    repeats or delays. So a block that once had three copies is lost only if three of its holders fail.
-4. No group is given more blocks than it has room for, and newcomers never raise the number of groups
-   above what I asked for.
+4. No group is given more blocks than it has room for. Newcomers never raise the number of groups above
+   machines × seats ÷ 3, rounded up, unless waiting blocks need the room.
 5. Once the network lets messages through, every surviving block that there's room for ends up on
    exactly the three machines of one group.
+
+## Other rules
+- A repair prefers the group with room that shares the most members with the broken one, and then the
+  oldest. If all are full, it keeps the broken group's survivors and adds a stranger with few seats.
+- A write goes to the emptiest group. If all are full it forms another, whatever `--seats` says, and
+  it's refused whole if even every possible trio couldn't hold it.
+- If a departure leaves no room in any possible trio, or fewer than three machines, the blocks wait
+  with the copies they have. A retiring machine keeps running while it holds one, and `settle` doesn't
+  wait for it.
+- Members are chosen greedily, so a pair may share two groups, and have fewer partners than two a seat.
+- A machine's packets may arrive after it has failed. So a copy in the mail can bring back a block that
+  was shown as lost, and a confirmation in the mail can let an old copy go, just as if the failure had
+  come after the drop.
+- A block with no copy on a disk or in the mail is written off at the next announcement. It stays in
+  the lost column, and takes up no room.
+- There's one cut at a time, so a second `cut` adds machines to the same far side. A client's write
+  reaches its first holder even across a cut.
+- Counts in a script go up to 4,294,967,295, as far as memory allows.
