@@ -57,8 +57,8 @@ The same script, options and `--seed` give the same output. It exits with 1 if a
 
 To see the trade between fatal trios and the time that a repair takes, compare these:
 
-    printf 'join 30\nwrite 900\nsettle\nfail 1\nsettle\n' | tmp/main --seats 1 --room 90
-    printf 'join 30\nwrite 900\nsettle\nfail 1\nsettle\n' | tmp/main --seats 6 --room 15
+    printf 'join 30\nwrite 9000\nsettle\nfail 1\nsettle\n' | tmp/main --seats 1 --room 900
+    printf 'join 30\nwrite 9000\nsettle\nfail 1\nsettle\n' | tmp/main --seats 6 --room 150
 
 ## How it works
 The operator announces only what happened, such as who joined or left. Each node polls for that news,
