@@ -25,6 +25,7 @@ pub type Layout {
   // Blocks that lost their group when there was no room anywhere. They keep the copies they have.
   pub readonly waiting: List<Orphan> = [],
 }
+  claim every method { @placement.follows(old @placement) }
 
 pub data Orphan { block: Block, former: Trio }
 

@@ -39,6 +39,7 @@ pub type Node {
   // When each missing block was last requested, so that two offers don't bring two copies.
   requested: Map<Block, Int> = Map(),
 }
+  claim every method { @layout.placement.follows(old @layout.placement) }
 
 pub fn Node.new(id: Machine, policy: Policy, pace: Pace) -> Node {
   Node { id, pace, layout: Layout(policy) }
@@ -181,4 +182,4 @@ fn Node.belongs_here(self, block: Block) -> Bool {
 }
 
 // A block that the node hasn't heard of has no group yet, so it's neither offered nor dropped.
-fn Node.home(self, block: Block) -> Home { @layout.placement.homes.get(block) else Home {} }
+fn Node.home(self, block: Block) -> Home { @layout.placement.home(block) }

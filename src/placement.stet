@@ -7,6 +7,10 @@ pub type Room = u32 where it >= 1
 // `version` goes up whenever `group` changes, even back to a group that the block was in before.
 pub data Home { group: Trio? = none, version: Int = 0 }
 
+pub spec fn Home.follows(self, earlier: Home) -> Bool {
+  self == earlier or @version > earlier.version
+}
+
 pub type Placement {
   pub readonly room: Room,
   // Each block's home, by block number.
@@ -18,8 +22,17 @@ pub type Placement {
     (@loads.get(group) else 0) == @homes.count(home => home.group == group)
   }
   claim every _, load in @loads { load <= @room }
+  claim every method { @follows(old self) }
+
+// No block has changed its group without taking a higher version.
+pub spec fn Placement.follows(self, earlier: Placement) -> Bool {
+  every block: Block { @home(block).follows(earlier.home(block)) }
+}
 
 pub fn Placement.new(room: Room) -> Placement { Placement { room } }
+
+// A block that hasn't been added has no group yet.
+pub fn Placement.home(self, block: Block) -> Home { @homes.get(block) else Home {} }
 
 pub fn Placement.has_room(self, group: Trio) -> Bool {
   @loads.get(group) is some(load) and load < @room
