@@ -24,16 +24,40 @@ pub type Layout {
   pub readonly placement: Placement,
   // Blocks that lost their group when there was no room anywhere. They keep the copies they have.
   pub readonly waiting: List<Orphan> = [],
+  pub readonly written_off: ProofOnly<SpecSet<Block>> = proof_only(SpecSet<Block>()),
 }
+  claim accounts_for_all(@placement, @waiting, @written_off)
+  // Only the operator can give up on a block.
+  claim every method except [apply, write_off] { identical(@written_off, old @written_off) }
   claim every method { @placement.follows(old @placement) }
 
 pub data Orphan { block: Block, former: Trio }
+
+// No block is forgotten: each has a group, is waiting for one, or is written off, and just one of
+// those.
+spec fn accounts_for_all(
+  placement: Placement,
+  waiting: [Orphan],
+  written_off: SpecSet<Block>,
+) -> Bool {
+  every block: Block {
+    Int(placement.home(block).group is not none)
+        + waiting.count(orphan => orphan.block == block)
+        + Int(written_off.has(block))
+      == Int(0 <= block < placement.homes.size)
+  }
+}
 
 pub fn Layout.new(policy: Policy) -> Layout {
   Layout { seats: policy.seats, placement: Placement(policy.room) }
 }
 
 pub fn Layout.apply(edit self, change: Change) {
+  claim every block: Block {
+    @written_off.has(block)
+      == ((old @written_off).has(block) or (change is :write_off(lost) and lost.has(block)))
+  }
+
   match change {
     :join(machines) => @join(machines)
     :write(count) => @write(count)
@@ -53,12 +77,11 @@ fn Layout.join(edit self, newcomers: [Machine]) {
   @members.extend(newcomers)
 
   while @placement.loads.size * 3 < @members.size * @seats {
-    if @form_group([]) is none { break }
+    if form_group(edit @placement, @members, []) is none { break }
   }
 
-  while @seating().next_handover() is some(handover) {
-    @placement.add_group(handover.after)
-    for block in @placement.dissolve(handover.before) { @placement.assign(block, handover.after) }
+  while Seating(@members, @placement.loads.keys()).next_handover() is some(handover) {
+    @placement.transfer(handover.before, handover.after)
   }
 
   @repair_waiting()
@@ -69,8 +92,10 @@ fn Layout.write(edit self, count: u32) {
   require count <= @spare_room()
 
   for _ in 0..count {
+    group = @placement.emptiest()
+      else form_group(edit @placement, @members, [])
+      else panic("there's spare room")
     block = @placement.add_block()
-    group = @placement.emptiest() else @form_group([]) else panic("there's spare room")
     @placement.assign(block, group)
   }
 }
@@ -98,15 +123,48 @@ fn Layout.dissolve_groups_with(edit self, machines: [Machine]) {
   }
 
   for former in @placement.loads.keys() {
+    invariant accounts_for_all(@placement, @waiting, @written_off)
+
     if machines.any(machine => former.has(machine)) {
-      for block in @placement.dissolve(former) { @waiting.push(Orphan { block, former }) }
+      blocks = @placement.dissolve(former)
+      spec earlier = @waiting
+      for at, block in blocks {
+        invariant every each: Block {
+          @waiting.count(orphan => orphan.block == each)
+            == earlier.count(orphan => orphan.block == each) + blocks[..at].count_of(each)
+        }
+
+        @waiting.push(Orphan { block, former })
+      }
     }
   }
 }
 
 fn Layout.write_off(edit self, blocks: Set<Block>) {
-  for block in blocks { @placement.unassign(block) }
+  claim every block: Block {
+    @written_off.has(block) == ((old @written_off).has(block) or blocks.has(block))
+  }
+
+  for block in blocks {
+    invariant @placement.homes.size == old @placement.homes.size
+    invariant every each: Block {
+      if blocks.has(each) and not _rest.has(each) {
+        0 <= each < @placement.homes.size and @placement.home(each).group is none
+      } else {
+        @placement.home(each) == (old @placement).home(each)
+      }
+    }
+
+    @placement.unassign(block)
+  }
+
+  @written_off = proof_only(@written_off.union(SpecSet.of(blocks.keys())))
   @waiting.retain(orphan => not blocks.has(orphan.block))
+  prove every block: Block {
+    @waiting.count(orphan => orphan.block == block)
+      == if blocks.has(block) { 0 } else { (old @waiting).count(orphan => orphan.block == block) }
+  }
+
   @repair_waiting()
 }
 
@@ -122,41 +180,45 @@ fn Layout.repair_waiting(edit self) {
   claim fills_before_growing(old @placement, @placement)
   claim @waiting.is_empty() or @placement.is_full()
 
-  for orphan in replace(edit @waiting, []) {
+  orphans = replace(edit @waiting, [])
+  for at, orphan in orphans {
+    invariant accounts_for_all(@placement, @waiting + orphans[at..], @written_off)
+    invariant @placement.follows(old @placement)
     invariant fills_before_growing(old @placement, @placement)
     invariant @waiting.is_empty() or @placement.is_full()
 
     // Once one block finds no room, neither will the rest.
-    if not @waiting.is_empty() or not @repair(orphan) { @waiting.push(orphan) }
+    if not @waiting.is_empty() or not repair(edit @placement, @members, orphan) {
+      @waiting.push(orphan)
+    }
   }
 }
 
 // Puts the block in an existing group with room. Only if there's none does it mend the block's old
 // group, by replacing the members who left. Returns false if every possible trio is full.
-fn Layout.repair(edit self, orphan: Orphan) -> Bool {
+fn repair(edit placement: Placement, members: [Machine], orphan: Orphan) -> Bool {
   // While any group has room, the block goes to one that exists, and no group is made.
-  claim if not (old @placement).is_full() {
+  claim if not (old placement).is_full() {
     result
-      and @placement.homes[orphan.block].group is some(group)
-      and (old @placement).has_room(group)
-      and every each: Trio {
-        @placement.loads.has(each) == (old @placement).loads.has(each)
-      }
+      and placement.homes[orphan.block].group is some(group)
+      and (old placement).has_room(group)
+      and every each: Trio { placement.loads.has(each) == (old placement).loads.has(each) }
   }
 
-  group =
-    @placement.nearest(orphan.former) else @form_group(orphan.former.members()) else return false
-  @placement.assign(orphan.block, group)
+  claim result or (placement.is_full() and identical(placement, old placement))
+
+  group = placement.nearest(orphan.former)
+    else form_group(edit placement, members, orphan.former.members())
+    else return false
+  placement.assign(orphan.block, group)
   true
 }
 
 // Returns none if every trio is a group already.
-fn Layout.form_group(edit self, survivors: [Machine]) -> Trio? {
-  if @placement.loads.size == possible_trios(u32(@members.size)) { return none }
+fn form_group(edit placement: Placement, members: [Machine], survivors: [Machine]) -> Trio? {
+  if placement.loads.size == possible_trios(u32(members.size)) { return none }
 
-  group = try @seating().new_group(survivors)
-  @placement.add_group(group)
+  group = try Seating(members, placement.loads.keys()).new_group(survivors)
+  placement.add_group(group)
   group
 }
-
-fn Layout.seating(self) -> Seating { Seating(@members, @placement.loads.keys()) }

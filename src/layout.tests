@@ -141,3 +141,14 @@ test "blocks that are written off leave their room to those that wait" {
   expect layout.placement.homes.map(home => home.group is not none) == [false, false, true, false]
   expect layout.waiting.map(orphan => orphan.block) == [3]
 }
+
+// Generated changes seldom write more than a few dozen blocks.
+test "none of thousands of blocks is forgotten when every group breaks at once" {
+  var layout = layout_after(Policy { seats: 1, room: 1000 }, [first_machines(9), :write(3000)])
+  layout.apply(:depart([1, 2, 4, 5, 7, 8]))
+  expect layout.placement.loads == Map.of_pairs([(Trio(3, 6, 9), 1000)])
+  expect layout.waiting.size == 2000
+
+  layout.apply(:join([10]))
+  expect layout.placement.homes.all(home => home.group is not none) and layout.waiting.is_empty()
+}

@@ -29,6 +29,13 @@ pub spec fn Placement.follows(self, earlier: Placement) -> Bool {
   every block: Block { @home(block).follows(earlier.home(block)) }
 }
 
+// The same blocks have a group in both, though it may not be the same group.
+pub spec fn Placement.places_same_blocks(self, other: Placement) -> Bool {
+  @homes.size == other.homes.size and every block: Block {
+    (@home(block).group is none) == (other.home(block).group is none)
+  }
+}
+
 pub fn Placement.new(room: Room) -> Placement { Placement { room } }
 
 // A block that hasn't been added has no group yet.
@@ -118,6 +125,13 @@ pub fn Placement.dissolve(edit self, group: Trio) -> List<Block> {
     @loads.has(other) == (other != group and (old @loads).has(other))
   }
 
+  claim @homes.size == old @homes.size
+  claim every block: Block {
+    result.count_of(block) == Int((old self).home(block).group == group)
+      and @home(block).group
+        == if (old self).home(block).group == group { none } else { (old self).home(block).group }
+  }
+
   var blocks = List<Block>()
   for block in 0..@homes.size {
     if @homes[block].group == group {
@@ -130,13 +144,35 @@ pub fn Placement.dissolve(edit self, group: Trio) -> List<Block> {
   blocks
 }
 
+// Replaces a group with a new one, which takes all of its blocks.
+pub fn Placement.transfer(edit self, before: Trio, after: Trio) {
+  claim @places_same_blocks(old self)
+
+  @add_group(after)
+  blocks = @dissolve(before)
+  for at, block in blocks {
+    invariant @homes.size == old @homes.size
+    invariant every each: Block {
+      (@home(each).group is none) == ((old self).home(each).group is none or blocks[at..].has(each))
+    }
+
+    @assign(block, after)
+  }
+}
+
 // Moves as few blocks as it can to bring every group's load within one of the others'.
 pub fn Placement.level(edit self) {
+  claim @places_same_blocks(old self)
+
   if @loads.is_empty() { return }
   total = @loads.values().sum()
 
   for share in [total.ceil_div(@loads.size), total / @loads.size] {
+    invariant @places_same_blocks(old self)
+
     for block in 0..@homes.size {
+      invariant @places_same_blocks(old self)
+
       group = @homes[block].group else continue
       if @loads[group] > share and @emptiest() is some(target) and @loads[target] < share {
         @unassign(block)
