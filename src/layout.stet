@@ -18,7 +18,7 @@ pub type Change =
   | write_off(Set<Block>)  // These are lost for good, and need no room.
 
 pub type Layout {
-  seats: Seats,
+  pub readonly seats: Seats,
   // The machines that may sit in groups.
   pub readonly members: List<Machine> = [],
   pub readonly placement: Placement,
@@ -27,6 +27,8 @@ pub type Layout {
   pub readonly written_off: ProofOnly<SpecSet<Block>> = proof_only(SpecSet<Block>()),
 }
   claim accounts_for_all(@placement, @waiting, @written_off)
+  // No group has a machine that has left.
+  claim every group, _ in @placement.loads { group.is_among(@members) }
   // Only the operator can give up on a block.
   claim every method except [apply, write_off] { identical(@written_off, old @written_off) }
   claim every method { @placement.follows(old @placement) }
@@ -53,6 +55,16 @@ pub fn Layout.new(policy: Policy) -> Layout {
 }
 
 pub fn Layout.apply(edit self, change: Change) {
+  claim every machine: Machine {
+    @members.has(machine) == match change {
+      :join(newcomers) => (old @members).has(machine) or newcomers.has(machine)
+      :depart(leavers) => (old @members).has(machine) and not leavers.has(machine)
+      :write(_) | :write_off(_) => (old @members).has(machine)
+    }
+  }
+
+  claim @placement.homes.size
+    == old @placement.homes.size + if change is :write(count) { Int(count) } else { 0 }
   claim every block: Block {
     @written_off.has(block)
       == ((old @written_off).has(block) or (change is :write_off(lost) and lost.has(block)))
@@ -74,6 +86,11 @@ pub fn Layout.spare_room(self) -> i128 {
 // Forms only the groups that the larger cluster calls for. Beyond that, newcomers take seats from
 // busier machines, which gives them partners at no cost in fatal trios.
 fn Layout.join(edit self, newcomers: [Machine]) {
+  // Unless blocks were waiting, it forms no more groups than it takes to fill every seat.
+  claim if (old @waiting).is_empty() {
+    @placement.loads.size <= max(old @placement.loads.size, (@members.size * @seats).ceil_div(3))
+  }
+
   @members.extend(newcomers)
 
   while @placement.loads.size * 3 < @members.size * @seats {
@@ -111,18 +128,27 @@ fn Layout.depart(edit self, machines: [Machine]) {
   // No block is left waiting while a group has room.
   claim @waiting.is_empty() or @placement.is_full()
 
-  @members.retain(member => not machines.has(member))
   @dissolve_groups_with(machines)
+  @members.retain(member => not machines.has(member))
   @repair_waiting()
 }
 
 fn Layout.dissolve_groups_with(edit self, machines: [Machine]) {
-  claim every group, _ in @placement.loads { (old @placement).loads.has(group) }
+  claim every group, _ in @placement.loads {
+    (old @placement).loads.has(group) and not machines.any(machine => group.has(machine))
+  }
+
   claim every group, _ in (old @placement).loads {
     machines.any(machine => group.has(machine)) or @placement.loads.has(group)
   }
 
-  for former in @placement.loads.keys() {
+  groups = @placement.loads.keys()
+  for done, former in groups {
+    invariant every group, _ in @placement.loads {
+      (old @placement).loads.has(group)
+        and (groups[done..].has(group) or not machines.any(machine => group.has(machine)))
+    }
+
     invariant accounts_for_all(@placement, @waiting, @written_off)
 
     if machines.any(machine => former.has(machine)) {
@@ -179,6 +205,7 @@ spec fn fills_before_growing(before: Placement, after: Placement) -> Bool {
 fn Layout.repair_waiting(edit self) {
   claim fills_before_growing(old @placement, @placement)
   claim @waiting.is_empty() or @placement.is_full()
+  claim if (old @waiting).is_empty() { identical(@placement, old @placement) }
 
   orphans = replace(edit @waiting, [])
   for at, orphan in orphans {
@@ -216,6 +243,17 @@ fn repair(edit placement: Placement, members: [Machine], orphan: Orphan) -> Bool
 
 // Returns none if every trio is a group already.
 fn form_group(edit placement: Placement, members: [Machine], survivors: [Machine]) -> Trio? {
+  claim if result is some(group) {
+    group.is_among(members)
+      and not (old placement).loads.has(group)
+      and placement.loads.size == (old placement).loads.size + 1
+      and every each: Trio {
+        placement.loads.get(each) == if each == group { 0 } else { (old placement).loads.get(each) }
+      }
+  } else {
+    identical(placement, old placement)
+  }
+
   if placement.loads.size == possible_trios(u32(members.size)) { return none }
 
   group = try Seating(members, placement.loads.keys()).new_group(survivors)

@@ -125,6 +125,7 @@ pub fn Placement.dissolve(edit self, group: Trio) -> List<Block> {
     @loads.has(other) == (other != group and (old @loads).has(other))
   }
 
+  claim @loads.size == old @loads.size - Int((old @loads).has(group))
   claim @homes.size == old @homes.size
   claim every block: Block {
     result.count_of(block) == Int((old self).home(block).group == group)
@@ -147,6 +148,11 @@ pub fn Placement.dissolve(edit self, group: Trio) -> List<Block> {
 // Replaces a group with a new one, which takes all of its blocks.
 pub fn Placement.transfer(edit self, before: Trio, after: Trio) {
   claim @places_same_blocks(old self)
+  claim every group: Trio {
+    @loads.has(group) == (group != before and (group == after or (old @loads).has(group)))
+  }
+
+  claim if (old @loads).has(before) { @loads.size == old @loads.size }
 
   @add_group(after)
   blocks = @dissolve(before)

@@ -6,10 +6,25 @@
 import ./trio { Machine, Trio }
 
 pub type Seating {
-  machines: List<Machine>,
-  groups: Set<Trio>,
+  pub readonly machines: List<Machine>,
+  pub readonly groups: Set<Trio>,
   // The groups that each machine sits in.
   seats: Map<Machine, List<Trio>>,
+}
+  claim every _, held in @seats {
+    every group in held { @groups.has(group) }
+  }
+
+spec fn are_from(seats: Map<Machine, List<Trio>>, groups: [Trio]) -> Bool {
+  every _, held in seats {
+    every group in held { groups.has(group) }
+  }
+}
+
+spec fn Seating.allows(self, handover: Handover) -> Bool {
+  @groups.has(handover.before)
+    and not @groups.has(handover.after)
+    and if handover.before.is_among(@machines) { handover.after.is_among(@machines) }
 }
 
 // A group before and after one of its members gives its seat to another machine.
@@ -17,9 +32,18 @@ pub data Handover { before: Trio, after: Trio }
 
 // Every member of `groups` has to be in `machines`.
 pub fn Seating.new(machines: [Machine], groups: [Trio]) -> Seating {
+  claim result.machines == machines
+  claim every group: Trio { result.groups.has(group) == groups.has(group) }
+
   var seats = Map.of(machines, machine => (machine, List<Trio>()))
   for group in groups {
-    for member in group.members() { seats[member].push(group) }
+    invariant are_from(seats, groups)
+
+    for member in group.members() {
+      invariant are_from(seats, groups)
+
+      seats[member].push(group)
+    }
   }
 
   Seating { machines, groups: Set.of(groups), seats }
@@ -28,6 +52,8 @@ pub fn Seating.new(machines: [Machine], groups: [Trio]) -> Seating {
 // Returns a trio that isn't a group yet, or none if they all are. It includes as many of
 // `survivors` as it can, since they have the data already, and then the machines with fewest seats.
 pub fn Seating.new_group(self, survivors: [Machine]) -> Trio? {
+  claim if result is some(group) { group.is_among(@machines) and not @groups.has(group) }
+
   ranked = @candidates(survivors, [])
   for first in ranked {
     for second in @candidates(survivors, [first]) {
@@ -44,14 +70,19 @@ pub fn Seating.new_group(self, survivors: [Machine]) -> Trio? {
 // Returns a seat for the machine with the fewest to take from the machine with the most, or none
 // if they're within one of each other.
 pub fn Seating.next_handover(self) -> Handover? {
+  claim if result is some(handover) { @allows(handover) }
+
   taker = try @machines.min_by(machine => @seats[machine].size)
   giver = try @machines.max_by(machine => @seats[machine].size)
   if @seats[giver].size - @seats[taker].size <= 1 { return none }
 
   var choices = List<(Int, Handover)>()
   for before in @seats[giver] {
+    invariant every choice in choices { @allows(choice.1) }
+
     if before.has(taker) { continue }
     staying = before.members().filter(member => member != giver)
+    prove every member in staying { before.has(member) }
     after = Trio(staying[0], staying[1], taker)
     if not @groups.has(after) {
       choices.push((@times_met(taker, staying), Handover { before, after }))

@@ -38,6 +38,10 @@ pub fn Trio.members(self) -> [Machine; 3] {
   [@low, @middle, @high]
 }
 
+pub spec fn Trio.is_among(self, machines: [Machine]) -> Bool {
+  machines.has(@low) and machines.has(@middle) and machines.has(@high)
+}
+
 // How many machines the two trios have in common.
 pub fn Trio.overlap(self, other: Trio) -> Int { @members().count(machine => other.has(machine)) }
 
