@@ -36,6 +36,7 @@ pub type Cluster {
     @census.holds(machine, block) == (@nodes.get(machine) is some(node) and node.disk.has(block))
   }
   claim every machine, _ in @nodes { machine <= @joined }
+  claim @layout.waits_only_for_room()
   claim @peak >= @census.at_stake.size
 
 pub fn Cluster.new(settings: Settings) -> Cluster {

@@ -29,6 +29,9 @@ pub type Layout {
   claim accounts_for_all(@placement, @waiting, @written_off)
   // No group has a machine that has left.
   claim every group, _ in @placement.loads { group.is_among(@members) }
+  claim every pub method {
+    if (old self).waits_only_for_room() { @waits_only_for_room() }
+  }
   // Only the operator can give up on a block.
   claim every method except [apply, write_off] { identical(@written_off, old @written_off) }
   claim every method { @placement.follows(old @placement) }
@@ -86,6 +89,9 @@ pub fn Layout.spare_room(self) -> i128 {
 // Forms only the groups that the larger cluster calls for. Beyond that, newcomers take seats from
 // busier machines, which gives them partners at no cost in fatal trios.
 fn Layout.join(edit self, newcomers: [Machine]) {
+  claim @waits_only_for_room()
+  claim @placement.homes.size == old @placement.homes.size
+
   // Unless blocks were waiting, it forms no more groups than it takes to fill every seat.
   claim if (old @waiting).is_empty() {
     @placement.loads.size <= max(old @placement.loads.size, (@members.size * @seats).ceil_div(3))
@@ -107,8 +113,13 @@ fn Layout.join(edit self, newcomers: [Machine]) {
 
 fn Layout.write(edit self, count: u32) {
   require count <= @spare_room()
+  claim @placement.homes.size == old @placement.homes.size + count
+  claim if (old self).waits_only_for_room() { @waits_only_for_room() }
 
-  for _ in 0..count {
+  for done in 0..count {
+    invariant @placement.homes.size == old @placement.homes.size + done
+    invariant if (old self).waits_only_for_room() { @waits_only_for_room() }
+
     group = @placement.emptiest()
       else form_group(edit @placement, @members, [])
       else panic("there's spare room")
@@ -118,15 +129,16 @@ fn Layout.write(edit self, count: u32) {
 }
 
 fn Layout.depart(edit self, machines: [Machine]) {
+  claim every machine: Machine {
+    @members.has(machine) == ((old @members).has(machine) and not machines.has(machine))
+  }
+
   // If the repair made any group, then it filled every group that lost no member.
   claim if any group, _ in @placement.loads { not (old @placement).loads.has(group) } {
     every group, _ in (old @placement).loads {
       machines.any(machine => group.has(machine)) or @placement.loads.get(group) == @placement.room
     }
   }
-
-  // No block is left waiting while a group has room.
-  claim @waiting.is_empty() or @placement.is_full()
 
   @dissolve_groups_with(machines)
   @members.retain(member => not machines.has(member))
@@ -194,6 +206,17 @@ fn Layout.write_off(edit self, blocks: Set<Block>) {
   @repair_waiting()
 }
 
+// Every trio of these machines is a group, or else there are as many groups as there are trios.
+spec fn has_every_trio(placement: Placement, members: [Machine]) -> Bool {
+  placement.loads.size == members.size * (members.size - 1) * (members.size - 2) / 6
+    or every trio: Trio { not trio.is_among(members) or placement.loads.has(trio) }
+}
+
+// No block waits while a group has room, or another group could be formed.
+pub spec fn Layout.waits_only_for_room(self) -> Bool {
+  @waiting.is_empty() or (@placement.is_full() and has_every_trio(@placement, @members))
+}
+
 // `after` has all of `before`'s groups, and has others only if those are full.
 spec fn fills_before_growing(before: Placement, after: Placement) -> Bool {
   (every group, _ in before.loads { after.loads.has(group) })
@@ -204,7 +227,8 @@ spec fn fills_before_growing(before: Placement, after: Placement) -> Bool {
 
 fn Layout.repair_waiting(edit self) {
   claim fills_before_growing(old @placement, @placement)
-  claim @waiting.is_empty() or @placement.is_full()
+  claim @waits_only_for_room()
+  claim @placement.homes.size == old @placement.homes.size
   claim if (old @waiting).is_empty() { identical(@placement, old @placement) }
 
   orphans = replace(edit @waiting, [])
@@ -212,7 +236,7 @@ fn Layout.repair_waiting(edit self) {
     invariant accounts_for_all(@placement, @waiting + orphans[at..], @written_off)
     invariant @placement.follows(old @placement)
     invariant fills_before_growing(old @placement, @placement)
-    invariant @waiting.is_empty() or @placement.is_full()
+    invariant @waits_only_for_room()
 
     // Once one block finds no room, neither will the rest.
     if not @waiting.is_empty() or not repair(edit @placement, @members, orphan) {
@@ -232,7 +256,10 @@ fn repair(edit placement: Placement, members: [Machine], orphan: Orphan) -> Bool
       and every each: Trio { placement.loads.has(each) == (old placement).loads.has(each) }
   }
 
-  claim result or (placement.is_full() and identical(placement, old placement))
+  claim result
+    or (placement.is_full()
+      and has_every_trio(placement, members)
+      and identical(placement, old placement))
 
   group = placement.nearest(orphan.former)
     else form_group(edit placement, members, orphan.former.members())
@@ -251,7 +278,7 @@ fn form_group(edit placement: Placement, members: [Machine], survivors: [Machine
         placement.loads.get(each) == if each == group { 0 } else { (old placement).loads.get(each) }
       }
   } else {
-    identical(placement, old placement)
+    identical(placement, old placement) and has_every_trio(placement, members)
   }
 
   if placement.loads.size == possible_trios(u32(members.size)) { return none }

@@ -169,6 +169,7 @@ pub fn Placement.transfer(edit self, before: Trio, after: Trio) {
 // Moves as few blocks as it can to bring every group's load within one of the others'.
 pub fn Placement.level(edit self) {
   claim @places_same_blocks(old self)
+  claim if (old self).is_full() { identical(self, old self) }
 
   if @loads.is_empty() { return }
   total = @loads.values().sum()

@@ -53,11 +53,32 @@ pub fn Seating.new(machines: [Machine], groups: [Trio]) -> Seating {
 // `survivors` as it can, since they have the data already, and then the machines with fewest seats.
 pub fn Seating.new_group(self, survivors: [Machine]) -> Trio? {
   claim if result is some(group) { group.is_among(@machines) and not @groups.has(group) }
+  claim if result is none {
+    every trio: Trio { not trio.is_among(@machines) or @groups.has(trio) }
+  }
 
-  ranked = @candidates(survivors, [])
-  for first in ranked {
-    for second in @candidates(survivors, [first]) {
-      for third in @candidates(survivors, [first, second]) {
+  firsts = @candidates(survivors, [])
+  for i, first in firsts {
+    invariant every trio: Trio {
+      if trio.is_among(@machines) and firsts[..i].has(trio.low) { @groups.has(trio) }
+    }
+
+    seconds = @candidates(survivors, [first])
+    for j, second in seconds {
+      invariant every trio: Trio {
+        if trio.is_among(@machines) and trio.low == first and seconds[..j].has(trio.middle) {
+          @groups.has(trio)
+        }
+      }
+
+      thirds = @candidates(survivors, [first, second])
+      for k, third in thirds {
+        invariant every trio: Trio {
+          if trio.low == first and trio.middle == second and thirds[..k].has(trio.high) {
+            @groups.has(trio)
+          }
+        }
+
         group = Trio(first, second, third)
         if not @groups.has(group) { return group }
       }
@@ -97,6 +118,10 @@ pub fn Seating.next_handover(self) -> Handover? {
 
 // The machines that could sit beside those already chosen, best first.
 fn Seating.candidates(self, survivors: [Machine], chosen: [Machine]) -> List<Machine> {
+  claim every machine: Machine {
+    result.has(machine) == (@machines.has(machine) and not chosen.has(machine))
+  }
+
   @machines
     .filter(machine => not chosen.has(machine))
     .sorted_by(
