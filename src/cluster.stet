@@ -37,7 +37,11 @@ pub type Cluster {
   }
   claim every machine, _ in @nodes { machine <= @joined }
   claim @layout.waits_only_for_room()
+  // The peak is never too low, and falls only when it's reset. It rises only to the count after one
+  // command or one packet. A tick is many packets.
   claim @peak >= @census.at_stake.size
+  claim every method except [reset_peak] { @peak >= old @peak }
+  claim every method except [reset_peak, tick] { @peak == max(old @peak, @census.at_stake.size) }
 
 pub fn Cluster.new(settings: Settings) -> Cluster {
   Cluster {
@@ -101,7 +105,11 @@ pub fn Cluster.cut(edit self, machines: [Machine]) {
 
 pub fn Cluster.heal(edit self) { @network.heal() }
 
-pub fn Cluster.reset_peak(edit self) { @peak = @census.fatal_count() }
+pub fn Cluster.reset_peak(edit self) {
+  claim @peak == @census.at_stake.size
+
+  @peak = @census.fatal_count()
+}
 
 // Whether no disk will change again until the operator does something.
 pub fn Cluster.is_settled(self) -> Bool {
