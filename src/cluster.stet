@@ -37,11 +37,23 @@ pub type Cluster {
   }
   claim every machine, _ in @nodes { machine <= @joined }
   claim @layout.waits_only_for_room()
+  // A block is written off only when it's lost for good, and its layout agrees.
+  claim every block in @written_off { @is_lost(block) }
+  claim every block: Block { @layout.written_off.has(block) == @written_off.has(block) }
   // The peak is never too low, and falls only when it's reset. It rises only to the count after one
   // command or one packet. A tick is many packets.
   claim @peak >= @census.at_stake.size
   claim every method except [reset_peak] { @peak >= old @peak }
   claim every method except [reset_peak, tick] { @peak == max(old @peak, @census.at_stake.size) }
+
+// The block was written, and has no copy on any disk or in the mail.
+spec fn Cluster.is_lost(self, block: Block) -> Bool {
+  0 <= block < @census.holders.size
+    and (every machine: Machine { not @census.holds(machine, block) })
+    and every letter: Letter {
+      not (@network.carries(letter) and letter.block == block and letter.message is :contents(_))
+    }
+}
 
 pub fn Cluster.new(settings: Settings) -> Cluster {
   Cluster {
@@ -146,6 +158,8 @@ fn Cluster.deliver_next(edit self) -> Bool {
 }
 
 fn Cluster.deliver_letter(edit self, letter: Letter) {
+  proved require not (letter.message is :contents(_) and @written_off.has(letter.block))
+
   edit node = @nodes.get(letter.to) else return
   answer = node.receive(letter, @now)
   is_held = node.disk.has(letter.block)
@@ -170,6 +184,9 @@ fn Cluster.stop_retired(edit self) {
 
 // Lost blocks are written off first, so that no repair makes a group for want of their room.
 fn Cluster.announce(edit self, change: Change) {
+  proved require change is not :write_off(_)
+  claim every block: Block { @written_off.has(block) == @is_lost(block) }
+
   lost = @newly_lost()
   @written_off.add_all(lost)
   changes: List<Change> = if lost.is_empty() { [change] } else { [:write_off(lost), change] }
@@ -179,12 +196,34 @@ fn Cluster.announce(edit self, change: Change) {
 
 // A block with no holder can still be saved by a copy that's on its way.
 fn Cluster.newly_lost(self) -> Set<Block> {
+  claim every block: Block {
+    result.has(block) == (@is_lost(block) and not @written_off.has(block))
+  }
+
   var lost = Set<Block>()
   for block, machines in @census.holders {
+    invariant every each: Block {
+      lost.has(each)
+        == (0 <= each < block and @census.holders[each].is_empty() and not @written_off.has(each))
+    }
+
     if machines.is_empty() and not @written_off.has(block) { lost.add(block) }
   }
 
-  for letter in @network.copies_in_flight() { lost.swap_remove(letter.block) }
+  spec unheld = lost
+  copies = @network.copies_in_flight()
+  for at, letter in copies {
+    invariant every block: Block {
+      lost.has(block) == (unheld.has(block) and every seen in copies[..at] { seen.block != block })
+    }
+
+    lost.swap_remove(letter.block)
+  }
+
+  prove every block, machines in @census.holders {
+    machines.is_empty() or @census.holds(machines[0], block)
+  }
+
   lost
 }
 

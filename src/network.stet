@@ -26,8 +26,18 @@ pub type Network {
   // These machines can reach each other, but not the rest or the operator.
   cut_off: Set<Machine> = Set(),
 }
+  // It never makes up a letter, or alters one.
+  claim every method except [send] {
+    every letter: Letter { not @carries(letter) or (old self).carries(letter) }
+  }
+
+pub spec fn Network.carries(self, letter: Letter) -> Bool {
+  any flight in @flights.items() { flight.packet is :letter(sent) and sent == letter }
+}
 
 pub fn Network.new(faults: Faults, seed: u64) -> Network {
+  claim every letter: Letter { not result.carries(letter) }
+
   Network { faults, rng: random.new(seed) }
 }
 
@@ -36,6 +46,12 @@ pub fn Network.cut(edit self, machines: [Machine]) { @cut_off.extend(machines) }
 pub fn Network.heal(edit self) { @cut_off.clear() }
 
 pub fn Network.send(edit self, packet: Packet, now: Int) {
+  claim every letter: Letter {
+    if @carries(letter) {
+      (old self).carries(letter) or (packet is :letter(sent) and sent == letter)
+    }
+  }
+
   copies = if @rng.below(100) < @faults.repeats { 2 } else { 1 }
   for _ in 0..copies {
     if @rng.below(100) < @faults.loss { continue }
@@ -47,6 +63,8 @@ pub fn Network.send(edit self, packet: Packet, now: Int) {
 
 // Returns the next packet that has arrived by now. One that arrives at a cut is lost.
 pub fn Network.next_arrival(edit self, now: Int) -> Packet? {
+  claim if result is some(:letter(letter)) { (old self).carries(letter) }
+
   while @flights.peek() is some(first) and first.arrival <= now {
     flight = try @flights.pop(arrives_before)
     if not @crosses_cut(flight.packet) { return flight.packet }
@@ -57,6 +75,10 @@ pub fn Network.next_arrival(edit self, now: Int) -> Packet? {
 
 // The letters that are on their way with a block's contents.
 pub fn Network.copies_in_flight(self) -> List<Letter> {
+  claim every letter: Letter {
+    result.has(letter) == (@carries(letter) and letter.message is :contents(_))
+  }
+
   @flights.unordered().filter_map(flight => {
     if flight.packet is :letter(letter) and letter.message is :contents(_) { letter } else { none }
   })

@@ -124,6 +124,10 @@ pub fn Node.receive(edit self, letter: Letter, now: Int) -> Message? {
     }
   }
 
+  // Copies come only from copies.
+  claim if result is some(:contents(_)) { (old @disk).has(block) }
+  claim if @disk.has(block) { (old @disk).has(block) or letter.message is :contents(_) }
+
   claim every other: Block { other == block or @disk.get(other) == (old @disk).get(other) }
 
   match letter.message {
