@@ -1,11 +1,14 @@
 // The simulation: the nodes, the network between them, the operator who announces changes, and a
 // census of what's on their disks.
+part safety
+
 import random
 import ./census { Census }
 import ./layout { Change, Layout, Policy }
 import ./network { Faults, Network, Packet }
-import ./node { Letter, Node, Pace, Positive }
-import ./trio { Block, Machine }
+import ./node { Letter, Node, Pace, Positive, Receipt, Replica }
+import ./placement { Home }
+import ./trio { Block, Machine, Trio }
 
 pub data Settings { policy: Policy, faults: Faults, rate: Positive, seed: u64 }
 
@@ -30,12 +33,31 @@ pub type Cluster {
   pub readonly peak: Size = 0,
   // How many copies nodes have saved from each other.
   pub readonly copied: Int = 0,
+  // What each failed machine held when it failed.
+  last_disks: ProofOnly<SpecMap<Machine, Map<Block, Replica>>> =
+    proof_only(SpecMap<Machine, Map<Block, Replica>>()),
+  // For each block that has been dropped, the home with the highest version that allowed a drop.
+  highest_drop: ProofOnly<SpecMap<Block, Home>> = proof_only(SpecMap<Block, Home>()),
 }
   // The census is exactly what's on the disks of the machines that are running.
   claim every machine: Machine, block: Block {
     @census.holds(machine, block) == (@nodes.get(machine) is some(node) and node.disk.has(block))
   }
-  claim every machine, _ in @nodes { machine <= @joined }
+  claim every machine, node in @nodes { machine <= @joined and node.id == machine }
+  // No drop takes a block below three copies. safety.stet says why.
+  claim every method { @records_drops_since(old self) }
+  claim every pub method { @is_safe_since(old self) }
+  claim every method except [destroy] {
+    identical(@failed, old @failed) and identical(@last_disks, old @last_disks)
+  }
+  claim @can_trust_mail()
+  claim @can_trust_receipts()
+  claim @backs_every_drop()
+  claim every machine: Machine {
+    if @last_disks.has(machine) {
+      @failed.has(machine) and machine <= @joined and not @nodes.has(machine)
+    }
+  }
   claim @layout.waits_only_for_room()
   // A block is written off only when it's lost for good, and its layout agrees.
   claim every block in @written_off { @is_lost(block) }
@@ -88,9 +110,41 @@ pub fn Cluster.write(edit self, count: u32) {
 
 // Destroys the machines and their disks at the same moment. What they have sent may still arrive.
 pub fn Cluster.destroy(edit self, machines: [Machine]) {
+  // A failure destroys the copies on these machines, and no others.
+  claim every machine: Machine, block: Block {
+    @has_kept(machine, block) == (old self).has_kept(machine, block)
+  }
+
+  claim if succeeds {
+    every machine: Machine {
+      @failed.has(machine) == ((old @failed).has(machine) or machines.has(machine))
+        and @nodes.has(machine) == ((old @nodes).has(machine) and not machines.has(machine))
+    }
+  }
+
   @check_not_failed(machines)
 
-  for machine in machines {
+  for done, machine in machines {
+    invariant every each: Machine {
+      @failed.has(each) == ((old @failed).has(each) or machines[..done].has(each))
+    }
+
+    invariant every each: Machine {
+      if machines[..done].has(each) and (old @nodes).get(each) is some(node) {
+        not @nodes.has(each) and @last_disks.get(each) is some(disk) and identical(disk, node.disk)
+      } else {
+        identical(@nodes.get(each), (old @nodes).get(each))
+          and identical(@last_disks.get(each), (old @last_disks).get(each))
+      }
+    }
+
+    @last_disks = proof_only(
+      if @nodes.get(machine) is some(node) {
+        @last_disks.with_entry(machine, node.disk)
+      } else {
+        @last_disks
+      }
+    )
     @failed.add(machine)
     @nodes.swap_remove(machine)
     @census.erase(machine)
@@ -159,10 +213,18 @@ fn Cluster.deliver_next(edit self) -> Bool {
 
 fn Cluster.deliver_letter(edit self, letter: Letter) {
   proved require not (letter.message is :contents(_) and @written_off.has(letter.block))
+  proved require @can_trust_letter(letter)
 
   edit node = @nodes.get(letter.to) else return
   answer = node.receive(letter, @now)
   is_held = node.disk.has(letter.block)
+  @highest_drop = proof_only(
+    if @census.holds(letter.to, letter.block) and not is_held {
+      after_drop(@highest_drop, letter.block, node.home(letter.block))
+    } else {
+      @highest_drop
+    }
+  )
 
   if is_held and not @census.holds(letter.to, letter.block) { @copied += 1 }
   @census.record(letter.to, letter.block, is_held)

@@ -40,6 +40,26 @@ pub type Node {
   requested: Map<Block, Int> = Map(),
 }
   claim every method { @layout.placement.follows(old @layout.placement) }
+  // Only a letter can add a receipt, or release a node from its promise to keep a copy.
+  claim every method except [receive, accept_receipt] {
+    (every block: Block, version: Int {
+      @keeps(block, version) or not (old self).keeps(block, version)
+    })
+      and every block: Block, receipt: Receipt {
+        not @has_receipt(block, receipt) or (old self).has_receipt(block, receipt)
+      }
+  }
+
+// What a confirmation promises: the node has a copy, and only a higher version could let it go.
+pub spec fn Node.keeps(self, block: Block, version: Int) -> Bool {
+  @disk.has(block)
+    and (@home(block).version > version
+      or (@home(block).version == version and @belongs_here(block)))
+}
+
+pub spec fn Node.has_receipt(self, block: Block, receipt: Receipt) -> Bool {
+  @disk.get(block) is some(replica) and replica.receipts.has(receipt)
+}
 
 pub fn Node.new(id: Machine, policy: Policy, pace: Pace) -> Node {
   Node { id, pace, layout: Layout(policy) }
@@ -124,6 +144,8 @@ pub fn Node.receive(edit self, letter: Letter, now: Int) -> Message? {
     }
   }
 
+  claim @id == old @id and identical(@layout, old @layout)
+
   // Copies come only from copies.
   claim if result is some(:contents(_)) { (old @disk).has(block) }
   claim if @disk.has(block) { (old @disk).has(block) or letter.message is :contents(_) }
@@ -186,4 +208,4 @@ fn Node.belongs_here(self, block: Block) -> Bool {
 }
 
 // A block that the node hasn't heard of has no group yet, so it's neither offered nor dropped.
-fn Node.home(self, block: Block) -> Home { @layout.placement.home(block) }
+pub fn Node.home(self, block: Block) -> Home { @layout.placement.home(block) }

@@ -1,0 +1,115 @@
+part of cluster
+
+// The terms for the claim that the cluster never drops a block below three copies. None of this is
+// built.
+//
+// A confirmation is a promise: its sender has a copy, and won't drop it until it hears of a later
+// version. So take the highest version at which anyone has dropped a block. The three members at
+// that version all promised, and none has dropped its copy since, as that would have taken a higher
+// version still. This needs no agreement between nodes, and no limit on how late a letter may be.
+
+spec fn Cluster.died_with(self, machine: Machine, block: Block) -> Bool {
+  @last_disks.get(machine) is some(disk) and disk.has(block)
+}
+
+// The machine has a copy, or had one at the moment when it failed.
+spec fn Cluster.has_kept(self, machine: Machine, block: Block) -> Bool {
+  (@nodes.get(machine) is some(node) and node.disk.has(block)) or @died_with(machine, block)
+}
+
+spec fn Cluster.has_three(self, block: Block) -> Bool {
+  any trio: Trio {
+    @has_kept(trio.low, block) and @has_kept(trio.middle, block) and @has_kept(trio.high, block)
+  }
+}
+
+// Counting the copies that failures destroyed, any block that has lost a copy still has three, and
+// so does any block that had three.
+spec fn Cluster.is_safe_since(self, earlier: Cluster) -> Bool {
+  every block: Block {
+    @has_three(block)
+      or (not earlier.has_three(block) and every machine: Machine {
+        @has_kept(machine, block) or not earlier.has_kept(machine, block)
+      })
+  }
+}
+
+// Every drop since `earlier` is on record.
+spec fn Cluster.records_drops_since(self, earlier: Cluster) -> Bool {
+  every block: Block {
+    @highest_drop.has(block)
+      or (not earlier.highest_drop.has(block) and every machine: Machine {
+        @has_kept(machine, block) or not earlier.has_kept(machine, block)
+      })
+  }
+}
+
+spec fn Cluster.keeps_promise(self, machine: Machine, block: Block, version: Int) -> Bool {
+  (@nodes.get(machine) is some(node) and node.keeps(block, version)) or @died_with(machine, block)
+}
+
+// A confirmation is still true, unless the block has been dropped at a higher version.
+spec fn Cluster.can_trust(self, machine: Machine, block: Block, version: Int) -> Bool {
+  @keeps_promise(machine, block, version)
+    or (@highest_drop.get(block) is some(home) and home.version > version)
+}
+
+spec fn Cluster.can_trust_letter(self, letter: Letter) -> Bool {
+  if letter.message is :confirm(version) { @can_trust(letter.from, letter.block, version) }
+}
+
+spec fn Cluster.can_trust_mail(self) -> Bool {
+  every letter: Letter { not @network.carries(letter) or @can_trust_letter(letter) }
+}
+
+spec fn Cluster.can_trust_receipts(self) -> Bool {
+  every holder: Machine, block: Block, receipt: Receipt {
+    if @nodes.get(holder) is some(node) and node.has_receipt(block, receipt) {
+      @can_trust(receipt.from, block, receipt.version)
+    }
+  }
+}
+
+spec fn Cluster.backs_every_drop(self) -> Bool {
+  every block: Block {
+    if @highest_drop.get(block) is some(home) {
+      home.group is some(group)
+        and @keeps_promise(group.low, block, home.version)
+        and @keeps_promise(group.middle, block, home.version)
+        and @keeps_promise(group.high, block, home.version)
+    }
+  }
+}
+
+spec fn after_drop(
+  highest: SpecMap<Block, Home>,
+  block: Block,
+  home: Home,
+) -> SpecMap<Block, Home> {
+  if highest.get(block) is some(earlier) and earlier.version >= home.version {
+    highest
+  } else {
+    highest.with_entry(block, home)
+  }
+}
+
+// The harm, in the numbers that the operator sees: only failures take a block below three copies,
+// and each failure takes one at most.
+pub proof fn only_failures_cost_copies(cluster: Cluster, block: Block) {
+  claim if cluster.has_three(block) {
+    (cluster.census.holders.get(block)?.size else 0) + cluster.failed.size >= 3
+  }
+}
+
+pub proof fn three_holders_are_three_copies(cluster: Cluster, block: Block) {
+  claim if cluster.census.holders.get(block) is some(machines) and machines.size >= 3 {
+    cluster.has_three(block)
+  }
+
+  if cluster.census.holders.get(block) is some(machines) and machines.size >= 3 {
+    spec trio = Trio(machines[0], machines[1], machines[2])
+    prove cluster.census.holds(trio.low, block)
+      and cluster.census.holds(trio.middle, block)
+      and cluster.census.holds(trio.high, block)
+  }
+}
