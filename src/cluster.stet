@@ -4,9 +4,10 @@ part safety
 
 import random
 import ./census { Census }
-import ./layout { Change, Layout, Policy }
+import ./layout { Policy }
 import ./network { Faults, Network, Packet }
 import ./node { Letter, Node, Pace, Positive, Receipt, Replica }
+import ./operator { Operator, is_lost }
 import ./placement { Home }
 import ./trio { Block, Machine, Trio }
 
@@ -24,10 +25,7 @@ pub type Cluster {
   // How many machines have ever joined, which is also the last one's number.
   pub readonly joined: Int = 0,
   pub readonly failed: Set<Machine> = Set(),
-  // All that the operator has announced, and the layout that a node reaches when it has heard it.
-  changes: List<Change> = [],
-  pub readonly layout: Layout,
-  written_off: Set<Block> = Set(),
+  pub readonly operator: Operator,
   pub readonly census: Census = Census(),
   // The most fatal trios there have been at any moment since `reset_peak`.
   pub readonly peak: Size = 0,
@@ -58,30 +56,22 @@ pub type Cluster {
       @failed.has(machine) and machine <= @joined and not @nodes.has(machine)
     }
   }
-  claim @layout.waits_only_for_room()
-  // A block is written off only when it's lost for good, and its layout agrees.
-  claim every block in @written_off { @is_lost(block) }
-  claim every block: Block { @layout.written_off.has(block) == @written_off.has(block) }
+  // The layout has every block that was written, and seats only machines that are running.
+  claim @operator.layout.placement.homes.size == @census.holders.size
+  claim every machine in @operator.layout.members { @nodes.has(machine) }
+  // A block is written off only when it's lost for good.
+  claim every block in @operator.written_off { is_lost(block, @census, @network) }
   // The peak is never too low, and falls only when it's reset. It rises only to the count after one
   // command or one packet. A tick is many packets.
   claim @peak >= @census.at_stake.size
   claim every method except [reset_peak] { @peak >= old @peak }
   claim every method except [reset_peak, tick] { @peak == max(old @peak, @census.at_stake.size) }
 
-// The block was written, and has no copy on any disk or in the mail.
-spec fn Cluster.is_lost(self, block: Block) -> Bool {
-  0 <= block < @census.holders.size
-    and (every machine: Machine { not @census.holds(machine, block) })
-    and every letter: Letter {
-      not (@network.carries(letter) and letter.block == block and letter.message is :contents(_))
-    }
-}
-
 pub fn Cluster.new(settings: Settings) -> Cluster {
   Cluster {
     settings,
     network: Network(settings.faults, settings.seed),
-    layout: Layout(settings.policy),
+    operator: Operator(settings.policy),
   }
 }
 
@@ -90,17 +80,18 @@ pub fn Cluster.join(edit self, count: u32) {
   newcomers = List.filled_by(count, index => @joined + 1 + index)
   for id in newcomers { @nodes[id] = Node(id, @settings.policy, pace) }
   @joined += count
-  @announce(:join(newcomers))
+  @operator.announce(:join(newcomers), @census, @network)
 }
 
 // A client hands each new block to one member of its group, and the nodes make the other copies.
 pub fn Cluster.write(edit self, count: u32) {
-  if count > @layout.spare_room() { fail Refusal.no_room(@layout.spare_room()) }
+  if count > @operator.layout.spare_room() { fail Refusal.no_room(@operator.layout.spare_room()) }
 
-  @announce(:write(count))
+  @operator.announce(:write(count), @census, @network)
   for _ in 0..count {
     block = @census.add_block()
-    group = @layout.placement.homes[block].group else panic("a write is refused unless it fits")
+    group =
+      @operator.layout.placement.homes[block].group else panic("a write is refused unless it fits")
     contents = contents_of(block)
     first_holder = group.members()[Int(contents % 3)]
     @nodes[first_holder].store(block, contents, @now)
@@ -151,17 +142,17 @@ pub fn Cluster.destroy(edit self, machines: [Machine]) {
   }
 
   @peak = max(@peak, @census.fatal_count())
-  @announce(:depart(machines))
+  @operator.announce(:depart(machines), @census, @network)
 }
 
 // Takes the machines out of their groups. Each runs until it has handed over all of its copies.
 pub fn Cluster.retire(edit self, machines: [Machine]) {
   @check_not_failed(machines)
   for machine in machines {
-    if not @layout.members.has(machine) { fail Refusal.has_left(machine) }
+    if not @operator.layout.members.has(machine) { fail Refusal.has_left(machine) }
   }
 
-  @announce(:depart(machines))
+  @operator.announce(:depart(machines), @census, @network)
 }
 
 pub fn Cluster.cut(edit self, machines: [Machine]) {
@@ -179,7 +170,7 @@ pub fn Cluster.reset_peak(edit self) {
 
 // Whether no disk will change again until the operator does something.
 pub fn Cluster.is_settled(self) -> Bool {
-  @nodes.all((_, node) => node.heard == @changes.size and node.is_idle())
+  @nodes.all((_, node) => node.heard == @operator.changes.size and node.is_idle())
     and @network.copies_in_flight().is_empty()
 }
 
@@ -202,8 +193,8 @@ fn Cluster.begin_tick(edit self) {
 fn Cluster.deliver_next(edit self) -> Bool {
   match @network.next_arrival(@now) else return false {
     :letter(letter) => @deliver_letter(letter)
-    :poll(from, heard) => if heard < @changes.size {
-      @network.send(:news(from, heard, @changes[heard..]), @now)
+    :poll(from, heard) => if heard < @operator.changes.size {
+      @network.send(:news(from, heard, @operator.changes[heard..]), @now)
     }
     :news(to, first, changes) => if @nodes.has(to) { @nodes[to].hear(first, changes, @now) }
   }
@@ -212,7 +203,7 @@ fn Cluster.deliver_next(edit self) -> Bool {
 }
 
 fn Cluster.deliver_letter(edit self, letter: Letter) {
-  proved require not (letter.message is :contents(_) and @written_off.has(letter.block))
+  proved require not (letter.message is :contents(_) and @operator.written_off.has(letter.block))
   proved require @can_trust_letter(letter)
 
   edit node = @nodes.get(letter.to) else return
@@ -225,6 +216,29 @@ fn Cluster.deliver_letter(edit self, letter: Letter) {
       @highest_drop
     }
   )
+
+  proof {
+    // The only promises that a drop breaks are for lower versions of that block.
+    prove every machine: Machine, block: Block, version: Int {
+      if (old self).keeps_promise(machine, block, version)
+          and not @keeps_promise(machine, block, version) {
+        machine == letter.to
+          and block == letter.block
+          and not is_held
+          and @census.holds(machine, block)
+          and node.home(block).version > version
+      }
+    }
+
+    // A drop rests on three confirmations.
+    prove if @census.holds(letter.to, letter.block) and not is_held {
+      node.home(letter.block).group is some(group)
+        and not group.has(letter.to)
+        and (old self).can_trust(group.low, letter.block, node.home(letter.block).version)
+        and (old self).can_trust(group.middle, letter.block, node.home(letter.block).version)
+        and (old self).can_trust(group.high, letter.block, node.home(letter.block).version)
+    }
+  }
 
   if is_held and not @census.holds(letter.to, letter.block) { @copied += 1 }
   @census.record(letter.to, letter.block, is_held)
@@ -240,53 +254,10 @@ fn Cluster.deliver_letter(edit self, letter: Letter) {
 
 fn Cluster.stop_retired(edit self) {
   @nodes.retain((id, node) => {
-    not (node.disk.is_empty() and node.heard == @changes.size and not @layout.members.has(id))
+    not (node.disk.is_empty()
+      and node.heard == @operator.changes.size
+      and not @operator.layout.members.has(id))
   })
-}
-
-// Lost blocks are written off first, so that no repair makes a group for want of their room.
-fn Cluster.announce(edit self, change: Change) {
-  proved require change is not :write_off(_)
-  claim every block: Block { @written_off.has(block) == @is_lost(block) }
-
-  lost = @newly_lost()
-  @written_off.add_all(lost)
-  changes: List<Change> = if lost.is_empty() { [change] } else { [:write_off(lost), change] }
-  for each in changes { @layout.apply(each) }
-  @changes.append(changes)
-}
-
-// A block with no holder can still be saved by a copy that's on its way.
-fn Cluster.newly_lost(self) -> Set<Block> {
-  claim every block: Block {
-    result.has(block) == (@is_lost(block) and not @written_off.has(block))
-  }
-
-  var lost = Set<Block>()
-  for block, machines in @census.holders {
-    invariant every each: Block {
-      lost.has(each)
-        == (0 <= each < block and @census.holders[each].is_empty() and not @written_off.has(each))
-    }
-
-    if machines.is_empty() and not @written_off.has(block) { lost.add(block) }
-  }
-
-  spec unheld = lost
-  copies = @network.copies_in_flight()
-  for at, letter in copies {
-    invariant every block: Block {
-      lost.has(block) == (unheld.has(block) and every seen in copies[..at] { seen.block != block })
-    }
-
-    lost.swap_remove(letter.block)
-  }
-
-  prove every block, machines in @census.holders {
-    machines.is_empty() or @census.holds(machines[0], block)
-  }
-
-  lost
 }
 
 fn Cluster.check_not_failed(self, machines: [Machine]) {

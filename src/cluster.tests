@@ -75,7 +75,7 @@ test "lost blocks take up no room, and get no group" {
   cluster.destroy([7, 8, 9])
   cluster.settle()
   expect cluster.census.lost_count() == 10
-  expect cluster.layout.placement.loads.keys() == [Trio(1, 2, 3), Trio(4, 5, 6)]
+  expect cluster.operator.layout.placement.loads.keys() == [Trio(1, 2, 3), Trio(4, 5, 6)]
 }
 
 test "a block whose last copy is in the mail isn't written off" {
@@ -126,7 +126,7 @@ type Audit {
 }
 
 fn holders_on_disk(cluster: Cluster) -> List<List<Machine>> {
-  var holders = List.filled(cluster.layout.placement.homes.size, List<Machine>())
+  var holders = List.filled(cluster.operator.layout.placement.homes.size, List<Machine>())
   for id, node in cluster.nodes {
     for block, replica in node.disk {
       expect replica.contents == contents_of(block)
@@ -174,11 +174,11 @@ fn Audit.finish(edit self) {
   for _ in 0..50 { @tick() }
   expect holders_on_disk(@cluster) == settled
 
-  layout = @cluster.layout
+  layout = @cluster.operator.layout
   expect @cluster.nodes.all((_, node) => node.layout.placement.homes == layout.placement.homes)
   for block, machines in settled {
     if machines.is_empty() { continue }
-    expect not @cluster.written_off.has(block)
+    expect not @cluster.operator.written_off.has(block)
     if layout.placement.homes[block].group is some(group) {
       expect machines == group.members()[..]
     } else {
@@ -193,7 +193,7 @@ type Story = List<Step> where it.size <= 30
 
 fn Audit.act(edit self, step: Step) {
   running = @cluster.nodes.keys()
-  members = copy @cluster.layout.members
+  members = copy @cluster.operator.layout.members
   match step {
     :join(count) => @cluster.join(u32(count))
     :write(count) => @cluster.write(u32(count)) catch :no_room(_) {}

@@ -57,17 +57,20 @@ pub fn Layout.new(policy: Policy) -> Layout {
   Layout { seats: policy.seats, placement: Placement(policy.room) }
 }
 
-pub fn Layout.apply(edit self, change: Change) {
-  claim every machine: Machine {
+// Whether it has just the machines and the blocks that `earlier` should have after this change.
+pub spec fn Layout.reflects(self, change: Change, earlier: Layout) -> Bool {
+  written = if change is :write(count) { Int(count) } else { 0 }
+  @placement.homes.size == earlier.placement.homes.size + written and every machine: Machine {
     @members.has(machine) == match change {
-      :join(newcomers) => (old @members).has(machine) or newcomers.has(machine)
-      :depart(leavers) => (old @members).has(machine) and not leavers.has(machine)
-      :write(_) | :write_off(_) => (old @members).has(machine)
+      :join(newcomers) => earlier.members.has(machine) or newcomers.has(machine)
+      :depart(leavers) => earlier.members.has(machine) and not leavers.has(machine)
+      :write(_) | :write_off(_) => earlier.members.has(machine)
     }
   }
+}
 
-  claim @placement.homes.size
-    == old @placement.homes.size + if change is :write(count) { Int(count) } else { 0 }
+pub fn Layout.apply(edit self, change: Change) {
+  claim @reflects(change, old self)
   claim every block: Block {
     @written_off.has(block)
       == ((old @written_off).has(block) or (change is :write_off(lost) and lost.has(block)))
@@ -133,6 +136,8 @@ fn Layout.depart(edit self, machines: [Machine]) {
     @members.has(machine) == ((old @members).has(machine) and not machines.has(machine))
   }
 
+  claim @waits_only_for_room()
+
   // If the repair made any group, then it filled every group that lost no member.
   claim if any group, _ in @placement.loads { not (old @placement).loads.has(group) } {
     every group, _ in (old @placement).loads {
@@ -179,6 +184,7 @@ fn Layout.dissolve_groups_with(edit self, machines: [Machine]) {
 }
 
 fn Layout.write_off(edit self, blocks: Set<Block>) {
+  claim @waits_only_for_room()
   claim every block: Block {
     @written_off.has(block) == ((old @written_off).has(block) or blocks.has(block))
   }

@@ -20,7 +20,7 @@ pub fn Risk.new(cluster: Cluster) -> Risk {
   claim result.fatal == cluster.census.fatal_count()
 
   census = cluster.census
-  groups = cluster.layout.placement.loads
+  groups = cluster.operator.layout.placement.loads
   counts = census.partner_counts()
   partners = cluster.nodes.map((machine, _) => counts.get(machine) else 0)
 
@@ -79,7 +79,7 @@ pub fn listing(cluster: Cluster, kind: Listing) -> Text {
 
 // A block is in place when the group's members hold it, and nobody else does.
 fn group_rows(cluster: Cluster) -> List<List<Text>> {
-  placement = cluster.layout.placement
+  placement = cluster.operator.layout.placement
   var in_place = Map.of(placement.loads.keys(), group => (group, 0))
   for block, home in placement.homes {
     if home.group is some(group) and cluster.census.holders[block].sorted() == group.members()[..] {
@@ -100,7 +100,7 @@ fn machine_rows(cluster: Cluster) -> List<List<Text>> {
   partners = cluster.census.partner_counts()
   var rows: List<List<Text>> = [["machine", "state", "seats", "copies", "partners"]]
   for machine in 1..=cluster.joined {
-    seats = cluster.layout.placement.loads.count((group, _) => group.has(machine))
+    seats = cluster.operator.layout.placement.loads.count((group, _) => group.has(machine))
     copies = cluster.nodes.get(machine)?.disk.size else 0
     rows.push([
       "{machine}",
@@ -116,14 +116,14 @@ fn machine_rows(cluster: Cluster) -> List<List<Text>> {
 
 fn state_of(cluster: Cluster, machine: Machine) -> Text {
   if cluster.failed.has(machine) { return "failed" }
-  if cluster.layout.members.has(machine) { return "serving" }
+  if cluster.operator.layout.members.has(machine) { return "serving" }
   if cluster.nodes.has(machine) { "retiring" } else { "retired" }
 }
 
 fn trio_rows(cluster: Cluster) -> List<List<Text>> {
   var rows: List<List<Text>> = [["fatal trio", "blocks", "kind"]]
   for trio in cluster.census.at_stake.keys().sorted() {
-    kind = if cluster.layout.placement.loads.has(trio) { "group" } else { "temporary" }
+    kind = if cluster.operator.layout.placement.loads.has(trio) { "group" } else { "temporary" }
     rows.push(["{trio}", "{cluster.census.at_stake[trio]}", kind])
   }
 
@@ -143,9 +143,9 @@ pub fn summary(cluster: Cluster, peak: Size) -> List<Text> {
     lines.push("With the same blocks scattered at random: about {expected.to_fixed(0)}.")
   }
 
-  if not cluster.layout.waiting.is_empty() {
+  if not cluster.operator.layout.waiting.is_empty() {
     lines.push(
-      "Blocks waiting for a group with room: {cluster.layout.waiting.size}. Join more machines."
+      "Blocks waiting for a group with room: {cluster.operator.layout.waiting.size}. Join more machines."
     )
   }
 

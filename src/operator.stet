@@ -1,0 +1,75 @@
+// The operator, who announces changes to the nodes, and writes off the blocks that are lost.
+import ./census { Census }
+import ./layout { Change, Layout, Policy }
+import ./network { Network }
+import ./node { Letter }
+import ./trio { Block, Machine }
+
+pub type Operator {
+  // All that has been announced, and the layout that a node reaches when it has heard it.
+  pub readonly changes: List<Change> = [],
+  pub readonly layout: Layout,
+  pub readonly written_off: Set<Block> = Set(),
+}
+  claim @layout.waits_only_for_room()
+  claim every block: Block { @layout.written_off.has(block) == @written_off.has(block) }
+
+// The block was written, and has no copy on any disk or in the mail.
+pub spec fn is_lost(block: Block, census: Census, network: Network) -> Bool {
+  0 <= block < census.holders.size
+    and (every machine: Machine { not census.holds(machine, block) })
+    and every letter: Letter {
+      not (network.carries(letter) and letter.block == block and letter.message is :contents(_))
+    }
+}
+
+pub fn Operator.new(policy: Policy) -> Operator { Operator { layout: Layout(policy) } }
+
+// Lost blocks are written off first, so that no repair makes a group for want of their room.
+pub fn Operator.announce(edit self, change: Change, census: Census, network: Network) {
+  proved require change is not :write_off(_)
+  claim every block: Block {
+    @written_off.has(block) == ((old @written_off).has(block) or is_lost(block, census, network))
+  }
+
+  claim @layout.reflects(change, old @layout)
+
+  lost = @newly_lost(census, network)
+  @written_off.add_all(lost)
+  changes: List<Change> = if lost.is_empty() { [change] } else { [:write_off(lost), change] }
+  for each in changes { @layout.apply(each) }
+  @changes.append(changes)
+}
+
+// A block with no holder can still be saved by a copy that's on its way.
+fn Operator.newly_lost(self, census: Census, network: Network) -> Set<Block> {
+  claim every block: Block {
+    result.has(block) == (is_lost(block, census, network) and not @written_off.has(block))
+  }
+
+  var lost = Set<Block>()
+  for block, machines in census.holders {
+    invariant every each: Block {
+      lost.has(each)
+        == (0 <= each < block and census.holders[each].is_empty() and not @written_off.has(each))
+    }
+
+    if machines.is_empty() and not @written_off.has(block) { lost.add(block) }
+  }
+
+  spec unheld = lost
+  copies = network.copies_in_flight()
+  for at, letter in copies {
+    invariant every block: Block {
+      lost.has(block) == (unheld.has(block) and every seen in copies[..at] { seen.block != block })
+    }
+
+    lost.swap_remove(letter.block)
+  }
+
+  prove every block, machines in census.holders {
+    machines.is_empty() or census.holds(machines[0], block)
+  }
+
+  lost
+}
