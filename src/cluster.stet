@@ -4,7 +4,7 @@ part safety
 
 import random
 import ./census { Census }
-import ./layout { Policy }
+import ./layout { Policy, is_excerpt }
 import ./network { Faults, Network, Packet }
 import ./node { Letter, Node, Pace, Positive, Receipt, Replica }
 import ./operator { Operator, is_lost }
@@ -59,6 +59,14 @@ pub type Cluster {
   // The layout has every block that was written, and seats only machines that are running.
   claim @operator.layout.placement.homes.size == @census.holders.size
   claim every machine in @operator.layout.members { @nodes.has(machine) }
+  // Each node has the layout that the operator had after as many changes as the node has heard.
+  claim @operator.policy == @settings.policy
+  claim every _, node in @nodes { node.has_replayed(@settings.policy, @operator.changes) }
+  claim every packet: Packet {
+    if @network.carries(packet) and packet is :news(_, first, changes) {
+      is_excerpt(first, changes, @operator.changes)
+    }
+  }
   // A block is written off only when it's lost for good.
   claim every block in @operator.written_off { is_lost(block, @census, @network) }
   // The peak is never too low, and falls only when it's reset. It rises only to the count after one

@@ -84,6 +84,25 @@ pub fn Layout.apply(edit self, change: Change) {
   }
 }
 
+// `apply` as a value, for claims. To a proof it's none if `apply` doesn't return.
+pub fn Layout.after(self, change: Change) -> Layout? {
+  var next = copy self
+  next.apply(change)
+  next
+}
+
+// The layout that these changes lead to.
+pub spec fn replay(policy: Policy, changes: [Change]) -> Layout? {
+  last = changes.last() else return Layout(policy)
+  (try replay(policy, changes[..changes.size - 1])).after(last)
+}
+
+// Whether `changes` are those of `history` from number `first` on, as far as they go.
+pub spec fn is_excerpt(first: Int, changes: [Change], history: [Change]) -> Bool {
+  0 <= first <= history.size - changes.size
+    and identical(changes, history[first..first + changes.size])
+}
+
 // How many more blocks could be written, even if that took every possible trio.
 pub fn Layout.spare_room(self) -> i128 {
   possible_trios(u32(@members.size)) * @placement.room - @placement.loads.values().sum()

@@ -26,17 +26,17 @@ pub type Network {
   // These machines can reach each other, but not the rest or the operator.
   cut_off: Set<Machine> = Set(),
 }
-  // It never makes up a letter, or alters one.
+  // It never makes up a packet, or alters one.
   claim every method except [send] {
-    every letter: Letter { not @carries(letter) or (old self).carries(letter) }
+    every packet: Packet { not @carries(packet) or (old self).carries(packet) }
   }
 
-pub spec fn Network.carries(self, letter: Letter) -> Bool {
-  any flight in @flights.items() { flight.packet is :letter(sent) and sent == letter }
+pub spec fn Network.carries(self, packet: Packet) -> Bool {
+  any flight in @flights.items() { identical(flight.packet, packet) }
 }
 
 pub fn Network.new(faults: Faults, seed: u64) -> Network {
-  claim every letter: Letter { not result.carries(letter) }
+  claim every packet: Packet { not result.carries(packet) }
 
   Network { faults, rng: random.new(seed) }
 }
@@ -46,10 +46,8 @@ pub fn Network.cut(edit self, machines: [Machine]) { @cut_off.extend(machines) }
 pub fn Network.heal(edit self) { @cut_off.clear() }
 
 pub fn Network.send(edit self, packet: Packet, now: Int) {
-  claim every letter: Letter {
-    if @carries(letter) {
-      (old self).carries(letter) or (packet is :letter(sent) and sent == letter)
-    }
+  claim every each: Packet {
+    if @carries(each) { (old self).carries(each) or identical(each, packet) }
   }
 
   copies = if @rng.below(100) < @faults.repeats { 2 } else { 1 }
@@ -63,7 +61,7 @@ pub fn Network.send(edit self, packet: Packet, now: Int) {
 
 // Returns the next packet that has arrived by now. One that arrives at a cut is lost.
 pub fn Network.next_arrival(edit self, now: Int) -> Packet? {
-  claim if result is some(:letter(letter)) { (old self).carries(letter) }
+  claim if result is some(packet) { (old self).carries(packet) }
 
   while @flights.peek() is some(first) and first.arrival <= now {
     flight = try @flights.pop(arrives_before)
@@ -76,7 +74,7 @@ pub fn Network.next_arrival(edit self, now: Int) -> Packet? {
 // The letters that are on their way with a block's contents.
 pub fn Network.copies_in_flight(self) -> List<Letter> {
   claim every letter: Letter {
-    result.has(letter) == (@carries(letter) and letter.message is :contents(_))
+    result.has(letter) == (@carries(:letter(letter)) and letter.message is :contents(_))
   }
 
   @flights.unordered().filter_map(flight => {

@@ -8,7 +8,7 @@
 // a drop safe. Take the latest version at which anyone dropped the block: its three members each
 // had a copy at that version, and could only have dropped theirs at a later one.
 import ./chores { Chores }
-import ./layout { Change, Layout, Policy }
+import ./layout { Change, Layout, Policy, is_excerpt, replay }
 import ./placement { Home }
 import ./trio { Block, Machine }
 
@@ -40,6 +40,7 @@ pub type Node {
   requested: Map<Block, Int> = Map(),
 }
   claim every method { @layout.placement.follows(old @layout.placement) }
+  claim every method except [hear] { @heard == old @heard and identical(@layout, old @layout) }
   // Only a letter can add a receipt, or release a node from its promise to keep a copy.
   claim every method except [receive, accept_receipt] {
     (every block: Block, version: Int {
@@ -61,6 +62,13 @@ pub spec fn Node.has_receipt(self, block: Block, receipt: Receipt) -> Bool {
   @disk.get(block) is some(replica) and replica.receipts.has(receipt)
 }
 
+// Its layout is the one that the first `heard` changes of this history lead to.
+pub spec fn Node.has_replayed(self, policy: Policy, history: [Change]) -> Bool {
+  @heard <= history.size
+    and replay(policy, history[..@heard]) is some(layout)
+    and identical(layout, @layout)
+}
+
 pub fn Node.new(id: Machine, policy: Policy, pace: Pace) -> Node {
   Node { id, pace, layout: Layout(policy) }
 }
@@ -71,10 +79,24 @@ pub fn Node.is_idle(self) -> Bool { @chores.is_empty() }
 // Applies the operator's changes from number `first` on, skipping any that it has heard before.
 pub fn Node.hear(edit self, first: Size, changes: [Change], now: Int) {
   claim identical(@disk, old @disk)
+  claim every policy: Policy, history: List<Change> {
+    if (old self).has_replayed(policy, history) and is_excerpt(first, changes, history) {
+      @has_replayed(policy, history)
+    }
+  }
 
   if not first <= @heard < first + changes.size { return }
-  for change in changes[@heard - first..] { @layout.apply(change) }
-  @heard = first + changes.size
+  for done, change in changes[@heard - first..] {
+    invariant @heard == old @heard + done
+    invariant every policy: Policy, history: List<Change> {
+      if (old self).has_replayed(policy, history) and is_excerpt(first, changes, history) {
+        @has_replayed(policy, history)
+      }
+    }
+
+    @layout.apply(change)
+    @heard += 1
+  }
 
   for block in @disk.keys() { @review(block, now) }
 }
@@ -143,8 +165,6 @@ pub fn Node.receive(edit self, letter: Letter, now: Int) -> Message? {
         or ((old @disk).get(block) is some(earlier) and earlier.receipts.has(receipt))
     }
   }
-
-  claim @id == old @id and identical(@layout, old @layout)
 
   // Copies come only from copies.
   claim if result is some(:contents(_)) { (old @disk).has(block) }

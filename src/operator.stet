@@ -1,16 +1,18 @@
 // The operator, who announces changes to the nodes, and writes off the blocks that are lost.
 import ./census { Census }
-import ./layout { Change, Layout, Policy }
+import ./layout { Change, Layout, Policy, replay }
 import ./network { Network }
 import ./node { Letter }
 import ./trio { Block, Machine }
 
 pub type Operator {
+  pub readonly policy: ProofOnly<Policy>,
   // All that has been announced, and the layout that a node reaches when it has heard it.
   pub readonly changes: List<Change> = [],
   pub readonly layout: Layout,
   pub readonly written_off: Set<Block> = Set(),
 }
+  claim replay(@policy, @changes) is some(layout) and identical(layout, @layout)
   claim @layout.waits_only_for_room()
   claim every block: Block { @layout.written_off.has(block) == @written_off.has(block) }
 
@@ -19,11 +21,15 @@ pub spec fn is_lost(block: Block, census: Census, network: Network) -> Bool {
   0 <= block < census.holders.size
     and (every machine: Machine { not census.holds(machine, block) })
     and every letter: Letter {
-      not (network.carries(letter) and letter.block == block and letter.message is :contents(_))
+      not (network.carries(:letter(letter))
+        and letter.block == block
+        and letter.message is :contents(_))
     }
 }
 
-pub fn Operator.new(policy: Policy) -> Operator { Operator { layout: Layout(policy) } }
+pub fn Operator.new(policy: Policy) -> Operator {
+  Operator { policy: proof_only(policy), layout: Layout(policy) }
+}
 
 // Lost blocks are written off first, so that no repair makes a group for want of their room.
 pub fn Operator.announce(edit self, change: Change, census: Census, network: Network) {
@@ -32,13 +38,20 @@ pub fn Operator.announce(edit self, change: Change, census: Census, network: Net
     @written_off.has(block) == ((old @written_off).has(block) or is_lost(block, census, network))
   }
 
+  claim @policy == old @policy and @changes.size > old @changes.size
+  claim identical(@changes[..old @changes.size], old @changes)
+  claim @layout.placement.follows(old @layout.placement)
   claim @layout.reflects(change, old @layout)
 
   lost = @newly_lost(census, network)
   @written_off.add_all(lost)
-  changes: List<Change> = if lost.is_empty() { [change] } else { [:write_off(lost), change] }
-  for each in changes { @layout.apply(each) }
-  @changes.append(changes)
+  if not lost.is_empty() {
+    @layout.apply(:write_off(lost))
+    @changes.push(:write_off(lost))
+  }
+
+  @layout.apply(change)
+  @changes.push(change)
 }
 
 // A block with no holder can still be saved by a copy that's on its way.

@@ -59,7 +59,9 @@ spec fn Cluster.can_trust_letter(self, letter: Letter) -> Bool {
 }
 
 spec fn Cluster.can_trust_mail(self) -> Bool {
-  every letter: Letter { not @network.carries(letter) or @can_trust_letter(letter) }
+  every letter: Letter {
+    not @network.carries(:letter(letter)) or @can_trust_letter(letter)
+  }
 }
 
 spec fn Cluster.can_trust_receipts(self) -> Bool {
