@@ -3,11 +3,13 @@ import ./trio { Block }
 
 pub type Chores {
   // When each open chore is next due.
-  due: Map<Block, Int> = Map(),
+  pub readonly due: Map<Block, Int> = Map(),
   // The order of their turns. An entry whose time doesn't match `due` is left from a finished
   // chore.
   turns: Deque<(Block, Int)> = Deque(),
 }
+  // Every open chore has a turn coming.
+  claim every block, due in @due { @turns.items().has((block, due)) }
 
 pub fn Chores.new() -> Chores { Chores {} }
 
@@ -24,12 +26,16 @@ pub fn Chores.finish(edit self, block: Block) { @due.swap_remove(block) }
 
 // Removes and returns the chore whose turn it is, unless that isn't due yet.
 pub fn Chores.take_next(edit self, now: Int) -> Block? {
+  claim every block: Block {
+    @due.has(block) == ((old @due).has(block) and result != block)
+  }
+
   while @turns.first() is some((block, due)) {
     is_open = @due.get(block) == due
     if is_open and due > now { return none }
     _ = @turns.pop_front()
     if is_open {
-      @finish(block)
+      @due.swap_remove(block)
       return block
     }
   }

@@ -67,6 +67,7 @@ pub type Cluster {
       is_excerpt(first, changes, @operator.changes)
     }
   }
+  claim every _, node in @nodes { node.tends_every_block() }
   // A block is written off only when it's lost for good.
   claim every block in @operator.written_off { is_lost(block, @census, @network) }
   // The peak is never too low, and falls only when it's reset. It rises only to the count after one
@@ -96,7 +97,10 @@ pub fn Cluster.write(edit self, count: u32) {
   if count > @operator.layout.spare_room() { fail Refusal.no_room(@operator.layout.spare_room()) }
 
   @operator.announce(:write(count), @census, @network)
-  for _ in 0..count {
+  for done in 0..count {
+    invariant @census.at_stake.size == (old @census).at_stake.size
+    invariant @census.holders.size == (old @census).holders.size + done
+
     block = @census.add_block()
     group =
       @operator.layout.placement.homes[block].group else panic("a write is refused unless it fits")

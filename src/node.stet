@@ -41,6 +41,12 @@ pub type Node {
 }
   claim every method { @layout.placement.follows(old @layout.placement) }
   claim every method except [hear] { @heard == old @heard and identical(@layout, old @layout) }
+  claim every block: Block, receipt: Receipt {
+    if @has_receipt(block, receipt) { receipt.version <= @home(block).version }
+  }
+  claim every pub method {
+    if (old self).tends_every_block() { @tends_every_block() }
+  }
   // Only a letter can add a receipt, or release a node from its promise to keep a copy.
   claim every method except [receive, accept_receipt] {
     (every block: Block, version: Int {
@@ -60,6 +66,26 @@ pub spec fn Node.keeps(self, block: Block, version: Int) -> Bool {
 
 pub spec fn Node.has_receipt(self, block: Block, receipt: Receipt) -> Bool {
   @disk.get(block) is some(replica) and replica.receipts.has(receipt)
+}
+
+// Every other member of the block's group has confirmed its present version.
+pub spec fn Node.is_confirmed(self, block: Block) -> Bool {
+  version = @home(block).version
+  @home(block).group is some(group)
+    and (group.low == @id or @has_receipt(block, Receipt { from: group.low, version }))
+    and (group.middle == @id or @has_receipt(block, Receipt { from: group.middle, version }))
+    and (group.high == @id or @has_receipt(block, Receipt { from: group.high, version }))
+}
+
+// A held block that has a group is either confirmed and at home here, or still being offered.
+spec fn Node.tends(self, block: Block) -> Bool {
+  if @disk.has(block) and @home(block).group is not none {
+    if @is_confirmed(block) { @belongs_here(block) } else { @chores.due.has(block) }
+  }
+}
+
+pub spec fn Node.tends_every_block(self) -> Bool {
+  every block: Block { @tends(block) }
 }
 
 // Its layout is the one that the first `heard` changes of this history lead to.
@@ -98,7 +124,16 @@ pub fn Node.hear(edit self, first: Size, changes: [Change], now: Int) {
     @heard += 1
   }
 
-  for block in @disk.keys() { @review(block, now) }
+  blocks = @disk.keys()
+  for done, block in blocks {
+    invariant every each: Block {
+      if blocks[..done].has(each) and @home(each).group is not none {
+        @is_confirmed(each) or @chores.due.has(each)
+      }
+    }
+
+    @review(block, now)
+  }
 }
 
 // Saves a block from a client or from another node.
@@ -126,6 +161,8 @@ pub fn Node.tick(edit self, now: Int) -> List<Letter> {
 
   var offers = List<Letter>()
   for _ in 0..@pace.rate {
+    invariant every block: Block { @chores.due.has(block) == (old @chores).due.has(block) }
+
     block = @chores.take_next(now) else break
     for to in @unconfirmed(block) {
       offers.push(Letter { from: @id, to, block, message: :offer })
@@ -216,6 +253,10 @@ fn Node.review(edit self, block: Block, now: Int) {
 
 // The other members of a held block's group that have yet to confirm it.
 fn Node.unconfirmed(self, block: Block) -> List<Machine> {
+  claim if @disk.has(block) {
+    result.is_empty() == (@home(block).group is none or @is_confirmed(block))
+  }
+
   home = @home(block)
   group = home.group else return []
   group.members().filter(from => {
