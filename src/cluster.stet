@@ -4,7 +4,7 @@ part safety
 
 import random
 import ./census { Census }
-import ./layout { Policy, is_excerpt }
+import ./layout { Policy, is_excerpt, replay_raises_versions }
 import ./network { Faults, Network, Packet }
 import ./node { Letter, Node, Pace, Positive, Receipt, Replica }
 import ./operator { Operator, is_lost }
@@ -51,6 +51,11 @@ pub type Cluster {
   claim @can_trust_mail()
   claim @can_trust_receipts()
   claim @backs_every_drop()
+  claim every block: Block {
+    if @highest_drop.get(block) is some(home) {
+      home.version <= @operator.layout.placement.home(block).version
+    }
+  }
   claim every machine: Machine {
     if @last_disks.has(machine) {
       @failed.has(machine) and machine <= @joined and not @nodes.has(machine)
@@ -182,8 +187,29 @@ pub fn Cluster.reset_peak(edit self) {
 
 // Whether no disk will change again until the operator does something.
 pub fn Cluster.is_settled(self) -> Bool {
+  // Each block that survives is then on just the three machines of its group, unless it's waiting.
+  claim if result {
+    every holder: Machine, block: Block {
+      if @census.holds(holder, block) { @is_in_place(block) or @operator.layout.is_waiting(block) }
+    }
+  }
+
+  proof if @is_quiet() {
+    prove every holder: Machine, block: Block {
+      if @census.holds(holder, block) { @is_in_place(block) or @operator.layout.is_waiting(block) }
+    } by {
+      quiet_means_in_place(self, holder, block)
+    }
+  }
+
   @nodes.all((_, node) => node.heard == @operator.changes.size and node.is_idle())
     and @network.copies_in_flight().is_empty()
+}
+
+// The block has a group, and its holders are that group's members and no others.
+spec fn Cluster.is_in_place(self, block: Block) -> Bool {
+  @operator.layout.placement.home(block).group is some(group)
+    and every machine: Machine { @census.holds(machine, block) == group.has(machine) }
 }
 
 pub fn Cluster.tick(edit self) {
@@ -230,6 +256,8 @@ fn Cluster.deliver_letter(edit self, letter: Letter) {
   )
 
   proof {
+    replay_raises_versions(@settings.policy, @operator.changes, node.heard)
+
     // The only promises that a drop breaks are for lower versions of that block.
     prove every machine: Machine, block: Block, version: Int {
       if (old self).keeps_promise(machine, block, version)

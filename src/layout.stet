@@ -53,6 +53,10 @@ spec fn accounts_for_all(
   }
 }
 
+pub spec fn Layout.is_waiting(self, block: Block) -> Bool {
+  @waiting.count(orphan => orphan.block == block) > 0
+}
+
 pub fn Layout.new(policy: Policy) -> Layout {
   Layout { seats: policy.seats, placement: Placement(policy.room) }
 }
@@ -86,6 +90,8 @@ pub fn Layout.apply(edit self, change: Change) {
 
 // `apply` as a value, for claims. To a proof it's none if `apply` doesn't return.
 pub fn Layout.after(self, change: Change) -> Layout? {
+  claim if result is some(next) { next.placement.follows(@placement) }
+
   var next = copy self
   next.apply(change)
   next
@@ -95,6 +101,20 @@ pub fn Layout.after(self, change: Change) -> Layout? {
 pub spec fn replay(policy: Policy, changes: [Change]) -> Layout? {
   last = changes.last() else return Layout(policy)
   (try replay(policy, changes[..changes.size - 1])).after(last)
+}
+
+pub proof fn replay_raises_versions(policy: Policy, changes: [Change], heard: Int) {
+  require 0 <= heard <= changes.size
+  decreases changes.size
+  claim if replay(policy, changes) is some(later)
+      and replay(policy, changes[..heard]) is some(earlier) {
+    later.placement.follows(earlier.placement)
+  }
+
+  if heard < changes.size {
+    replay_raises_versions(policy, changes[..changes.size - 1], heard)
+    prove identical(changes[..changes.size - 1][..heard], changes[..heard])
+  }
 }
 
 // Whether `changes` are those of `history` from number `first` on, as far as they go.

@@ -100,7 +100,17 @@ pub fn Node.new(id: Machine, policy: Policy, pace: Pace) -> Node {
 }
 
 // Whether every block that it holds is confirmed, as far as it has heard.
-pub fn Node.is_idle(self) -> Bool { @chores.is_empty() }
+pub fn Node.is_idle(self) -> Bool {
+  claim if result and @tends_every_block() {
+    every block: Block {
+      if @disk.has(block) and @home(block).group is some(group) {
+        group.has(@id) and @is_confirmed(block)
+      }
+    }
+  }
+
+  @chores.is_empty()
+}
 
 // Applies the operator's changes from number `first` on, skipping any that it has heard before.
 pub fn Node.hear(edit self, first: Size, changes: [Change], now: Int) {

@@ -115,3 +115,38 @@ pub proof fn three_holders_are_three_copies(cluster: Cluster, block: Block) {
       and cluster.census.holds(trio.high, block)
   }
 }
+
+spec fn Cluster.is_quiet(self) -> Bool {
+  every _, node in @nodes { node.heard == @operator.changes.size and node.is_idle() }
+}
+
+// An idle holder is a member, with confirmations from the other two. Those are still true, since
+// there's no higher version, and members haven't failed.
+proof fn quiet_means_in_place(cluster: Cluster, holder: Machine, block: Block) {
+  require cluster.is_quiet()
+  claim if cluster.census.holds(holder, block) {
+    cluster.is_in_place(block) or cluster.operator.layout.is_waiting(block)
+  }
+
+  spec home = cluster.operator.layout.placement.home(block)
+  prove every _, node in cluster.nodes { identical(node.layout, cluster.operator.layout) }
+  if cluster.census.holds(holder, block) {
+    if home.group is some(group) {
+      prove every machine: Machine {
+        not cluster.census.holds(machine, block) or group.has(machine)
+      }
+
+      prove cluster.operator.layout.placement.loads.has(group)
+      prove cluster.nodes.has(group.low)
+        and cluster.nodes.has(group.middle)
+        and cluster.nodes.has(group.high)
+      prove cluster.nodes[holder].is_confirmed(block)
+      prove cluster.census.holds(group.low, block)
+      prove cluster.census.holds(group.middle, block)
+      prove cluster.census.holds(group.high, block)
+    } else {
+      prove not cluster.operator.written_off.has(block)
+      prove cluster.operator.layout.is_waiting(block)
+    }
+  }
+}
