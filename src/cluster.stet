@@ -99,12 +99,28 @@ pub fn Cluster.join(edit self, count: u32) {
 
 // A client hands each new block to one member of its group, and the nodes make the other copies.
 pub fn Cluster.write(edit self, count: u32) {
+  claim fails == (count > (old @operator).layout.spare_room())
+  claim if succeeds {
+    @census.holders.size == (old @census).holders.size + count
+  } else {
+    identical(self, old self)
+  }
+
+  // Each new block starts with a copy.
+  claim every block in (old @census).holders.size..@census.holders.size {
+    not @census.holders[block].is_empty()
+  }
+
   if count > @operator.layout.spare_room() { fail Refusal.no_room(@operator.layout.spare_room()) }
 
   @operator.announce(:write(count), @census, @network)
   for done in 0..count {
     invariant @census.at_stake.size == (old @census).at_stake.size
     invariant @census.holders.size == (old @census).holders.size + done
+
+    invariant every each in (old @census).holders.size..@census.holders.size {
+      not @census.holders[each].is_empty()
+    }
 
     block = @census.add_block()
     group =
@@ -118,6 +134,9 @@ pub fn Cluster.write(edit self, count: u32) {
 
 // Destroys the machines and their disks at the same moment. What they have sent may still arrive.
 pub fn Cluster.destroy(edit self, machines: [Machine]) {
+  claim fails == not (old self).can_name(machines)
+  claim if fails { identical(self, old self) }
+
   // A failure destroys the copies on these machines, and no others.
   claim every machine: Machine, block: Block {
     @has_kept(machine, block) == (old self).has_kept(machine, block)
@@ -164,6 +183,15 @@ pub fn Cluster.destroy(edit self, machines: [Machine]) {
 
 // Takes the machines out of their groups. Each runs until it has handed over all of its copies.
 pub fn Cluster.retire(edit self, machines: [Machine]) {
+  claim fails
+    == not ((old self).can_name(machines)
+      and machines.all(machine => (old @operator).layout.members.has(machine)))
+  claim if fails {
+    identical(self, old self)
+  } else {
+    every machine in machines { not @operator.layout.members.has(machine) }
+  }
+
   @check_not_failed(machines)
   for machine in machines {
     if not @operator.layout.members.has(machine) { fail Refusal.has_left(machine) }
@@ -300,7 +328,14 @@ fn Cluster.stop_retired(edit self) {
   })
 }
 
+// Each of these machines has joined, and hasn't failed.
+spec fn Cluster.can_name(self, machines: [Machine]) -> Bool {
+  every machine in machines { 1 <= machine <= @joined and not @failed.has(machine) }
+}
+
 fn Cluster.check_not_failed(self, machines: [Machine]) {
+  claim succeeds == @can_name(machines)
+
   for machine in machines {
     if not 1 <= machine <= @joined { fail Refusal.unknown(machine) }
     if @failed.has(machine) { fail Refusal.has_failed(machine) }
