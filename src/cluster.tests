@@ -1,3 +1,4 @@
+import ./report
 import ./trio { Trio }
 
 const rough = Faults { loss: 20, repeats: 10, delay: 4 }
@@ -86,10 +87,58 @@ test "a block whose last copy is in the mail isn't written off" {
   while cluster.network.copies_in_flight().is_empty() { cluster.tick() }
 
   cluster.destroy(copy cluster.census.holders[0])
-  expect cluster.census.lost_count() == 1
+  expect cluster.census.lost_count() == 1 and cluster.operator.written_off.is_empty()
   cluster.join(1)
   cluster.settle()
   expect cluster.census.lost_count() == 0 and cluster.census.fatal_count() == 1
+}
+
+test "a cluster isn't settled while a block's last copy is in the mail" {
+  faults = Faults { loss: 0, repeats: 0, delay: 1 }
+  var cluster = Cluster(Settings { policy: Policy { seats: 1, room: 1 }, faults, rate: 1, seed: 1 })
+  cluster.join(3)
+  cluster.write(1)
+  while cluster.network.copies_in_flight().is_empty() { cluster.tick() }
+  cluster.destroy(copy cluster.census.holders[0])
+
+  // The news of the failure overtakes the copy, so no node has anything to do.
+  for id in cluster.nodes.keys() {
+    cluster.nodes[id].hear(0, cluster.operator.changes, cluster.now)
+  }
+
+  expect cluster.nodes.all((_, node) => node.is_idle()) and not cluster.is_settled()
+  cluster.tick()
+  expect cluster.is_settled()
+}
+
+test "a second cut adds to the same side, and a write reaches across it" {
+  var cluster = loaded(3, 0, Policy { seats: 1, room: 30 })
+  cluster.cut([1])
+  cluster.cut([2])
+  cluster.write(30)
+  for _ in 0..200 { cluster.tick() }
+
+  // Machines 1 and 2 have copies that they haven't heard of, and machine 3 can't reach either.
+  expect cluster.copied == 0 and cluster.census.fragile_count() == 30
+  expect cluster.nodes.all((_, node) => not node.disk.is_empty())
+}
+
+test "a retiring machine runs while it holds a waiting block, and the cluster settles anyway" {
+  var cluster = loaded(3, 5, Policy { seats: 1, room: 10 })
+  cluster.retire([3])
+  cluster.settle()
+  expect cluster.nodes.has(3) and cluster.census.at_stake == Map.of_pairs([(Trio(1, 2, 3), 5)])
+}
+
+test "an empty machine doesn't stop until it hears that it's retiring" {
+  var cluster = loaded(4, 0, Policy { seats: 1, room: 10 })
+  cluster.cut([4])
+  cluster.retire([4])
+  for _ in 0..200 { cluster.tick() }
+  expect cluster.nodes.has(4)
+  cluster.heal()
+  cluster.settle()
+  expect not cluster.nodes.has(4)
 }
 
 test "more seats mean more fatal trios, more partners and a faster repair" {
@@ -107,6 +156,7 @@ test "impossible commands are refused" {
   var cluster = loaded(4, 1, Policy { seats: 1, room: 2 })
   expect cluster.write(8) fails :no_room(7)
   expect cluster.destroy([1, 5]) fails :unknown(5)
+  expect cluster.destroy([1, 2, 3, 4, 5]) fails :unknown(5)
   expect cluster.cut([0]) fails :unknown(0)
   expect cluster.nodes.size == 4
 
@@ -152,7 +202,33 @@ fn Audit.check(edit self) {
     }
   }
 
+  expect @cluster.operator.written_off.all(block => holders[block].is_empty())
   @holders = holders
+}
+
+// Works out the printed figures from the disks.
+fn Audit.check_row(self) {
+  holders = holders_on_disk(@cluster)
+  groups = @cluster.operator.layout.placement.loads.keys()
+  fatal = Set.of(holders.filter(machines => machines.size == 3))
+  temporary = fatal.count(machines => not groups.any(group => machines == group.members()[..]))
+  running = @cluster.nodes.keys()
+  partners = running.map(machine => {
+    running.count(
+      other => other != machine and holders.any(each => each.has(machine) and each.has(other))
+    )
+  })
+
+  fewest = partners.min() else 0
+  most = partners.max() else 0
+
+  expect report.row(@cluster, "").words().list()[1..9].join(" ")
+    == [
+      "{running.size} {groups.size} {fatal.size} {temporary} {@peak}",
+      if fewest == most { "{most}" } else { "{fewest}-{most}" },
+      "{holders.count(machines => 0 < machines.size < 3)}",
+      "{holders.count(machines => machines.is_empty())}",
+    ].join(" ")
 }
 
 fn Audit.tick(edit self) {
@@ -188,7 +264,18 @@ fn Audit.finish(edit self) {
 }
 
 type Few = Int where 1 <= it <= 3
-type Step = join(Few) | write(Few) | destroy(u8) | retire(u8) | cut(u8) | heal | rebalance | run(u8)
+
+type Step =
+  | join(Few)
+  | write(Few)
+  | destroy(u8)
+  | destroy_holders(u8)  // All of one block's, at once.
+  | retire(u8)
+  | cut(u8)
+  | heal
+  | rebalance
+  | run(u8)
+
 type Story = List<Step> where it.size <= 30
 
 fn Audit.act(edit self, step: Step) {
@@ -198,6 +285,8 @@ fn Audit.act(edit self, step: Step) {
     :join(count) => @cluster.join(u32(count))
     :write(count) => @cluster.write(u32(count)) catch :no_room(_) {}
     :destroy(pick) => @cluster.destroy(one_of(running, pick))
+    :destroy_holders(pick) =>
+      @cluster.destroy(copy @cluster.census.holders[Int(pick) % @cluster.census.holders.size])
     :retire(pick) => @cluster.retire(one_of(members, pick))
     :cut(pick) => @cluster.cut(one_of(running, pick))
     :heal => @cluster.heal()
@@ -206,6 +295,7 @@ fn Audit.act(edit self, step: Step) {
   }
 
   @check()
+  @check_row()
 }
 
 fn one_of(machines: [Machine], pick: u8) -> List<Machine> {
@@ -263,4 +353,24 @@ test "the rules hold through constant change on a slow network" {
     u64(seed),
     story,
   )
+}
+
+test "the rules and the figures hold for a thousand blocks" {
+  set_time_limit(120s)
+  var audit = Audit { cluster: loaded(9, 1000, Policy { seats: 1, room: 500 }) }
+  audit.check()
+  for step in [Step.destroy(0), :retire(3), :join(2), :destroy_holders(2)] {
+    audit.act(step)
+
+    // Checking after each packet would be too slow at this size, so the peak is taken on trust.
+    while not audit.cluster.is_settled() {
+      expect audit.cluster.now < 20_000
+      for _ in 0..50 { audit.cluster.tick() }
+      audit.peak = audit.cluster.peak
+      audit.check()
+      audit.check_row()
+    }
+  }
+
+  audit.finish()
 }

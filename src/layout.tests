@@ -100,10 +100,9 @@ test "the rules for groups hold through any changes" (seats: Few, room: Few, ste
       :join(count) => {
         layout.apply(:join(List.filled_by(count, index => joined + 1 + index)))
         joined += count
-        if before.waiting.is_empty() {
-          wanted = (layout.members.size * (seats + 1)).ceil_div(3)
-          expect layout.groups().size <= max(before.groups().size, wanted)
-        }
+        wanted = (layout.members.size * (seats + 1)).ceil_div(3)
+        needed = layout.placement.homes.count(home => home.group is not none).ceil_div(room + 1)
+        expect layout.groups().size <= max(before.groups().size, max(wanted, needed))
       }
       :write(count) => layout.apply(:write(u32(min(i128(count % 16), layout.spare_room()))))
       :depart(picks) => {
