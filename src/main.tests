@@ -118,3 +118,64 @@ test "watching adds rows, and changes no others" with scenarios {
       == tour_output.utf8_lossy().lines()
   })
 }
+
+// The words of each row of figures. A row's step begins at index 10.
+fn rows_of(stdout: Str) -> List<List<Text>> {
+  stdout.lines()
+    .map(line => line.words().map(word => copy word))
+    .filter(words => words.size > 10 and words[0].to_int() is not none)
+}
+
+fn number_at(row: [Text], column: Int) -> Int { row[column].to_int() else panic("it's a number") }
+
+test "the peak starts afresh at each step, never falls within one, and ends in the summary"
+    with scenarios {
+  steps = "join 9\nwrite 60\nsettle\nfail 3\nsettle\nretire 1 2\nsettle\njoin 3\nsettle\n"
+  seed = each(1..=20)
+  with_tool(() => {
+    stdout = run_command("--watch --seats 1 --delay 1 --seed {seed}", input: steps).stdout
+    var so_far = 0, highest = 0
+    for row in rows_of(stdout) {
+      (fatal, peak) = (number_at(row, 3), number_at(row, 5))
+      expect peak >= max(so_far, fatal)
+
+      // Watching shows every tick that raises it, so a step's own row has nothing to add.
+      if row[10] != "..." { expect peak == max(so_far, fatal) }
+      so_far = if row[10] == "..." { peak } else { fatal }
+      highest = max(highest, peak)
+    }
+
+    expect highest > 3 and stdout.contains("and {highest} at the peak.")
+  })
+}
+
+test "a rebalance wins back the partners that a repair cost" with scenarios {
+  with_tool(() => {
+    steps = "join 10\nwrite 70\nsettle\nfail 1\nsettle\nrebalance\nsettle\n"
+    rows = rows_of(run_command("", input: steps).stdout)
+    expect number_at(rows[4], 2) < 6
+    expect rows[6][1..=4].join(" ") == "9 6 6 0"
+  })
+}
+
+test "a settle gives up after just as many ticks as it's allowed" with scenarios {
+  with_tool(() => {
+    result = run_command("--patience 7 --loss 100", input: "join 3\nsettle\nrun 1\n")
+    expect result.exit_code == 1 and rows_of(result.stdout).map(row => row[0]) == ["0", "7"]
+  })
+}
+
+test "one lost block shows in its column and in the summary" with scenarios {
+  with_tool(() => {
+    stdout = run_command("", input: "join 3\nwrite 1\nsettle\nfail 1 2 3\n").stdout
+    expect rows_of(stdout)[3][8] == "1" and stdout.ends_with("Blocks lost: 1 of 1.\n")
+  })
+}
+
+test "each option reaches the simulation" with scenarios {
+  option = each("--seats 3", "--room 90", "--rate 3", "--loss 11", "--repeats 6", "--delay 4")
+  with_tool(() => {
+    result = run_command("tour {option}")
+    expect result.exit_code == 0 and result.stdout != tour_output.utf8_lossy()
+  })
+}
