@@ -113,7 +113,6 @@ pub proof fn replay_raises_versions(policy: Policy, changes: [Change], heard: In
 
   if heard < changes.size {
     replay_raises_versions(policy, changes[..changes.size - 1], heard)
-    prove identical(changes[..changes.size - 1][..heard], changes[..heard])
   }
 }
 

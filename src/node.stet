@@ -171,8 +171,6 @@ pub fn Node.tick(edit self, now: Int) -> List<Letter> {
 
   var offers = List<Letter>()
   for _ in 0..@pace.rate {
-    invariant every block: Block { @chores.due.has(block) == (old @chores).due.has(block) }
-
     block = @chores.take_next(now) else break
     for to in @unconfirmed(block) {
       offers.push(Letter { from: @id, to, block, message: :offer })

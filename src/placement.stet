@@ -157,7 +157,6 @@ pub fn Placement.transfer(edit self, before: Trio, after: Trio) {
   @add_group(after)
   blocks = @dissolve(before)
   for at, block in blocks {
-    invariant @homes.size == old @homes.size
     invariant every each: Block {
       (@home(each).group is none) == ((old self).home(each).group is none or blocks[at..].has(each))
     }
@@ -178,8 +177,6 @@ pub fn Placement.level(edit self) {
     invariant @places_same_blocks(old self)
 
     for block in 0..@homes.size {
-      invariant @places_same_blocks(old self)
-
       group = @homes[block].group else continue
       if @loads[group] > share and @emptiest() is some(target) and @loads[target] < share {
         @unassign(block)

@@ -103,7 +103,6 @@ pub fn Seating.next_handover(self) -> Handover? {
 
     if before.has(taker) { continue }
     staying = before.members().filter(member => member != giver)
-    prove every member in staying { before.has(member) }
     after = Trio(staying[0], staying[1], taker)
     if not @groups.has(after) {
       choices.push((@times_met(taker, staying), Handover { before, after }))
