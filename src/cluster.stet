@@ -43,8 +43,8 @@ pub type Cluster {
   }
   claim every machine, node in @nodes { machine <= @joined and node.id == machine }
   // No drop takes a block below three copies. safety.stet says why.
+  claim every method { @is_safe_since(old self) }
   claim every method { @records_drops_since(old self) }
-  claim every pub method { @is_safe_since(old self) }
   claim every method except [destroy] {
     identical(@failed, old @failed) and identical(@last_disks, old @last_disks)
   }
@@ -72,6 +72,7 @@ pub type Cluster {
       is_excerpt(first, changes, @operator.changes)
     }
   }
+  // No node gives up on a block that it holds.
   claim every _, node in @nodes { node.tends_every_block() }
   // A block is written off only when it's lost for good.
   claim every block in @operator.written_off { is_lost(block, @census, @network) }
@@ -296,6 +297,11 @@ fn Cluster.deliver_letter(edit self, letter: Letter) {
           and @census.holds(machine, block)
           and node.home(block).version > version
       }
+    }
+
+    // That drop is on record, so whatever could be trusted still can be.
+    prove every machine: Machine, block: Block, version: Int {
+      @can_trust(machine, block, version) or not (old self).can_trust(machine, block, version)
     }
 
     // A drop rests on three confirmations.

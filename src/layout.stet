@@ -24,6 +24,7 @@ pub type Layout {
   pub readonly placement: Placement,
   // Blocks that lost their group when there was no room anywhere. They keep the copies they have.
   pub readonly waiting: List<Orphan> = [],
+  // Only the operator needs this as the program runs, so nodes spend no memory on it.
   pub readonly written_off: ProofOnly<SpecSet<Block>> = proof_only(SpecSet<Block>()),
 }
   claim accounts_for_all(@placement, @waiting, @written_off)
