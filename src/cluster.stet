@@ -64,6 +64,12 @@ pub type Cluster {
   // The layout has every block that was written, and seats only machines that are running.
   claim @operator.layout.placement.homes.size == @census.holders.size
   claim every machine in @operator.layout.members { @nodes.has(machine) }
+  // A machine that has left is never seated again.
+  claim every method {
+    @joined >= old @joined and every machine in @operator.layout.members {
+      (old @operator).layout.members.has(machine) or machine > old @joined
+    }
+  }
   // Each node has the layout that the operator had after as many changes as the node has heard.
   claim @operator.policy == @settings.policy
   claim every _, node in @nodes { node.has_replayed(@settings.policy, @operator.changes) }

@@ -111,6 +111,23 @@ test "a cluster isn't settled while a block's last copy is in the mail" {
   expect cluster.is_settled()
 }
 
+test "a block that's lost in the mail keeps its room until the next announcement" {
+  faults = Faults { loss: 0, repeats: 0, delay: 1 }
+  var cluster = Cluster(Settings { policy: Policy { seats: 1, room: 1 }, faults, rate: 1, seed: 1 })
+  cluster.join(4)
+  cluster.write(1)
+  while cluster.network.copies_in_flight().is_empty() { cluster.tick() }
+  holders = copy cluster.census.holders[0]
+  cluster.cut(holders)
+  cluster.destroy(holders)
+  cluster.settle()
+  expect cluster.census.lost_count() == 1
+  expect cluster.write(1) fails :no_room(0)
+
+  cluster.join(0)
+  expect cluster.write(1) succeeds
+}
+
 test "a second cut adds to the same side, and a write reaches across it" {
   var cluster = loaded(3, 0, Policy { seats: 1, room: 30 })
   cluster.cut([1])
