@@ -10,6 +10,9 @@
   have fewer partners until the next `join` or `rebalance`.
 - **Who says that a machine has failed?** The operator does, and is never wrong. A failed machine
   never returns. One that's only cut off keeps its copies and its place in its groups.
+- **When does a block that's lost in the mail give up its room?** At the next `join`, `write`, `fail`,
+  `retire` or `rebalance` that isn't refused. Until then, in a full cluster, it can keep a surviving
+  block waiting, or have a write refused.
 
 ## Rules that must always hold
 1. The number of fatal trios that I'm shown is exactly the number of distinct holder sets among blocks
@@ -21,6 +24,10 @@
    machines × seats ÷ 3, rounded up, unless waiting blocks need the room.
 5. Once the network lets messages through, every surviving block that there's room for ends up on
    exactly the three machines of one group.
+6. No block is forgotten. Each has a group of running machines, is waiting for room, or is written off,
+   and it's written off only if it has no copy on a disk or in the mail.
+7. A block's version goes up whenever its group changes. Rule 3 rests on that.
+8. A step's peak is the most fatal trios at any moment of it, so it never falls within the step.
 
 ## Other rules
 - A repair prefers the group with room that shares the most members with the broken one, and then the

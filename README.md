@@ -61,27 +61,57 @@ To see the trade between fatal trios and the time that a repair takes, compare t
     printf 'join 30\nwrite 9000\nsettle\nfail 1\nsettle\n' | tmp/main --seats 6 --room 150
 
 ## How it works
-The operator announces only what happened, such as who joined or left. Each node polls for that news,
-and works out the groups for itself by the same rules (src/layout.stet). It offers each block that it
-holds to the block's group, and drops a copy that it shouldn't have once all three members have
-confirmed theirs (src/node.stet). An observer counts what's on the disks (src/census.stet).
+The operator announces only what happened, such as who joined or left (src/operator.stet). Each node
+polls for that news, and works out the groups for itself by the same rules (src/layout.stet). It
+offers each block that it holds to the block's group, and drops a copy that it shouldn't have once
+all three members have confirmed theirs (src/node.stet). An observer counts what's on the disks
+(src/census.stet).
 
 Since every node keeps the whole layout, memory grows with machines times blocks. A run with a failure
 and a join took 9 s and 0.9 GB for 300 machines and 60,000 blocks, and 72 s and 3.3 GB for twice each.
 
 ## What's proved
-- The number of fatal trios is exactly the number of distinct holder sets of blocks with three copies,
-  and the holders that it counts are exactly those on the running machines' disks. The peak is never
-  below it.
-- While any group has room, a block that needs repair goes to an existing one. If a departure makes a
-  new group, every group that lost no member is full. No group is assigned more blocks than its room.
-- A node drops a copy only if it's outside the block's group, as far as it has heard, and all three
-  members have confirmed that same version of the block's placement. A node confirms only a copy that
-  it has, as a member at that version.
+These hold for any number of machines and blocks, and whatever the network loses, repeats or delays.
+
+- **The count.** The number of fatal trios is exactly the number of distinct holder sets of blocks with
+  three copies, and the holders that it counts are exactly those on the running machines' disks. Each
+  command or packet leaves the peak at the higher of the old peak and the new count, and the peak
+  never falls while a step is carried out.
+- **Repairs.** While any group has room, a block that needs repair goes to an existing one. If a
+  departure makes a new group, every group that lost no member is full. No group is assigned more
+  blocks than its room. If no block was waiting, a join never raises the number of groups above
+  machines × seats ÷ 3, rounded up.
+- **Drops.** A node drops a copy only if it's outside the block's group, as far as it has heard, and all
+  three members have confirmed that same version of the block's placement. The version goes up whenever
+  the group changes.
+- **Three copies, across the cluster.** After any drop, three machines have the block or had it when
+  they failed, and once that's so it stays so. So a block that once had three copies is lost only if
+  three of its holders fail. The failed ones count because a confirmation can outlive its sender.
+  src/safety.stet has the argument.
+- **No block is forgotten.** Each has a group, is waiting, or is written off, and just one of those.
+  In the operator's layout, every group's machines are running, and none has been told to retire. A
+  block waits only if all groups are full and no other trio could be formed. An announcement writes
+  off just the blocks that have no copy on a disk or in the mail.
+- **Agreement.** Nodes that have heard the same news have the same layout. Whenever the cluster counts
+  as settled, each surviving block is on just the three machines of its group, unless it's waiting.
+- **Refusals.** A refused `write`, `fail` or `retire` changes nothing. `fail` and `retire` are refused
+  just when they name a machine that's unknown or has failed, or `retire` names one that has left.
+
+The proofs are about calls that return, so they don't rule out a panic or an endless loop. That's also
+why `stet prove` lists `Layout.after` and `Layout.spare_room` under Assumed. They stop at the numbers
+that the cluster holds, and don't cover what's printed.
+
+## What's checked as it runs
+A slip in these would stop the program with a panic: that a write which was accepted finds room, that a
+new group isn't one already, and that a block is only assigned to a group that has room.
 
 ## What's only tested
-- That those rules together never take a block below three copies, apart from failures. Random stories
-  are audited against the disks after every packet, and another test replays old letters at will.
-- That nodes agree on the groups, and that every surviving block with room ends up on just its group.
-- The choice of members, the number of groups after a join, and the writing off of lost blocks.
-- That the peak is never too high, the other columns, reading the script, and printing the numbers.
+- That the cluster does settle once the network lets messages through, that no disk changes after that,
+  and that a copy has the right contents. Random stories are audited against the disks after every
+  packet.
+- The choice of members and of a block's group, the evening out of seats and blocks, and the number of
+  groups after a join when blocks were waiting.
+- How much room is left for a write, and the shortcut by which a repair sees that no trio could be
+  formed: that there are as many groups as possible trios.
+- That the peak is reset between steps, the peak of the whole run, the other columns, the network's
+  faults, reading the script, and printing the numbers.
