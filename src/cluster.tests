@@ -111,7 +111,7 @@ test "a cluster isn't settled while a block's last copy is in the mail" {
   expect cluster.is_settled()
 }
 
-test "a block that's lost in the mail keeps its room until the next announcement" {
+test "a block that's lost in the mail leaves its room to a write" {
   faults = Faults { loss: 0, repeats: 0, delay: 1 }
   var cluster = Cluster(Settings { policy: Policy { seats: 1, room: 1 }, faults, rate: 1, seed: 1 })
   cluster.join(4)
@@ -122,9 +122,7 @@ test "a block that's lost in the mail keeps its room until the next announcement
   cluster.destroy(holders)
   cluster.settle()
   expect cluster.census.lost_count() == 1
-  expect cluster.write(1) fails :no_room(0)
-
-  cluster.join(0)
+  expect cluster.write(2) fails :no_room(1)
   expect cluster.write(1) succeeds
 }
 

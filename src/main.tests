@@ -172,6 +172,28 @@ test "one lost block shows in its column and in the summary" with scenarios {
   })
 }
 
+test "a survivor takes the room of a block that's lost in the mail" with scenarios {
+  // One group is left, with room for two of the three blocks. Two of them are only in the mail at
+  // the failure, and one of those is never saved.
+  steps = "join 5\nwrite 3\nrun 7\nfail 2 3\nsettle\nshow groups\n"
+  with_tool(() => {
+    stdout = run_command("--room 2 {quiet_network}", input: steps).stdout
+    expect rows_of(stdout).last_items(2).map(row => row[7..=8].join(" ")) == ["1 2", "0 1"]
+    expect stdout.contains("1 4 5  2       2         0") and not stdout.contains("waiting")
+  })
+}
+
+test "a block that's lost to a late confirmation isn't said to be waiting" with scenarios {
+  // The last confirmation is in the mail when the whole new group fails, and the last old copy
+  // goes.
+  steps = "join 6\nwrite 1\nsettle\nretire 1 2 3\nrun 16\nfail 4 5 6\nsettle\n"
+  with_tool(() => {
+    stdout = run_command("--seats 1 {quiet_network}", input: steps).stdout
+    expect rows_of(stdout).last_items(2).map(row => row[7..=8].join(" ")) == ["1 0", "0 1"]
+    expect stdout.ends_with("at the peak.\nBlocks lost: 1 of 1.\n")
+  })
+}
+
 test "each option reaches the simulation" with scenarios {
   option = each("--seats 3", "--room 90", "--rate 3", "--loss 11", "--repeats 6", "--delay 4")
   with_tool(() => {
