@@ -82,11 +82,24 @@ pub type Cluster {
   claim every _, node in @nodes { node.tends_every_block() }
   // A block is written off only when it's lost for good.
   claim every block in @operator.written_off { is_lost(block, @census, @network) }
+  claim every pub method {
+    if (old self).keeps_room_for_survivors() { @keeps_room_for_survivors() }
+  }
   // The peak is never too low, and falls only when it's reset. It rises only to the count after one
   // command or one packet. A tick is many packets.
   claim @peak >= @census.at_stake.size
   claim every method except [reset_peak] { @peak >= old @peak }
   claim every method except [reset_peak, tick] { @peak == max(old @peak, @census.at_stake.size) }
+
+// No block that's lost for good takes up room in a group, or waits for it.
+pub spec fn Cluster.keeps_room_for_survivors(self) -> Bool {
+  every block: Block {
+    if is_lost(block, @census, @network) {
+      @operator.layout.placement.home(block).group is none
+        and not @operator.layout.is_waiting(block)
+    }
+  }
+}
 
 pub fn Cluster.new(settings: Settings) -> Cluster {
   Cluster {

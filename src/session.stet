@@ -9,6 +9,7 @@ pub data Unsettled { line: Int }
 type Session { cluster: Cluster, patience: u32, is_watching: Bool }
   // The peak never falls within a step.
   claim every method { @cluster.peak >= old @cluster.peak }
+  claim @cluster.keeps_room_for_survivors()
 
 // `patience` is the most ticks that one `settle` may take. `is_watching` adds a row for each tick
 // that changes the risk.
