@@ -10,9 +10,6 @@
   have fewer partners until the next `join` or `rebalance`.
 - **Who says that a machine has failed?** The operator does, and is never wrong. A failed machine
   never returns. One that's only cut off keeps its copies and its place in its groups.
-- **When does a block that's lost in the mail give up its room?** At the next `join`, `write`, `fail`,
-  `retire` or `rebalance` that isn't refused. Until then, in a full cluster, it can keep a surviving
-  block waiting, or have a write refused.
 
 ## Rules that must always hold
 1. The number of fatal trios that I'm shown is exactly the number of distinct holder sets among blocks
@@ -25,7 +22,7 @@
 5. Once the network lets messages through, every surviving block that there's room for ends up on
    exactly the three machines of one group.
 6. No block is forgotten. Each has a group of running machines, is waiting for room, or is written off,
-   and it's written off only if it has no copy on a disk or in the mail.
+   and it's written off just when it has no copy on a disk or in the mail.
 7. A block's version goes up whenever its group changes. Rule 3 rests on that.
 8. A step's peak is the most fatal trios at any moment of it, so it never falls within the step.
 
@@ -41,8 +38,8 @@
 - A machine's packets may arrive after it has failed. So a copy in the mail can bring back a block that
   was shown as lost, and a confirmation in the mail can let an old copy go, just as if the failure had
   come after the drop.
-- A block with no copy on a disk or in the mail is written off at the next announcement. It stays in
-  the lost column, and takes up no room.
+- A block with no copy on a disk or in the mail is written off by the end of that command or tick. It
+  stays in the lost column, and takes up no room. `settle` waits until every node has heard so.
 - There's one cut at a time, so a second `cut` adds machines to the same far side. A client's write
   reaches its first holder even across a cut.
 - Counts in a script go up to 4,294,967,295, as far as memory allows.

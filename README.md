@@ -90,8 +90,9 @@ These hold for any number of machines and blocks, and whatever the network loses
   src/safety.stet has the argument.
 - **No block is forgotten.** Each has a group, is waiting, or is written off, and just one of those.
   In the operator's layout, every group's machines are running, and none has been told to retire. A
-  block waits only if all groups are full and no other trio could be formed. An announcement writes
-  off just the blocks that have no copy on a disk or in the mail.
+  block waits only if all groups are full and no other trio could be formed. After each command and
+  each tick, the blocks that are written off are just those with no copy on a disk or in the mail, so
+  none of them takes up room.
 - **Agreement.** Nodes that have heard the same news have the same layout. Whenever the cluster counts
   as settled, each surviving block is on just the three machines of its group, unless it's waiting.
 - **Refusals.** A refused `write`, `fail` or `retire` changes nothing. `fail` and `retire` are refused

@@ -6,11 +6,16 @@ pub type Census {
   pub readonly holders: List<List<Machine>> = [],
   // For each fatal trio, how many blocks it would destroy.
   pub readonly at_stake: Map<Trio, Int> = Map(),
+  // The blocks that have no copy on any disk.
+  pub readonly unheld: Set<Block> = Set(),
 }
   claim every machines in @holders { has_no_repeats(machines) }
   claim every _, blocks in @at_stake { blocks > 0 }
   claim every trio: Trio {
     (@at_stake.get(trio) else 0) == @holders.count(machines => as_trio(machines) == trio)
+  }
+  claim every block: Block {
+    @unheld.has(block) == (0 <= block < @holders.size and @holders[block].is_empty())
   }
 
 spec fn has_no_repeats(machines: [Machine]) -> Bool {
@@ -42,6 +47,7 @@ pub fn Census.holds(self, machine: Machine, block: Block) -> Bool {
 pub fn Census.add_block(edit self) -> Block {
   claim result == old @holders.size and @holders == old @holders + [[]]
 
+  @unheld.add(@holders.size)
   @holders.push([])
   @holders.size - 1
 }
@@ -50,6 +56,9 @@ pub fn Census.add_block(edit self) -> Block {
 pub fn Census.record(edit self, machine: Machine, block: Block, is_held: Bool) {
   require 0 <= block < @holders.size
   claim @holders.size == old @holders.size
+  claim if (old @holders)[block].is_empty() { identical(@at_stake, old @at_stake) }
+  claim every each in 0..@holders.size { each == block or @holders[each] == (old @holders)[each] }
+  claim not is_held or not @holders[block].is_empty()
   claim every other: Machine, each: Block {
     @holds(other, each)
       == if other == machine and each == block { is_held } else { (old self).holds(other, each) }
@@ -69,6 +78,7 @@ pub fn Census.record(edit self, machine: Machine, block: Block, is_held: Bool) {
   }
 
   if as_trio(@holders[block]) is some(after) { @at_stake.increment(after) }
+  if @holders[block].is_empty() { @unheld.add(block) } else { @unheld.swap_remove(block) }
 }
 
 // Records that the machine holds nothing.
@@ -98,7 +108,7 @@ pub fn Census.fatal_count(self) -> Size {
 // Blocks with one or two copies.
 pub fn Census.fragile_count(self) -> Int { @holders.count(machines => 1 <= machines.size <= 2) }
 
-pub fn Census.lost_count(self) -> Int { @holders.count(machines => machines.is_empty()) }
+pub fn Census.lost_count(self) -> Int { @unheld.size }
 
 // For each machine that holds anything, how many others could help to rebuild it, because they
 // hold a copy of one of its blocks.

@@ -112,7 +112,14 @@ pub fn Cluster.new(settings: Settings) -> Cluster {
 pub fn Cluster.join(edit self, count: u32) {
   pace = Pace { rate: @settings.rate, timeout: @timeout() }
   newcomers = List.filled_by(count, index => @joined + 1 + index)
-  for id in newcomers { @nodes[id] = Node(id, @settings.policy, pace) }
+  for done, id in newcomers {
+    invariant every machine: Machine {
+      @nodes.has(machine) == ((old @nodes).has(machine) or newcomers[..done].has(machine))
+    }
+
+    @nodes[id] = Node(id, @settings.policy, pace)
+  }
+
   @joined += count
   @operator.announce(:join(newcomers), @census, @network)
 }
@@ -140,6 +147,20 @@ pub fn Cluster.write(edit self, count: u32) {
 
     invariant every each in (old @census).holders.size..@census.holders.size {
       not @census.holders[each].is_empty()
+    }
+
+    // A write takes no copy away, and so breaks no promise.
+    invariant every machine: Machine, each: Block, version: Int {
+      @keeps_promise(machine, each, version) or not (old self).keeps_promise(machine, each, version)
+    }
+
+    invariant every machine: Machine, each: Block {
+      @has_kept(machine, each) or not (old self).has_kept(machine, each)
+    }
+
+    invariant @can_trust_receipts()
+    invariant every machine: Machine, each: Block {
+      @census.holds(machine, each) or not (old @census).holds(machine, each)
     }
 
     block = @census.add_block()
@@ -263,7 +284,7 @@ spec fn Cluster.is_in_place(self, block: Block) -> Bool {
 pub fn Cluster.tick(edit self) {
   @begin_tick()
   while @deliver_next() {}
-  @stop_retired()
+  @end_tick()
 }
 
 // Lets each node make its offers, and in its turn ask the operator for news.
@@ -343,6 +364,15 @@ fn Cluster.deliver_letter(edit self, letter: Letter) {
       @now,
     )
   }
+}
+
+// A block's last copy can vanish with no command, in the mail or by a drop on the word of machines
+// that have since failed.
+fn Cluster.end_tick(edit self) {
+  claim @keeps_room_for_survivors()
+
+  @stop_retired()
+  @operator.write_off_lost(@census, @network)
 }
 
 fn Cluster.stop_retired(edit self) {

@@ -13,6 +13,10 @@ fn Cluster.settle(edit self) -> ignorable Int {
   @now - start
 }
 
+fn Cluster.spread_news(edit self) {
+  for id in @nodes.keys() { @nodes[id].hear(0, @operator.changes, @now) }
+}
+
 fn loaded(machines: u32, blocks: u32, policy: Policy, seed: u64 = 1) -> Cluster {
   var cluster = Cluster(Settings { policy, faults: rough, rate: 2, seed })
   cluster.join(machines)
@@ -102,12 +106,13 @@ test "a cluster isn't settled while a block's last copy is in the mail" {
   cluster.destroy(copy cluster.census.holders[0])
 
   // The news of the failure overtakes the copy, so no node has anything to do.
-  for id in cluster.nodes.keys() {
-    cluster.nodes[id].hear(0, cluster.operator.changes, cluster.now)
-  }
-
+  cluster.spread_news()
   expect cluster.nodes.all((_, node) => node.is_idle()) and not cluster.is_settled()
+
+  // The copy arrives too late, and is written off.
   cluster.tick()
+  expect cluster.operator.written_off.has(0)
+  cluster.spread_news()
   expect cluster.is_settled()
 }
 
@@ -249,7 +254,7 @@ fn Audit.check_row(self) {
 fn Audit.tick(edit self) {
   @cluster.begin_tick()
   while @cluster.deliver_next() { @check() }
-  @cluster.stop_retired()
+  @cluster.end_tick()
 }
 
 // On a healed network, all nodes come to agree, and each surviving block ends up on just its group.
@@ -268,8 +273,8 @@ fn Audit.finish(edit self) {
   layout = @cluster.operator.layout
   expect @cluster.nodes.all((_, node) => node.layout.placement.homes == layout.placement.homes)
   for block, machines in settled {
+    expect @cluster.operator.written_off.has(block) == machines.is_empty()
     if machines.is_empty() { continue }
-    expect not @cluster.operator.written_off.has(block)
     if layout.placement.homes[block].group is some(group) {
       expect machines == group.members()[..]
     } else {

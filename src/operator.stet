@@ -34,6 +34,7 @@ pub fn Operator.new(policy: Policy) -> Operator {
 // Lost blocks are written off first, so that no repair makes a group for want of their room.
 pub fn Operator.announce(edit self, change: Change, census: Census, network: Network) {
   proved require change is not :write_off(_)
+  proved require every block in @written_off { is_lost(block, census, network) }
   claim every block: Block {
     @written_off.has(block) == ((old @written_off).has(block) or is_lost(block, census, network))
   }
@@ -43,33 +44,46 @@ pub fn Operator.announce(edit self, change: Change, census: Census, network: Net
   claim @layout.placement.follows(old @layout.placement)
   claim @layout.reflects(change, old @layout)
 
-  lost = @newly_lost(census, network)
-  @written_off.add_all(lost)
-  if not lost.is_empty() {
-    @layout.apply(:write_off(lost))
-    @changes.push(:write_off(lost))
-  }
-
+  @write_off_lost(census, network)
   @layout.apply(change)
   @changes.push(change)
 }
 
+// Gives the room of each block that's lost for good to the others. It's only news if there are any.
+pub fn Operator.write_off_lost(edit self, census: Census, network: Network) {
+  proved require every block in @written_off { is_lost(block, census, network) }
+  claim every block: Block {
+    @written_off.has(block) == ((old @written_off).has(block) or is_lost(block, census, network))
+  }
+
+  claim @policy == old @policy and @changes.size >= old @changes.size
+  claim identical(@changes[..old @changes.size], old @changes)
+  claim @layout.placement.follows(old @layout.placement)
+  claim @layout.reflects(:write_off(Set()), old @layout)
+
+  lost = @newly_lost(census, network)
+  if lost.is_empty() { return }
+  @written_off.add_all(lost)
+  @layout.apply(:write_off(lost))
+  @changes.push(:write_off(lost))
+}
+
 // A block with no holder can still be saved by a copy that's on its way.
 fn Operator.newly_lost(self, census: Census, network: Network) -> Set<Block> {
+  proved require every block in @written_off { is_lost(block, census, network) }
   claim every block: Block {
     result.has(block) == (is_lost(block, census, network) and not @written_off.has(block))
   }
 
-  var lost = Set<Block>()
-  for block, machines in census.holders {
-    invariant every each: Block {
-      lost.has(each)
-        == (0 <= each < block and census.holders[each].is_empty() and not @written_off.has(each))
-    }
-
-    if machines.is_empty() and not @written_off.has(block) { lost.add(block) }
+  prove every block, machines in census.holders {
+    machines.is_empty() or census.holds(machines[0], block)
   }
 
+  // This runs in every tick, and there's seldom anything to find.
+  proof pigeonhole(@written_off.keys(), block => block, census.unheld.keys())
+  if census.unheld.size == @written_off.size { return Set() }
+
+  var lost = census.unheld.difference(@written_off)
   spec unheld = lost
   copies = network.copies_in_flight()
   for at, letter in copies {
@@ -78,10 +92,6 @@ fn Operator.newly_lost(self, census: Census, network: Network) -> Set<Block> {
     }
 
     lost.swap_remove(letter.block)
-  }
-
-  prove every block, machines in census.holders {
-    machines.is_empty() or census.holds(machines[0], block)
   }
 
   lost
