@@ -1,4 +1,5 @@
 // What the command prints about a cluster.
+import cost
 import unicode
 import ./cluster { Cluster }
 import ./script { Listing }
@@ -18,6 +19,9 @@ pub data Risk {
 
 pub fn Risk.new(cluster: Cluster) -> Risk {
   claim result.fatal == cluster.census.fatal_count()
+
+  // `--watch` asks for this in every tick, so its work mustn't grow with the number of blocks.
+  claim cost.steps() <= 10 * (cluster.nodes.size + cluster.census.at_stake.size + 1)
 
   census = cluster.census
   groups = cluster.operator.layout.placement.loads
