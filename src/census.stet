@@ -1,4 +1,5 @@
 // The observer's record of who holds each block, and so of which trios are fatal. No node sees it.
+import ./partners { Partners }
 import ./trio { Block, Machine, Trio }
 
 pub type Census {
@@ -8,6 +9,9 @@ pub type Census {
   pub readonly at_stake: Map<Trio, Int> = Map(),
   // The blocks that have no copy on any disk.
   pub readonly unheld: Set<Block> = Set(),
+  // How many blocks have one or two copies.
+  fragile: Int = 0,
+  partners: Partners = Partners(),
 }
   claim every machines in @holders { has_no_repeats(machines) }
   claim every _, blocks in @at_stake { blocks > 0 }
@@ -16,6 +20,11 @@ pub type Census {
   }
   claim every block: Block {
     @unheld.has(block) == (0 <= block < @holders.size and @holders[block].is_empty())
+  }
+  claim @fragile == @holders.count(machines => 1 <= machines.size <= 2)
+  claim every a: Machine, b: Machine {
+    @partners.shared(a, b)
+      == @holders.count(machines => a != b and machines.has(a) and machines.has(b))
   }
 
 spec fn has_no_repeats(machines: [Machine]) -> Bool {
@@ -36,6 +45,8 @@ fn as_trio(machines: [Machine]) -> Trio? {
   [a, b, c] = machines else return none
   if a == b or b == c or a == c { none } else { Trio(a, b, c) }
 }
+
+fn is_fragile(machines: [Machine]) -> Bool { machines.size is 1 | 2 }
 
 pub fn Census.new() -> Census { Census {} }
 
@@ -71,6 +82,9 @@ pub fn Census.record(edit self, machine: Machine, block: Block, is_held: Bool) {
     if @at_stake[before] == 0 { @at_stake.swap_remove(before) }
   }
 
+  @fragile -= Int(is_fragile(@holders[block]))
+  @partners.adjust(machine, @holders[block], if is_held { 1 } else { -1 })
+
   if is_held {
     @holders[block].push(machine)
   } else {
@@ -78,6 +92,7 @@ pub fn Census.record(edit self, machine: Machine, block: Block, is_held: Bool) {
   }
 
   if as_trio(@holders[block]) is some(after) { @at_stake.increment(after) }
+  @fragile += Int(is_fragile(@holders[block]))
   if @holders[block].is_empty() { @unheld.add(block) } else { @unheld.swap_remove(block) }
 }
 
@@ -106,22 +121,18 @@ pub fn Census.fatal_count(self) -> Size {
 }
 
 // Blocks with one or two copies.
-pub fn Census.fragile_count(self) -> Int { @holders.count(machines => 1 <= machines.size <= 2) }
+pub fn Census.fragile_count(self) -> Int { @fragile }
 
 pub fn Census.lost_count(self) -> Int { @unheld.size }
 
-// For each machine that holds anything, how many others could help to rebuild it, because they
-// hold a copy of one of its blocks.
-pub fn Census.partner_counts(self) -> Map<Machine, Int> {
-  var partners = Map<Machine, Set<Machine>>()
-  for machines in @holders {
-    for machine in machines {
-      edit others = partners.get_or_insert(machine, Set())
-      for other in machines {
-        if other != machine { others.add(other) }
-      }
-    }
+// How many other machines could help to rebuild this one, because they hold a copy of one of its
+// blocks.
+pub fn Census.partner_count(self, machine: Machine) -> Size {
+  claim result == @partners.of(machine).size and every other: Machine {
+    @partners.of(machine).has(other)
+      == (other != machine
+        and any machines in @holders { machines.has(machine) and machines.has(other) })
   }
 
-  Map.of_pairs(partners.map((machine, others) => (machine, others.size)))
+  @partners.count(machine)
 }

@@ -27,7 +27,7 @@ test "a repair passes through a temporary trio" {
 
 test "partners are the other holders of a machine's blocks" {
   census = census_of([[1, 2, 3], [1, 2, 4], [5]])
-  expect census.partner_counts() == Map.of_pairs([(1, 3), (2, 3), (3, 2), (4, 2), (5, 0)])
+  expect [1, 2, 3, 4, 5].map(machine => Int(census.partner_count(machine))) == [3, 3, 2, 2, 0]
 }
 
 type FewMachines = Int where 0 <= it < 5
@@ -45,5 +45,15 @@ test "the count agrees with a recount" (changes: List<(FewMachines, FewBlocks, B
     }
 
     expect census.fatal_count() == Set.of(masks.filter(mask => u8(mask).count_ones() == 3)).size
+    expect census.fragile_count() == masks.count(mask => u8(mask).count_ones() is 1 | 2)
+    expect census.lost_count() == masks.count(mask => mask == 0)
+    for each in 0..5 {
+      var met = 1 << each
+      for mask in masks {
+        if (mask & (1 << each)) != 0 { met |= mask }
+      }
+
+      expect census.partner_count(each) == u8(met).count_ones() - 1
+    }
   }
 }

@@ -165,7 +165,7 @@ test "more seats mean more fatal trios, more partners and a faster repair" {
   var few = loaded(30, 900, Policy { seats: 1, room: 90 })
   var many = loaded(30, 900, Policy { seats: 6, room: 15 })
   expect few.census.fatal_count() == 10 and many.census.fatal_count() == 60
-  expect few.census.partner_counts()[1] == 2 and many.census.partner_counts()[1] == 12
+  expect few.census.partner_count(1) == 2 and many.census.partner_count(1) == 12
 
   few.destroy([1])
   many.destroy([1])

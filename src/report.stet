@@ -25,8 +25,7 @@ pub fn Risk.new(cluster: Cluster) -> Risk {
 
   census = cluster.census
   groups = cluster.operator.layout.placement.loads
-  counts = census.partner_counts()
-  partners = cluster.nodes.map((machine, _) => counts.get(machine) else 0)
+  partners = cluster.nodes.map((machine, _) => census.partner_count(machine))
 
   Risk {
     machines: cluster.nodes.size,
@@ -101,7 +100,6 @@ fn group_rows(cluster: Cluster) -> List<List<Text>> {
 }
 
 fn machine_rows(cluster: Cluster) -> List<List<Text>> {
-  partners = cluster.census.partner_counts()
   var rows: List<List<Text>> = [["machine", "state", "seats", "copies", "partners"]]
   for machine in 1..=cluster.joined {
     seats = cluster.operator.layout.placement.loads.count((group, _) => group.has(machine))
@@ -111,7 +109,7 @@ fn machine_rows(cluster: Cluster) -> List<List<Text>> {
       state_of(cluster, machine),
       "{seats}",
       "{copies}",
-      "{partners.get(machine) else 0}",
+      "{cluster.census.partner_count(machine)}",
     ])
   }
 
