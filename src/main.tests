@@ -149,6 +149,35 @@ test "the peak starts afresh at each step, never falls within one, and ends in t
   })
 }
 
+test "watching shows a tick that changes only the peak" with scenarios {
+  // In tick 124, the count of fatal trios rises to 31 and falls back.
+  steps = """
+    join 5
+    rebalance
+    write 10
+    write 20
+    join 3
+    write 3
+    fail 1 6
+    run 24
+    write 27
+    run 27
+    join 3
+    cut 5 9 3 2
+    run 5
+    write 40
+    write 40
+    heal
+    run 70
+    """
+  with_tool(() => {
+    options = "--watch --room 3 --seats 1 --loss 50 --delay 1 --seed 89"
+    rows = rows_of(run_command(options, input: steps).stdout)
+    expect rows.filter(row => 120 <= number_at(row, 0) <= 124).map(row => row[..9].join(" "))
+      == ["120 9 45 30 6 30 8 80 6", "124 9 45 30 6 31 8 80 6"]
+  })
+}
+
 test "a rebalance wins back the partners that a repair cost" with scenarios {
   with_tool(() => {
     steps = "join 10\nwrite 70\nsettle\nfail 1\nsettle\nrebalance\nsettle\n"
