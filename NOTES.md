@@ -1,6 +1,14 @@
 # Notes
 
 ## Open questions about the spec
+- **Does a confirmation still count once its sender has failed?** It does, until the holder hears of
+  the failure. So a block that has just outlived a failure can lose its last copy to a drop. With
+  `--seats 1 --loss 0 --repeats 0 --delay 1`, the steps `join 6`, `write 1`, `settle`, `retire 1 2 3`,
+  `run 16` and `fail 4 5 6` show no fatal trio and nothing lost, and then `settle` loses the block.
+  Waiting before a drop would make that rarer and moves slower, and couldn't rule it out.
+- **Should a block be copied to machines outside a group?** It isn't. So a waiting block stays on one
+  machine while another is running, and a last copy in the mail is thrown away if its receiver has
+  heard that it's no longer in the block's group. Such copies would save data, and add fatal trios.
 - **Does a block with one or two copies make trios fatal?** Any trio that includes its holders would
   destroy it, but the spec counts only blocks with three copies. So the count leaves such blocks out,
   and they're shown beside it as *fragile*. The count can fall just after a failure, when the data is
@@ -10,6 +18,9 @@
   have fewer partners until the next `join` or `rebalance`.
 - **Who says that a machine has failed?** The operator does, and is never wrong. A failed machine
   never returns. One that's only cut off keeps its copies and its place in its groups.
+- **How many machines are "several"?** Hundreds are practical and thousands aren't, as README.md shows,
+  because each node works out the layout for itself. The simulation could work it out once for all of
+  them. No count is refused for its size, so a mistyped `join` can use up the memory.
 
 ## Rules that must always hold
 1. The number of fatal trios that I'm shown is exactly the number of distinct holder sets among blocks
@@ -42,4 +53,4 @@
   stays in the lost column, and takes up no room. `settle` waits until every node has heard so.
 - There's one cut at a time, so a second `cut` adds machines to the same far side. A client's write
   reaches its first holder even across a cut.
-- Counts in a script go up to 4,294,967,295, as far as memory allows.
+- Counts in a script go up to 4,294,967,295, as far as memory and time allow.

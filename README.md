@@ -2,8 +2,9 @@
 
 Simulated storage nodes keep each block's three copies inside one of a few groups, called copysets,
 and mend those groups as machines fail, retire and join. The command drives them over a network that
-loses, repeats, delays and splits, and counts the *fatal trios*: the sets of three machines that would
-destroy a block if they failed together.
+loses, repeats, delays and splits, and counts the *fatal trios*: the sets of three machines that hold
+a block's only three copies, and so would destroy it if they failed together. Other failures can lose
+data too, while a block has fewer copies or is being moved. NOTES.md says how.
 
     stet build
     tmp/main examples/tour.txt
@@ -69,6 +70,8 @@ all three members have confirmed theirs (src/node.stet). An observer counts what
 
 Since every node keeps the whole layout, memory grows with machines times blocks. A run with a failure
 and a join took 9 s and 0.9 GB for 300 machines and 60,000 blocks, and 72 s and 3.3 GB for twice each.
+Even with no blocks, time grows with the cube of the machines: `join 500` took 8 s to settle, and
+`join 1000` took 64 s.
 
 ## What's proved
 These hold for any number of machines and blocks, and whatever the network loses, repeats or delays.
@@ -77,17 +80,18 @@ These hold for any number of machines and blocks, and whatever the network loses
   three copies, and the holders that it counts are exactly those on the running machines' disks. Each
   command or packet leaves the peak at the higher of the old peak and the new count, and the peak
   never falls while a step is carried out.
+- **Partners.** A machine's partners are just the others that hold one of its blocks. The work of
+  finding a row's figures grows only with the machines and the fatal trios, and not with the blocks.
 - **Repairs.** While any group has room, a block that needs repair goes to an existing one. If a
-  departure makes a new group, every group that lost no member is full. No group is assigned more
-  blocks than its room. If no block was waiting, a join never raises the number of groups above
-  machines × seats ÷ 3, rounded up.
+  departure makes a new group, every group that lost no member is full. If no block was waiting, a join
+  never raises the number of groups above machines × seats ÷ 3, rounded up.
 - **Drops.** A node drops a copy only if it's outside the block's group, as far as it has heard, and all
   three members have confirmed that same version of the block's placement. The version goes up whenever
   the group changes.
 - **Three copies, across the cluster.** After any drop, three machines have the block or had it when
   they failed, and once that's so it stays so. So a block that once had three copies is lost only if
-  three of its holders fail. The failed ones count because a confirmation can outlive its sender.
-  src/safety.stet has the argument.
+  three of its holders fail. The failed ones count because a confirmation can outlive its sender, so a
+  drop can leave fewer than three copies on running machines, or none. src/safety.stet has the argument.
 - **No block is forgotten.** Each has a group, is waiting, or is written off, and just one of those.
   In the operator's layout, every group's machines are running, and none has been told to retire. A
   block waits only if all groups are full and no other trio could be formed. After each command and
@@ -99,20 +103,21 @@ These hold for any number of machines and blocks, and whatever the network loses
   just when they name a machine that's unknown or has failed, or `retire` names one that has left.
 
 The proofs are about calls that return, so they don't rule out a panic or an endless loop. That's also
-why `stet prove` lists `Layout.after` and `Layout.spare_room` under Assumed. They stop at the numbers
-that the cluster holds, and don't cover what's printed.
+why `stet prove` lists `Layout.after` and `Layout.spare_room` under Assumed, along with its own
+model of work. They stop at the numbers that the cluster holds, and don't cover what's printed.
 
 ## What's checked as it runs
 A slip in these would stop the program with a panic: that a write which was accepted finds room, that a
-new group isn't one already, and that a block is only assigned to a group that has room.
+new group isn't one already, and that no group is given more blocks than its room.
 
 ## What's only tested
 - That the cluster does settle once the network lets messages through, that no disk changes after that,
   and that a copy has the right contents. Random stories are audited against the disks after every
   packet.
 - The choice of members and of a block's group, the evening out of seats and blocks, and the number of
-  groups after a join when blocks were waiting.
+  groups after a join when blocks were waiting. Also that a departure leaves the blocks of other groups
+  where they are, and makes no more new groups than its blocks need.
 - How much room is left for a write, and the shortcut by which a repair sees that no trio could be
   formed: that there are as many groups as possible trios.
-- That the peak is reset between steps, the peak of the whole run, the other columns, the network's
-  faults, reading the script, and printing the numbers.
+- That the peak is reset between steps, the peak of the whole run, the fewest and most partners, the
+  other columns, the network's faults, reading the script, and printing the numbers.
