@@ -80,8 +80,7 @@ These hold for any number of machines and blocks, and whatever the network loses
   three copies, and the holders that it counts are exactly those on the running machines' disks. Each
   command or packet leaves the peak at the higher of the old peak and the new count, and the peak
   never falls while a step is carried out.
-- **Partners.** A machine's partners are just the others that hold one of its blocks. The work of
-  finding a row's figures grows only with the machines and the fatal trios, and not with the blocks.
+- **Partners.** A machine's partners are just the others that hold one of its blocks.
 - **Repairs.** While any group has room, a block that needs repair goes to an existing one. If a
   departure makes a new group, every group that lost no member is full. If no block was waiting, a join
   never raises the number of groups above machines × seats ÷ 3, rounded up.
@@ -103,8 +102,8 @@ These hold for any number of machines and blocks, and whatever the network loses
   just when they name a machine that's unknown or has failed, or `retire` names one that has left.
 
 The proofs are about calls that return, so they don't rule out a panic or an endless loop. That's also
-why `stet prove` lists `Layout.after` and `Layout.spare_room` under Assumed, along with its own
-model of work. They stop at the numbers that the cluster holds, and don't cover what's printed.
+why `stet prove` lists `Layout.after` and `Layout.spare_room` under Assumed. They stop at the numbers
+that the cluster holds, and don't cover what's printed.
 
 ## What's checked as it runs
 A slip in these would stop the program with a panic: that a write which was accepted finds room, that a
@@ -119,5 +118,6 @@ new group isn't one already, and that no group is given more blocks than its roo
   where they are, and makes no more new groups than its blocks need.
 - How much room is left for a write, and the shortcut by which a repair sees that no trio could be
   formed: that there are as many groups as possible trios.
+- That `--watch` stays quick with many blocks.
 - That the peak is reset between steps, the peak of the whole run, the fewest and most partners, the
   other columns, the network's faults, reading the script, and printing the numbers.
