@@ -1,26 +1,11 @@
 # Notes
 
 ## Open questions about the spec
-- **Does a confirmation still count once its sender has failed?** It does, until the holder hears of
-  the failure. So a block that has just outlived a failure can lose its last copy to a drop. With
-  `--seats 1 --loss 0 --repeats 0 --delay 1`, the steps `join 6`, `write 1`, `settle`, `retire 1 2 3`,
-  `run 16` and `fail 4 5 6` show no fatal trio and nothing lost, and then `settle` loses the block.
-  Waiting before a drop would make that rarer and moves slower, and couldn't rule it out.
-- **Should a block be copied to machines outside a group?** It isn't. So a waiting block stays on one
-  machine while another is running, and a last copy in the mail is thrown away if its receiver has
-  heard that it's no longer in the block's group. Such copies would save data, and add fatal trios.
-- **Does a block with one or two copies make trios fatal?** Any trio that includes its holders would
-  destroy it, but the spec counts only blocks with three copies. So the count leaves such blocks out,
-  and they're shown beside it as *fragile*. The count can fall just after a failure, when the data is
-  in most danger.
-- **What is a group's "room"?** It's taken to be a number of blocks, the same for every group. So if
-  the other groups can take all of a broken group's blocks, that group isn't mended, and its survivors
-  have fewer partners until the next `join` or `rebalance`.
-- **Who says that a machine has failed?** The operator does, and is never wrong. A failed machine
-  never returns. One that's only cut off keeps its copies and its place in its groups.
-- **How many machines are "several"?** Hundreds are practical and thousands aren't, as README.md shows,
-  because each node works out the layout for itself. The simulation could work it out once for all of
-  them. No count is refused for its size, so a mistyped `join` can use up the memory.
+- **Should a script with no racks get rule 11 too?** A join that finds blocks waiting may form groups
+  for them after it has evened the seats. With `--seats 1 --room 1`, the steps `join 6`, `write 20`,
+  `settle`, `fail 1` and `join 3` leave from 5 to 9 seats. The ticket on racks wants even seats after
+  every join, and also that a script with no racks prints what it did. The second wins, so seats are
+  evened a second time only once a named rack has joined. Until then, `rebalance` does it.
 
 ## Rules that must always hold
 1. The number of fatal trios that I'm shown is exactly the number of distinct holder sets among blocks
@@ -36,15 +21,44 @@
    and it's written off just when it has no copy on a disk or in the mail.
 7. A block's version goes up whenever its group changes. Rule 3 rests on that.
 8. A step's peak is the most fatal trios at any moment of it, so it never falls within the step.
+9. No group ever has two machines in one rack. So once a block has had copies in three racks, it's lost
+   only if machines in three different racks fail, even in the middle of a move. A machine that joins
+   without a rack is a rack of its own, and a trio is *allowed* if it spans three racks.
+10. A rack's `only here` is exactly how much the lost column would rise if that rack failed now.
+11. After a join or a rebalance, no machine has a seat that it could hand to one with at least two
+    fewer, making an allowed trio that isn't a group yet. If every serving rack has equally many serving
+    machines, all their seats are within one of each other. The open question has the one exception.
 
 ## Other rules
+- A confirmation still counts once its sender has failed, until the holder hears of the failure. So a
+  block that has just outlived a failure can lose its last copy to a drop. With `--seats 1 --loss 0
+  --repeats 0 --delay 1`, the steps `join 6`, `write 1`, `settle`, `retire 1 2 3`, `run 16` and
+  `fail 4 5 6` show no fatal trio and nothing lost, and then `settle` loses the block.
+- A block is never copied to a machine outside its group. So a waiting block stays on one machine while
+  another is running, and a last copy in the mail is thrown away if its receiver has heard that it's no
+  longer in the block's group.
+- A block with one or two copies makes no trio fatal, and is shown as *fragile*. So the count can fall
+  just after a failure, when the data is in most danger.
+- A group's room is a number of blocks, the same for every group. If the other groups can take all of a
+  broken group's blocks, that group isn't mended, and its survivors have fewer partners until the next
+  `join` or `rebalance`.
+- The operator says that a machine has failed, and is never wrong. A failed machine never returns. One
+  that's only cut off keeps its copies and its place in its groups.
 - A repair prefers the group with room that shares the most members with the broken one, and then the
-  oldest. If all are full, it keeps the broken group's survivors and adds a stranger with few seats.
+  oldest. If all are full, it keeps the broken group's survivors and adds a stranger with few seats,
+  from another rack.
 - A write goes to the emptiest group. If all are full it forms another, whatever `--seats` says, and
-  it's refused whole if even every possible trio couldn't hold it.
-- If a departure leaves no room in any possible trio, or fewer than three machines, the blocks wait
-  with the copies they have. A retiring machine keeps running while it holds one, and `settle` doesn't
-  wait for it.
+  it's refused whole if even every allowed trio couldn't hold it.
+- A join forms groups until there are machines × seats ÷ 3, rounded up, or every allowed trio is one.
+  If racks differ in size, a small rack's machines may sit in more groups than `--seats`.
+- If a departure leaves no room in any allowed trio, or fewer than three racks, the blocks wait with
+  the copies they have. A retiring machine keeps running while it holds one, and `settle` doesn't wait
+  for it.
+- If three or more machines are serving in fewer than three racks, a refused write and the summary's
+  line on waiting blocks advise joining machines in another rack. The summary's figures count all trios
+  of running machines, allowed or not.
+- A command on whole racks acts on all of their machines in rising order, whatever the order of the
+  names. It's refused whole at the first name that has never joined, or has no machine to act on.
 - Members are chosen greedily, so a pair may share two groups, and have fewer partners than two a seat.
 - A machine's packets may arrive after it has failed. So a copy in the mail can bring back a block that
   was shown as lost, and a confirmation in the mail can let an old copy go, just as if the failure had
@@ -53,4 +67,5 @@
   stays in the lost column, and takes up no room. `settle` waits until every node has heard so.
 - There's one cut at a time, so a second `cut` adds machines to the same far side. A client's write
   reaches its first holder even across a cut.
-- Counts in a script go up to 4,294,967,295, as far as memory and time allow.
+- Hundreds of machines are supported, and thousands aren't practical. Counts in a script go up to
+  4,294,967,295 and none is refused for its size, so a mistyped `join` can use up the memory.
