@@ -109,7 +109,7 @@ pub fn Cluster.new(settings: Settings) -> Cluster {
   }
 }
 
-pub fn Cluster.join(edit self, count: u32) {
+pub fn Cluster.join(edit self, count: u32, rack: Text? = none) {
   pace = Pace { rate: @settings.rate, timeout: @timeout() }
   newcomers = List.filled_by(count, index => @joined + 1 + index)
   for done, id in newcomers {
@@ -121,7 +121,7 @@ pub fn Cluster.join(edit self, count: u32) {
   }
 
   @joined += count
-  @operator.announce(:join(newcomers), @census, @network)
+  @operator.announce(:join(newcomers, rack), @census, @network)
 }
 
 // A client hands each new block to one member of its group, and the nodes make the other copies.

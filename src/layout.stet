@@ -2,8 +2,9 @@
 // numbered changes to it in the same order. So nodes that have heard the same changes agree on
 // every group without a vote, and nothing here may depend on chance or on the time.
 import ./placement { Placement, Room }
+import ./racks { Racks }
 import ./seating { Seating }
-import ./trio { Block, Machine, Trio, possible_trios }
+import ./trio { Block, Machine, Trio }
 
 pub type Seats = u32 where it >= 1
 
@@ -12,7 +13,7 @@ pub data Policy { seats: Seats, room: Room }
 
 // What the operator can announce.
 pub type Change =
-  | join(List<Machine>)  // With no machines, this only rebalances.
+  | join(List<Machine>, rack: Text?)  // With no machines, this only rebalances.
   | write(u32)
   | depart(List<Machine>)  // They failed or are retiring, which is all the same to their groups.
   | write_off(Set<Block>)  // These are lost for good, and need no room.
@@ -21,6 +22,7 @@ pub type Layout {
   pub readonly seats: Seats,
   // The machines that may sit in groups.
   pub readonly members: List<Machine> = [],
+  pub readonly racks: Racks = Racks(),
   pub readonly placement: Placement,
   // Blocks that lost their group when there was no room anywhere. They keep the copies they have.
   pub readonly waiting: List<Orphan> = [],
@@ -30,6 +32,8 @@ pub type Layout {
   claim accounts_for_all(@placement, @waiting, @written_off)
   // No group has a machine that has left.
   claim every group, _ in @placement.loads { group.is_among(@members) }
+  // No group has two machines in one rack.
+  claim every group, _ in @placement.loads { @racks.allows(group) }
   claim every pub method {
     if (old self).waits_only_for_room() { @waits_only_for_room() }
   }
@@ -67,7 +71,7 @@ pub spec fn Layout.reflects(self, change: Change, earlier: Layout) -> Bool {
   written = if change is :write(count) { Int(count) } else { 0 }
   @placement.homes.size == earlier.placement.homes.size + written and every machine: Machine {
     @members.has(machine) == match change {
-      :join(newcomers) => earlier.members.has(machine) or newcomers.has(machine)
+      :join(newcomers, _) => earlier.members.has(machine) or newcomers.has(machine)
       :depart(leavers) => earlier.members.has(machine) and not leavers.has(machine)
       :write(_) | :write_off(_) => earlier.members.has(machine)
     }
@@ -82,7 +86,7 @@ pub fn Layout.apply(edit self, change: Change) {
   }
 
   match change {
-    :join(machines) => @join(machines)
+    :join(machines, rack) => @join(machines, rack)
     :write(count) => @write(count)
     :depart(machines) => @depart(machines)
     :write_off(blocks) => @write_off(blocks)
@@ -123,14 +127,14 @@ pub spec fn is_excerpt(first: Int, changes: [Change], history: [Change]) -> Bool
     and identical(changes, history[first..first + changes.size])
 }
 
-// How many more blocks could be written, even if that took every possible trio.
+// How many more blocks could be written, even if that took every allowed trio.
 pub fn Layout.spare_room(self) -> i128 {
-  possible_trios(u32(@members.size)) * @placement.room - @placement.loads.values().sum()
+  @racks.allowed_trios(@members) * @placement.room - @placement.loads.values().sum()
 }
 
 // Forms only the groups that the larger cluster calls for. Beyond that, newcomers take seats from
 // busier machines, which gives them partners at no cost in fatal trios.
-fn Layout.join(edit self, newcomers: [Machine]) {
+fn Layout.join(edit self, newcomers: [Machine], rack: Text?) {
   claim @waits_only_for_room()
   claim @placement.homes.size == old @placement.homes.size
 
@@ -140,12 +144,13 @@ fn Layout.join(edit self, newcomers: [Machine]) {
   }
 
   @members.extend(newcomers)
+  @racks.add(newcomers, rack)
 
   while @placement.loads.size * 3 < @members.size * @seats {
-    if form_group(edit @placement, @members, []) is none { break }
+    if form_group(edit @placement, @members, @racks, []) is none { break }
   }
 
-  while Seating(@members, @placement.loads.keys()).next_handover() is some(handover) {
+  while Seating(@members, @racks, @placement.loads.keys()).next_handover() is some(handover) {
     @placement.transfer(handover.before, handover.after)
   }
 
@@ -163,7 +168,7 @@ fn Layout.write(edit self, count: u32) {
     invariant if (old self).waits_only_for_room() { @waits_only_for_room() }
 
     group = @placement.emptiest()
-      else form_group(edit @placement, @members, [])
+      else form_group(edit @placement, @members, @racks, [])
       else panic("there's spare room")
     block = @placement.add_block()
     @placement.assign(block, group)
@@ -251,15 +256,16 @@ fn Layout.write_off(edit self, blocks: Set<Block>) {
   @repair_waiting()
 }
 
-// Every trio of these machines is a group, or else there are as many groups as there are trios.
-spec fn has_every_trio(placement: Placement, members: [Machine]) -> Bool {
-  placement.loads.size == members.size * (members.size - 1) * (members.size - 2) / 6
-    or every trio: Trio { not trio.is_among(members) or placement.loads.has(trio) }
+// Every allowed trio of these machines is a group, or else there are as many groups as such trios.
+spec fn has_every_trio(placement: Placement, members: [Machine], racks: Racks) -> Bool {
+  placement.loads.size == racks.allowed_trios(members) or every trio: Trio {
+    if trio.is_among(members) and racks.allows(trio) { placement.loads.has(trio) }
+  }
 }
 
 // No block waits while a group has room, or another group could be formed.
 pub spec fn Layout.waits_only_for_room(self) -> Bool {
-  @waiting.is_empty() or (@placement.is_full() and has_every_trio(@placement, @members))
+  @waiting.is_empty() or (@placement.is_full() and has_every_trio(@placement, @members, @racks))
 }
 
 // `after` has all of `before`'s groups, and has others only if those are full.
@@ -284,15 +290,15 @@ fn Layout.repair_waiting(edit self) {
     invariant @waits_only_for_room()
 
     // Once one block finds no room, neither will the rest.
-    if not @waiting.is_empty() or not repair(edit @placement, @members, orphan) {
+    if not @waiting.is_empty() or not repair(edit @placement, @members, @racks, orphan) {
       @waiting.push(orphan)
     }
   }
 }
 
 // Puts the block in an existing group with room. Only if there's none does it mend the block's old
-// group, by replacing the members who left. Returns false if every possible trio is full.
-fn repair(edit placement: Placement, members: [Machine], orphan: Orphan) -> Bool {
+// group, by replacing the members who left. Returns false if every allowed trio is full.
+fn repair(edit placement: Placement, members: [Machine], racks: Racks, orphan: Orphan) -> Bool {
   // While any group has room, the block goes to one that exists, and no group is made.
   claim if not (old placement).is_full() {
     result
@@ -303,32 +309,39 @@ fn repair(edit placement: Placement, members: [Machine], orphan: Orphan) -> Bool
 
   claim result
     or (placement.is_full()
-      and has_every_trio(placement, members)
+      and has_every_trio(placement, members, racks)
       and identical(placement, old placement))
 
   group = placement.nearest(orphan.former)
-    else form_group(edit placement, members, orphan.former.members())
+    else form_group(edit placement, members, racks, orphan.former.members())
     else return false
   placement.assign(orphan.block, group)
   true
 }
 
-// Returns none if every trio is a group already.
-fn form_group(edit placement: Placement, members: [Machine], survivors: [Machine]) -> Trio? {
+// Returns none if every allowed trio is a group already.
+fn form_group(
+  edit placement: Placement,
+  members: [Machine],
+  racks: Racks,
+  survivors: [Machine],
+) -> Trio? {
   claim if result is some(group) {
     group.is_among(members)
+      and racks.allows(group)
       and not (old placement).loads.has(group)
       and placement.loads.size == (old placement).loads.size + 1
       and every each: Trio {
         placement.loads.get(each) == if each == group { 0 } else { (old placement).loads.get(each) }
       }
   } else {
-    identical(placement, old placement) and has_every_trio(placement, members)
+    identical(placement, old placement) and has_every_trio(placement, members, racks)
   }
 
-  if placement.loads.size == possible_trios(u32(members.size)) { return none }
+  // Without this, the search would try every pair of machines before it gave up.
+  if placement.loads.size == racks.allowed_trios(members) { return none }
 
-  group = try Seating(members, placement.loads.keys()).new_group(survivors)
+  group = try Seating(members, racks, placement.loads.keys()).new_group(survivors)
   placement.add_group(group)
   group
 }

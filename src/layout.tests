@@ -4,7 +4,7 @@ fn layout_after(policy: Policy, changes: [Change]) -> Layout {
   layout
 }
 
-fn first_machines(count: Int) -> Change { :join(List.filled_by(count, index => index + 1)) }
+fn first_machines(count: Int) -> Change { :join(List.filled_by(count, index => index + 1), none) }
 
 fn Layout.groups(self) -> List<Trio> { @placement.loads.keys() }
 
@@ -32,7 +32,7 @@ test "thirty machines with three seats each repeat just one pair" {
 test "machines that join one at a time need no more groups than if they came together" {
   var layout = layout_after(Policy { seats: 2, room: 100 }, [first_machines(6), :write(120)])
   for newcomer in 7..=30 {
-    layout.apply(:join([newcomer]))
+    layout.apply(:join([newcomer], none))
     expect layout.groups().size == (newcomer * 2).ceil_div(3)
     expect layout.groups().count(group => group.has(newcomer)) >= 2
   }
@@ -43,7 +43,7 @@ test "machines that join one at a time need no more groups than if they came tog
 test "fewer than three machines form no group, and three form only one" {
   var layout = layout_after(Policy { seats: 5, room: 10 }, [first_machines(2)])
   expect layout.groups().is_empty() and layout.spare_room() == 0
-  layout.apply(:join([3]))
+  layout.apply(:join([3], none))
   expect layout.groups() == [Trio(1, 2, 3)] and layout.spare_room() == 10
 }
 
@@ -73,7 +73,7 @@ test "a newcomer takes the place of a machine that left" {
     first_machines(9),
     :write(12),
     :depart([9]),
-    :join([10]),
+    :join([10], none),
   ])
   expect layout.groups().size == 3
   expect layout.members.all(machine => layout.partners(machine) == 2)
@@ -83,7 +83,7 @@ test "blocks wait while there's no room anywhere, and a newcomer ends the wait" 
   var layout =
     layout_after(Policy { seats: 1, room: 5 }, [first_machines(3), :write(4), :depart([2])])
   expect layout.groups().is_empty() and layout.waiting.size == 4
-  layout.apply(:join([4]))
+  layout.apply(:join([4], none))
   expect layout.placement.loads == Map.of_pairs([(Trio(1, 3, 4), 4)]) and layout.waiting.is_empty()
 }
 
@@ -98,7 +98,7 @@ test "the rules for groups hold through any changes" (seats: Few, room: Few, ste
     before = copy layout
     match step {
       :join(count) => {
-        layout.apply(:join(List.filled_by(count, index => joined + 1 + index)))
+        layout.apply(:join(List.filled_by(count, index => joined + 1 + index), none))
         joined += count
         wanted = (layout.members.size * (seats + 1)).ceil_div(3)
         needed = layout.placement.homes.count(home => home.group is not none).ceil_div(room + 1)
@@ -148,6 +148,78 @@ test "none of thousands of blocks is forgotten when every group breaks at once" 
   expect layout.placement.loads == Map.of_pairs([(Trio(3, 6, 9), 1000)])
   expect layout.waiting.size == 2000
 
-  layout.apply(:join([10]))
+  layout.apply(:join([10], none))
   expect layout.placement.homes.all(home => home.group is not none) and layout.waiting.is_empty()
+}
+
+// Adds machines to a rack, numbered on from the last.
+fn Layout.join_rack(edit self, count: Int, rack: Text?) {
+  @apply(:join(List.filled_by(count, index => @racks.by_machine.size + 1 + index), rack))
+}
+
+fn racked(policy: Policy, sizes: [Int]) -> Layout {
+  var layout = Layout(policy)
+  for rack, size in sizes { layout.join_rack(size, "{rack}") }
+  layout
+}
+
+test "with two racks there are no groups, and blocks wait until a third joins" {
+  var layout = racked(Policy { seats: 1, room: 5 }, [2, 2, 1])
+  layout.apply(:write(7))
+  layout.apply(:depart([5]))
+  layout.join_rack(3, "0")
+  expect layout.groups().is_empty() and layout.waiting.size == 7 and layout.spare_room() == 0
+
+  layout.join_rack(1, none)
+  expect layout.waiting.is_empty() and layout.spare_room() == 5 * 2 * 1 * 5 - 7
+}
+
+type RackStep = join(Few, rack: Few?) | write(u8) | depart(List<u8>)
+
+test "the rules for groups hold through any changes to racks" (
+  seats: Few,
+  room: Few,
+  steps: List<RackStep>,
+) {
+  var layout = racked(Policy { seats: u32(seats + 1), room: u32(room + 1) }, [2, 2, 2])
+  var racks: List<Few?> = [0, 0, 1, 1, 2, 2]
+  for step in steps.first_items(12) {
+    before = copy layout
+    match step {
+      :join(count, rack) => {
+        layout.join_rack(count, rack.map(number => "{number}"))
+        racks.grow_by(count, rack)
+        wanted = (layout.members.size * (seats + 1)).ceil_div(3)
+        needed = (layout.placement.homes.size - layout.waiting.size).ceil_div(room + 1)
+        expect layout.groups().size
+          == min(max(before.groups().size, max(wanted, needed)), allowed(layout, racks).size)
+      }
+      :write(count) => layout.apply(:write(u32(min(i128(count % 32), layout.spare_room()))))
+      :depart(picks) => {
+        layout.apply(:depart(picks.first_items(3).map(pick => 1 + Int(pick) % racks.size)))
+        expect_frugal_repair(before, layout)
+      }
+    }
+
+    trios = allowed(layout, racks)
+    placed = layout.placement.homes.count(home => home.group is not none)
+    expect layout.groups().all(group => trios.has(group))
+    expect layout.spare_room() == trios.size * (room + 1) - placed
+    expect layout.waiting.is_empty() or layout.spare_room() == 0
+  }
+}
+
+// The allowed trios of the layout's members, by the test's own list of each machine's rack.
+fn allowed(layout: Layout, racks: [Few?]) -> Set<Trio> {
+  var trios = Set<Trio>()
+  for i, a in layout.members {
+    for j, b in layout.members[..i] {
+      for c in layout.members[..j] {
+        named = [a, b, c].filter_map(machine => racks[machine - 1])
+        if Set.of(named).size == named.size { trios.add(Trio(a, b, c)) }
+      }
+    }
+  }
+
+  trios
 }

@@ -3,7 +3,12 @@ import ./trio { Trio }
 
 // Block 0 starts in the group 1 2 3, moves to 4 5 6 when machine 3 leaves, and then moves to 1 2 4
 // when machines 5 and 6 do.
-const history: List<Change> = [:join([1, 2, 3, 4, 5, 6]), :write(1), :depart([3]), :depart([5, 6])]
+const history: List<Change> = [
+  :join([1, 2, 3, 4, 5, 6], none),
+  :write(1),
+  :depart([3]),
+  :depart([5, 6]),
+]
 
 fn node_after(id: Machine, changes: Size) -> Node {
   var node = Node(id, Policy { seats: 1, room: 5 }, Pace { rate: 2, timeout: 10 })
@@ -95,7 +100,7 @@ test "a block that's written before its news arrives is kept, and offered then" 
 
 test "a node offers no more blocks in a tick than its rate" {
   var node = node_after(1, 0)
-  node.hear(0, [:join([1, 2, 3]), :write(3)], 0)
+  node.hear(0, [:join([1, 2, 3], none), :write(3)], 0)
   for block in 0..3 { node.store(block, 77, 0) }
   expect node.tick(0).map(letter => letter.block) == [0, 0, 1, 1]
   expect node.tick(1).map(letter => letter.block) == [2, 2]
@@ -106,10 +111,10 @@ test "a node offers no more blocks in a tick than its rate" {
 // groups.
 test "a block never falls below three copies, whatever the mail does" {
   var rng = random.new(each(0..100))
-  var changes: List<Change> = [:join([1, 2, 3]), :write(1), :join([4])]
+  var changes: List<Change> = [:join([1, 2, 3], none), :write(1), :join([4], none)]
   for _ in 0..8 {
     machine = 1 + rng.below(4)
-    changes.extend([:depart([machine]), :join([machine])])
+    changes.extend([:depart([machine]), :join([machine], none)])
   }
 
   var nodes = List.filled_by(4, index => node_after(index + 1, 0)), mail = List<Letter>()

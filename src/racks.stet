@@ -1,0 +1,52 @@
+// Which rack each machine is in, and so which trios may be groups.
+import ./trio { Machine, Trio }
+
+// A machine that joins without a rack counts as a rack of its own.
+pub type Rack = named(Text) | alone(Machine)
+
+pub type Racks {
+  // Every machine that has ever joined, in that order.
+  pub readonly by_machine: Map<Machine, Rack> = Map(),
+}
+
+pub fn Racks.new() -> Racks { Racks {} }
+
+// A machine stays for good in the rack that it first joined.
+pub fn Racks.add(edit self, machines: [Machine], name: Text?) {
+  for machine in machines {
+    if @by_machine.has(machine) { continue }
+    @by_machine[machine] = if name is some(text) { :named(text) } else { :alone(machine) }
+  }
+}
+
+pub fn Racks.of(self, machine: Machine) -> read Rack { @by_machine[machine] }
+
+// The trio's machines are in three different racks.
+pub spec fn Racks.allows(self, trio: Trio) -> Bool {
+  @by_machine.get(trio.low) is some(a)
+    and @by_machine.get(trio.middle) is some(b)
+    and @by_machine.get(trio.high) is some(c)
+    and a != b
+    and b != c
+    and a != c
+}
+
+// How many of these machines there are in each rack that has any.
+pub fn Racks.sizes(self, machines: [Machine]) -> List<Int> {
+  var sizes = Map<Rack, Int>()
+  for machine in machines { sizes.increment(@of(machine)) }
+  sizes.values()
+}
+
+// How many allowed trios can be chosen from these machines.
+pub fn Racks.allowed_trios(self, machines: [Machine]) -> i128 {
+  // The ways to choose machines from different racks, among the racks so far.
+  var singles: i128 = 0, pairs: i128 = 0, trios: i128 = 0
+  for size in @sizes(machines) {
+    trios += pairs * size
+    pairs += singles * size
+    singles += size
+  }
+
+  trios
+}
