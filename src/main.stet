@@ -14,8 +14,8 @@ import ./session { Refused, Unsettled }
 
 // Simulates storage nodes that keep their copies in a few groups of three, and counts the trios
 // whose failure would destroy data. Reads standard input if there's no SCRIPT. Its commands are
-// join N, write N, fail M..., retire M..., rebalance, cut M..., heal, run N, settle, and
-// show groups|machines|trios.
+// join N [rack NAME], write N, fail M..., retire M..., rebalance, cut M..., heal, run N, settle,
+// and show groups|machines|trios.
 data Options {
   script: cli.File?,
   seats: Positive = 2,           // how many groups each machine should sit in

@@ -230,3 +230,27 @@ test "each option reaches the simulation" with scenarios {
     expect result.exit_code == 0 and result.stdout != tour_output.utf8_lossy()
   })
 }
+
+test "the machines' racks are listed once a named rack has joined, even if it's empty"
+    with scenarios {
+  with_tool(() => {
+    steps = "join 1\nshow machines\njoin 1 rack a\nfail 2\nshow machines\n"
+    stdout = run_command("", input: steps).stdout
+    expect stdout.contains("partners\n1        serving  0      0       0\n")
+    expect stdout.contains("""
+      machine  state    seats  copies  partners  rack
+      1        serving  0      0       0         -
+      2        failed   0      0       0         a
+      """)
+  })
+}
+
+test "six racks of ten lose nothing when the first one fails" with scenarios {
+  var steps = ""
+  for rack in 1..=6 { steps.add("join 10 rack r{rack}\n") }
+  steps.add("write 8400\nsettle\nfail 1 2 3 4 5 6 7 8 9 10\nsettle\n")
+  with_tool(() => {
+    rows = rows_of(run_command("--room 300", input: steps).stdout)
+    expect rows.last_items(2).map(row => row[8]) == ["0", "0"] and rows[9][7] == "0"
+  })
+}

@@ -21,6 +21,16 @@ pub fn Racks.add(edit self, machines: [Machine], name: Text?) {
 
 pub fn Racks.of(self, machine: Machine) -> read Rack { @by_machine[machine] }
 
+// The named racks, emptied ones too, in the order that they first joined.
+pub fn Racks.names(self) -> Set<Text> {
+  var names = Set<Text>()
+  for _, rack in @by_machine {
+    if rack is :named(name) { names.add(name) }
+  }
+
+  names
+}
+
 // The trio's machines are in three different racks.
 pub spec fn Racks.allows(self, trio: Trio) -> Bool {
   @by_machine.get(trio.low) is some(a)

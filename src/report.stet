@@ -110,6 +110,14 @@ fn machine_rows(cluster: Cluster) -> List<List<Text>> {
     ])
   }
 
+  racks = cluster.operator.layout.racks
+  if not racks.names().is_empty() {
+    rows[0].push("rack")
+    for machine in 1..=cluster.joined {
+      rows[machine].push(if racks.of(machine) is :named(name) { name } else { "-" })
+    }
+  }
+
   rows
 }
 

@@ -4,7 +4,7 @@ import ./trio { Machine }
 pub type Listing = groups | machines | trios
 
 pub type Command =
-  | join(u32)
+  | join(u32, rack: Text?)
   | write(u32)
   | destroy(List<Machine>)
   | retire(List<Machine>)
@@ -23,6 +23,8 @@ pub table Mistake | message: Str {
   unknown_command | "expected join, write, fail, retire, rebalance, cut, heal, run, settle or show"
   bad_count       | "expected one number, from 1 to 4294967295"
   bad_machines    | "expected the numbers of one or more different machines"
+  bad_join_rack   | "expected the name of one rack"
+  bad_rack_name   | "a rack's name is ASCII letters, digits and hyphens, with no hyphen first"
   bad_listing     | "expected groups, machines or trios"
   extra_words     | "expected nothing after this command"
 }
@@ -41,7 +43,7 @@ pub fn parse_line(bytes: [u8], line: Int) -> Step? {
 
 fn parse_command(name: Str, operands: [Str]) -> Command {
   match name {
-    "join" => :join(parse_count(operands))
+    "join" => parse_join(operands)
     "write" => :write(parse_count(operands))
     "fail" => :destroy(parse_machines(operands))
     "retire" => :retire(parse_machines(operands))
@@ -56,6 +58,14 @@ fn parse_command(name: Str, operands: [Str]) -> Command {
   }
 }
 
+fn parse_join(operands: [Str]) -> Command {
+  match operands {
+    [count, "rack", name] => :join(parse_count([count]), parse_rack(name))
+    [_, "rack", ..] => fail Mistake.bad_join_rack
+    else => :join(parse_count(operands), none)
+  }
+}
+
 fn parse_count(operands: [Str]) -> u32 {
   [word] = operands else fail Mistake.bad_count
   parse_positive(word) else fail Mistake.bad_count
@@ -65,6 +75,12 @@ fn parse_machines(operands: [Str]) -> List<Machine> {
   machines = operands.map(word => Int(parse_positive(word) else fail Mistake.bad_machines))
   if machines.is_empty() or Set.of(machines).size < machines.size { fail Mistake.bad_machines }
   machines
+}
+
+fn parse_rack(word: Str) -> Text {
+  is_name = word.bytes.all(byte => byte is 'a'..='z' | 'A'..='Z' | '0'..='9' | '-')
+  if not is_name or word.starts_with("-") { fail Mistake.bad_rack_name }
+  word
 }
 
 fn parse_listing(operands: [Str]) -> Listing {

@@ -1,6 +1,8 @@
 test "each command is read" {
   (text, command) = each(
-    ("join 12", Command.join(12)),
+    ("join 12", Command.join(12, none)),
+    ("join 2 rack US-east-1-", :join(2, "US-east-1-")),
+    ("join 2 rack rack", :join(2, "rack")),
     ("write 4294967295", :write(4294967295)),
     ("fail 3 1", :destroy([3, 1])),
     ("retire 2", :retire([2])),
@@ -28,6 +30,15 @@ test "each mistake is named" {
     ("run -1", :bad_count),
     ("write 1 2", :bad_count),
     ("write 4294967296", :bad_count),
+    ("join 1 2", :bad_count),
+    ("join rack a", :bad_count),
+    ("join 0 rack a", :bad_count),
+    ("join 1 Rack a", :bad_count),
+    ("join 1 rack", :bad_join_rack),
+    ("join 1 rack a b", :bad_join_rack),
+    ("join 1 rack -a", :bad_rack_name),
+    ("join 1 rack a_b", :bad_rack_name),
+    ("join 1 rack é", :bad_rack_name),
     ("fail", :bad_machines),
     ("fail 1 x", :bad_machines),
     ("retire 2 2", :bad_machines),
@@ -38,5 +49,5 @@ test "each mistake is named" {
 }
 
 test "no line makes the reader panic" (bytes: List<u8>) {
-  _ = parse_line(concat([each("", "join ", "fail "), bytes]), 1) catch _ { none }
+  _ = parse_line(concat([each("", "join ", "join 1 rack ", "fail "), bytes]), 1) catch _ { none }
 }

@@ -38,7 +38,7 @@ pub fn run(settings: Settings, patience: u32, is_watching: Bool, steps: [Step]) 
 
 fn Session.perform(edit self, command: Command) {
   match command {
-    :join(count) => @cluster.join(count)
+    :join(count, rack) => @cluster.join(count, rack)
     :write(count) => @cluster.write(count)
     :destroy(machines) => @cluster.destroy(machines)
     :retire(machines) => @cluster.retire(machines)
