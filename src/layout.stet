@@ -150,12 +150,30 @@ fn Layout.join(edit self, newcomers: [Machine], rack: Text?) {
     if form_group(edit @placement, @members, @racks, []) is none { break }
   }
 
-  while Seating(@members, @racks, @placement.loads.keys()).next_handover() is some(handover) {
+  @even_seats()
+  groups = @placement.loads.size
+  @repair_waiting()
+
+  // Groups that the repairs formed can leave the seats uneven again. If blocks still wait, every
+  // allowed trio is a group, so no seat can move. NOTES.md says why this takes a named rack.
+  if @placement.loads.size > groups and @waiting.is_empty() and not @racks.names().is_empty() {
+    @even_seats()
+  }
+
+  @placement.level()
+}
+
+fn Layout.even_seats(edit self) {
+  var seating = Seating(@members, @racks, @placement.loads.keys())
+  while seating.next_handover() is some(handover) {
+    seating.hand_over(handover)
     @placement.transfer(handover.before, handover.after)
   }
 
-  @repair_waiting()
-  @placement.level()
+  while seating.next_detour() is some(handover) {
+    seating.hand_over(handover)
+    @placement.transfer(handover.before, handover.after)
+  }
 }
 
 fn Layout.write(edit self, count: u32) {

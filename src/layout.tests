@@ -1,3 +1,5 @@
+import random
+
 fn layout_after(policy: Policy, changes: [Change]) -> Layout {
   var layout = Layout(policy)
   for change in changes { layout.apply(change) }
@@ -193,6 +195,7 @@ test "the rules for groups hold through any changes to racks" (
         needed = (layout.placement.homes.size - layout.waiting.size).ceil_div(room + 1)
         expect layout.groups().size
           == min(max(before.groups().size, max(wanted, needed)), allowed(layout, racks).size)
+        expect_even_seats(layout, racks)
       }
       :write(count) => layout.apply(:write(u32(min(i128(count % 32), layout.spare_room()))))
       :depart(picks) => {
@@ -207,6 +210,83 @@ test "the rules for groups hold through any changes to racks" (
     expect layout.spare_room() == trios.size * (room + 1) - placed
     expect layout.waiting.is_empty() or layout.spare_room() == 0
   }
+}
+
+// Tries every seat on every machine.
+fn expect_even_seats(layout: Layout, racks: [Few?]) {
+  groups = layout.groups()
+  unused = allowed(layout, racks).difference(Set.of(groups))
+  seats = Map.of(layout.members, machine => (machine, groups.count(group => group.has(machine))))
+  for group in groups {
+    for trio in unused {
+      if group.overlap(trio) < 2 { continue }
+      giver = group.members().filter(machine => not trio.has(machine))[0]
+      taker = trio.members().filter(machine => not group.has(machine))[0]
+      expect seats[giver] - seats[taker] < 2
+    }
+  }
+
+  sizes = layout.members.map(machine => {
+    rack = racks[machine - 1] else return 1
+    layout.members.count(other => racks[other - 1] == rack)
+  })
+
+  if sizes.min() == sizes.max() {
+    expect (seats.values().max() else 0) - (seats.values().min() else 0) <= 1
+  }
+}
+
+// Generated changes seldom leave the racks equal. Here they lose machines, and are filled again.
+test "equal racks have even seats, however they came to be equal" {
+  var rng = random.new(each(0..300))
+  (count, size) = (3 + rng.below(2), 2 + rng.below(3))
+  var layout = Layout(Policy { seats: u32(1 + rng.below(4)), room: 1 }), racks = List<Few?>()
+  for _ in 0..3 {
+    var missing = List<Few>()
+    for rack in 0..count {
+      missing.grow_by(size - layout.members.count(machine => racks[machine - 1] == rack), rack)
+    }
+
+    rng.shuffle(edit missing)
+    for rack in missing {
+      layout.join_rack(1, "{rack}")
+      racks.push(rack)
+      expect_even_seats(layout, racks)
+    }
+
+    layout.apply(:write(u32(min(i128(rng.below(12)), layout.spare_room()))))
+    layout.apply(:depart(layout.members.filter(_ => rng.below(3) == 0)))
+  }
+}
+
+test "the groups that a join forms for waiting blocks are evened too" {
+  var layout = racked(Policy { seats: 1, room: 1 }, [1, 1, 1, 1, 1, 1])
+  layout.apply(:write(20))
+  layout.apply(:depart([1]))
+  layout.join_rack(3, none)
+  expect layout.members.map(machine => layout.groups().count(group => group.has(machine))).sorted()
+    == [7, 7, 7, 7, 8, 8, 8, 8]
+}
+
+test "a small rack's machines sit in more groups than their seats" {
+  layout = racked(Policy { seats: 1, room: 1 }, [4, 4, 1])
+  expect layout.members.map(machine => layout.groups().count(group => group.has(machine))).sorted()
+    == [0, 0, 1, 1, 1, 1, 1, 1, 3]
+}
+
+test "in equal racks too, each seat gives a machine two partners" {
+  (count, size, seats) = each((3, 10, 2), (4, 9, 2), (6, 10, 3), (3, 30, 4))
+  layout = racked(Policy { seats: u32(seats), room: 10 }, List.filled(count, size))
+  expect layout.members.map(machine => layout.partners(machine))
+    == List.filled(count * size, 2 * seats)
+}
+
+// Handovers are greedy too, and a giver's only seat to spare may be beside a machine that the taker
+// has met.
+test "six racks of ten with two seats each repeat just two pairs" {
+  layout = racked(Policy { seats: 2, room: 10 }, List.filled(6, 10))
+  expect layout.members.map(machine => layout.partners(machine)).sorted()
+    == List.filled(4, 3) + List.filled(56, 4)
 }
 
 // The allowed trios of the layout's members, by the test's own list of each machine's rack.

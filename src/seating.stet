@@ -14,13 +14,13 @@ pub type Seating {
   // The groups that each machine sits in.
   seats: Map<Machine, List<Trio>>,
 }
-  claim every _, held in @seats {
-    every group in held { @groups.has(group) }
+  claim every machine, held in @seats {
+    every group in held { @groups.has(group) and group.has(machine) }
   }
 
 spec fn are_from(seats: Map<Machine, List<Trio>>, groups: [Trio]) -> Bool {
-  every _, held in seats {
-    every group in held { groups.has(group) }
+  every machine, held in seats {
+    every group in held { groups.has(group) and group.has(machine) }
   }
 }
 
@@ -51,6 +51,15 @@ pub fn Seating.new(machines: [Machine], racks: Racks, groups: [Trio]) -> Seating
   }
 
   Seating { machines, racks, groups: Set.of(groups), seats }
+}
+
+// Leaves it just as `new` would, given the groups with `before` taken out and `after` put last.
+pub fn Seating.hand_over(edit self, handover: Handover) {
+  Handover { before, after } = handover
+  for member in before.members() { @seats[member].retain(group => group != before) }
+  @groups.swap_remove(before)
+  @groups.add(after)
+  for member in after.members() { @seats[member].push(after) }
 }
 
 // Returns an allowed trio that isn't a group yet, or none if they all are. It includes as many of
@@ -102,28 +111,104 @@ pub fn Seating.new_group(self, survivors: [Machine]) -> Trio? {
   none
 }
 
-// Returns a seat for the machine with the fewest to take from the machine with the most, or none
-// if they're within one of each other, or racks rule out every such seat.
+// Returns a seat that a machine can hand to one with at least two fewer, or none if there's no such
+// seat. It prefers the busiest giver, and then the idlest taker.
 pub fn Seating.next_handover(self) -> Handover? {
   claim if result is some(handover) { @allows(handover) }
 
-  taker = try @machines.min_by(machine => @seats[machine].size)
-  giver = try @machines.max_by(machine => @seats[machine].size)
-  if @seats[giver].size - @seats[taker].size <= 1 { return none }
+  (busiest, idlest) = try @uneven_pair(@machines)
 
-  var choices = List<(Int, Handover)>()
-  for before in @seats[giver] {
-    invariant every choice in choices { @allows(choice.1) }
+  // Only racks can rule this out. Each of the taker's groups is in the way of at most one of the
+  // giver's, and the giver has more.
+  if @handover(busiest, idlest) is some(handover) { return handover }
 
-    staying = before.members().filter(member => member != giver)
-    if not @can_sit_with(taker, staying) { continue }
-    after = Trio(staying[0], staying[1], taker)
-    if not @groups.has(after) {
-      choices.push((@times_met(taker, staying), Handover { before, after }))
+  racks = @idlest_first_by_rack()
+  for giver in @machines.sorted_by(machine => -@seat_count(machine)) {
+    for rack in racks {
+      takers = rack[..rack.partition_point(taker => @seat_count(taker) <= @seat_count(giver) - 2)]
+      if takers.is_empty() { break }
+      if @handover_to_rack(giver, takers) is some(handover) { return handover }
     }
   }
 
-  (_, handover) = try choices.min_by(((times_met, _)) => times_met)
+  none
+}
+
+// Racks of equal size can always have even seats, but `next_handover` can run out first, if the
+// busiest machines have an idle machine's rack in each of their groups. Seats then have to go by
+// way of other machines. Returns the next of those moves, or none if the seats are within one of
+// each other or the racks differ in size.
+//
+// The moves come to an end, since each brings two racks' totals closer, or else leaves the totals
+// alone and brings two machines of one rack closer.
+pub fn Seating.next_detour(self) -> Handover? {
+  claim if result is some(handover) { @allows(handover) }
+
+  (busiest, idlest) = try @uneven_pair(@machines)
+  if Set.of(@racks.sizes(@machines)).size > 1 { return none }
+
+  racks = @idlest_first_by_rack()
+  for rack in racks {
+    if @uneven_pair(rack) is some((giver, taker)) {
+      return @handover(giver, taker) else panic("the giver has a seat to spare")
+    }
+  }
+
+  // Each rack is even within itself, so the busiest machine's has at least two seats more than the
+  // idlest one's. Pair off their machines, and one of its groups has no counterpart in the other.
+  givers = racks.first_where(rack => rack.has(busiest)) else panic("it's in a rack")
+  takers = racks.first_where(rack => rack.has(idlest)) else panic("it's in a rack")
+  for giver in reverse givers {
+    if @handover_to_rack(giver, takers) is some(handover) { return handover }
+  }
+
+  panic("the busier rack has a seat to spare")
+}
+
+// The ones with the most seats and the fewest, unless those are within one of each other.
+fn Seating.uneven_pair(self, machines: [Machine]) -> (Machine, Machine)? {
+  busiest = try machines.max_by(machine => @seat_count(machine))
+  idlest = try machines.min_by(machine => @seat_count(machine))
+  if @seat_count(busiest) - @seat_count(idlest) <= 1 { none } else { (busiest, idlest) }
+}
+
+// Each rack's machines, from the fewest seats up. The racks are in the order of their idlest.
+fn Seating.idlest_first_by_rack(self) -> List<List<Machine>> {
+  @machines
+    .sorted_by(machine => @seat_count(machine))
+    .group_by(machine => copy @racks.of(machine))
+    .values()
+}
+
+// Returns a seat for the first of `takers` that can have one. They're all in one rack, which is
+// ruled out at one go if it's in all of the giver's groups, as it is when there are only three.
+fn Seating.handover_to_rack(self, giver: Machine, takers: [Machine]) -> Handover? {
+  if not @seats[giver].any(group => @can_sit_with(takers[0], group.without(giver))) { return none }
+
+  for taker in takers {
+    if @handover(giver, taker) is some(handover) { return handover }
+  }
+
+  none
+}
+
+// Of the giver's seats that the taker could have, returns the one that brings it most partners.
+fn Seating.handover(self, giver: Machine, taker: Machine) -> Handover? {
+  claim if result is some(handover) and @machines.has(taker) { @allows(handover) }
+
+  var choices = List<(Int, Handover)>()
+  for before in @seats[giver] {
+    invariant every choice in choices { @allows(choice.1) or not @machines.has(taker) }
+
+    staying = before.without(giver)
+    if not @can_sit_with(taker, staying) { continue }
+    after = Trio(staying[0], staying[1], taker)
+    if not @groups.has(after) {
+      choices.push((times_met(@seats[taker], staying), Handover { before, after }))
+    }
+  }
+
+  (_, handover) = try choices.min_by(((meetings, _)) => meetings)
   handover
 }
 
@@ -133,19 +218,33 @@ fn Seating.candidates(self, survivors: [Machine], chosen: [Machine]) -> List<Mac
     result.has(machine) == (@machines.has(machine) and @can_sit_with(machine, chosen))
   }
 
-  @machines
-    .filter(machine => @can_sit_with(machine, chosen))
-    .sorted_by(
-      machine => (not survivors.has(machine), @times_met(machine, chosen), @seats[machine].size)
-    )
+  // Every node does this for every group, so each rank is worked out just once.
+  taken = chosen.map(other => @racks.of(other))
+  var ranked = @machines
+    .filter(machine => not taken.has(@racks.of(machine)))
+    .map(machine => (machine, @rank(machine, survivors, chosen)))
+  ranked.sort_by(((_, rank)) => rank)
+  ranked.map(((machine, _)) => machine)
 }
+
+fn Seating.rank(
+  self,
+  machine: Machine,
+  survivors: [Machine],
+  chosen: [Machine],
+) -> (Bool, Int, Int) {
+  held = @seats[machine]
+  (not survivors.has(machine), times_met(held, chosen), held.size)
+}
+
+fn Seating.seat_count(self, machine: Machine) -> Size { @seats[machine].size }
 
 fn Seating.can_sit_with(self, machine: Machine, others: [Machine]) -> Bool {
   others.all(other => @racks.of(other) != @racks.of(machine))
 }
 
-// This looks at the candidate's groups, since one of `others` may be a small rack's machine that
-// sits in nearly all of them.
-fn Seating.times_met(self, machine: Machine, others: [Machine]) -> Int {
-  @seats[machine].sum(group => others.count(other => group.has(other)))
+// `held` are a candidate's groups. Going through those of `others` would be slow, since a small
+// rack's machine may sit in nearly every group.
+fn times_met(held: [Trio], others: [Machine]) -> Int {
+  held.sum(group => others.count(other => group.has(other)))
 }

@@ -77,3 +77,25 @@ test "a seat isn't handed to a machine whose rack is in that group already" {
   expect Seating(machines_up_to(6), racks, [Trio(1, 2, 3), Trio(1, 4, 5)]).next_handover()
     == Handover { before: Trio(1, 4, 5), after: Trio(4, 5, 6) }
 }
+
+test "when the idlest machine can't have a seat, the next one gets it" {
+  // Machine 5 has none, but its rack is in both groups.
+  racks = racks_from("abcdbe")
+  groups = [Trio(1, 2, 3), Trio(1, 2, 4)]
+  expect Seating(machines_up_to(6), racks, groups).next_handover()
+    == Handover { before: Trio(1, 2, 3), after: Trio(2, 3, 6) }
+}
+
+test "in equal racks, a seat that can't be handed straight to an idle machine takes a detour" {
+  // Machine 7 has two seats and machine 1 has none, but rack a is in both of 7's groups.
+  racks = racks_from("aaabbbcccddd")
+  groups = [Trio(2, 7, 11), Trio(3, 4, 7), Trio(5, 9, 10), Trio(6, 8, 12)]
+  var seating = Seating(machines_up_to(12), racks, groups), moves = 0
+  expect seating.next_handover() is none
+  while seating.next_detour() is some(handover) {
+    seating.hand_over(handover)
+    moves += 1
+  }
+
+  expect moves == 2 and seating.seats.all((_, held) => held.size == 1)
+}

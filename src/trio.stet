@@ -38,6 +38,13 @@ pub fn Trio.members(self) -> [Machine; 3] {
   [@low, @middle, @high]
 }
 
+// The other two members.
+pub fn Trio.without(self, member: Machine) -> [Machine; 2] {
+  require @has(member)
+
+  [if member == @low { @middle } else { @low }, if member == @high { @middle } else { @high }]
+}
+
 pub spec fn Trio.is_among(self, machines: [Machine]) -> Bool {
   machines.has(@low) and machines.has(@middle) and machines.has(@high)
 }
@@ -53,5 +60,6 @@ pub fn possible_trios(machines: u32) -> i128 {
 
 expect Trio(9, 2, 5) == Trio(5, 9, 2)
 expect "{Trio(9, 2, 5)}" == "2 5 9"
+expect [1, 2, 3].map(member => Trio(1, 2, 3).without(member)) == [[2, 3], [1, 3], [1, 2]]
 expect Trio(1, 2, 3).overlap(Trio(2, 3, 4)) == 2
 expect [0, 2, 3, 12].map(machines => possible_trios(u32(machines))) == [0, 0, 1, 220]
