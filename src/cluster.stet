@@ -14,7 +14,12 @@ import ./trio { Block, Machine, Trio }
 pub data Settings { policy: Policy, faults: Faults, rate: Positive, seed: u64 }
 
 // Why the operator's command can't be carried out. A refused command changes nothing.
-pub type Refusal = no_room(spare: i128) | unknown(Machine) | has_failed(Machine) | has_left(Machine)
+pub type Refusal =
+  | no_room(spare: i128)
+  | too_few_racks
+  | unknown(Machine)
+  | has_failed(Machine)
+  | has_left(Machine)
 
 pub type Cluster {
   settings: Settings,
@@ -138,7 +143,10 @@ pub fn Cluster.write(edit self, count: u32) {
     not @census.holders[block].is_empty()
   }
 
-  if count > @operator.layout.spare_room() { fail Refusal.no_room(@operator.layout.spare_room()) }
+  spare = @operator.layout.spare_room()
+  if count > spare {
+    fail if @operator.layout.lacks_racks() { Refusal.too_few_racks } else { Refusal.no_room(spare) }
+  }
 
   @operator.announce(:write(count), @census, @network)
   for done in 0..count {

@@ -132,6 +132,9 @@ pub fn Layout.spare_room(self) -> i128 {
   @racks.allowed_trios(@members) * @placement.room - @placement.loads.values().sum()
 }
 
+// There are machines enough for a group, but they're in too few racks.
+pub fn Layout.lacks_racks(self) -> Bool { @members.size >= 3 and @racks.sizes(@members).size < 3 }
+
 // Forms only the groups that the larger cluster calls for. Beyond that, newcomers take seats from
 // busier machines, which gives them partners at no cost in fatal trios.
 fn Layout.join(edit self, newcomers: [Machine], rack: Text?) {

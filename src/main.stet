@@ -54,6 +54,7 @@ fn read_script(file: cli.File?) -> List<Step> {
 fn explain(refusal: Refusal) -> Text {
   match refusal {
     :no_room(spare) => "there's room for {spare} more blocks; join more machines or raise --room"
+    :too_few_racks => "there's room for 0 more blocks; join machines in another rack"
     :unknown(machine) => "there's no machine {machine}"
     :has_failed(machine) => "machine {machine} has already failed"
     :has_left(machine) => "machine {machine} has already been told to retire"

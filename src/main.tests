@@ -254,3 +254,29 @@ test "six racks of ten lose nothing when the first one fails" with scenarios {
     expect rows.last_items(2).map(row => row[8]) == ["0", "0"] and rows[9][7] == "0"
   })
 }
+
+test "another rack is advised just when three or more machines serve in fewer than three racks"
+    with scenarios {
+  (steps, waiting, lacks_racks) = each(
+    ("fail 5", 4, true),
+    ("retire 5", 4, true),
+    ("fail 1 5", 4, true),
+    ("fail 3 4 5\njoin 1 rack a", 4, true),
+    ("fail 3 4", 4, true),
+    ("fail 1", 2, false),
+    ("fail 1 2 3", 4, false),
+    ("retire 1 2 3 4 5", 4, false),
+  )
+  script = "join 2 rack a\njoin 2 rack b\njoin 1\nwrite 4\nsettle\n{steps}\n"
+  with_tool(() => {
+    summary = run_command("--room 1", input: script).stdout
+    refusal = run_command("--room 1", input: "{script}write 1\n").stderr
+    if lacks_racks {
+      expect summary.ends_with("room: {waiting}. Join machines in another rack.\n")
+      expect refusal.ends_with("room for 0 more blocks; join machines in another rack\n")
+    } else {
+      expect summary.ends_with("room: {waiting}. Join more machines.\n")
+      expect refusal.ends_with("room for 0 more blocks; join more machines or raise --room\n")
+    }
+  })
+}

@@ -150,10 +150,15 @@ pub fn summary(cluster: Cluster, peak: Size) -> List<Text> {
     lines.push("With the same blocks scattered at random: about {expected.to_fixed(0)}.")
   }
 
-  if not cluster.operator.layout.waiting.is_empty() {
-    lines.push(
-      "Blocks waiting for a group with room: {cluster.operator.layout.waiting.size}. Join more machines."
-    )
+  layout = cluster.operator.layout
+  if not layout.waiting.is_empty() {
+    advice = if layout.lacks_racks() {
+      "Join machines in another rack"
+    } else {
+      "Join more machines"
+    }
+
+    lines.push("Blocks waiting for a group with room: {layout.waiting.size}. {advice}.")
   }
 
   if census.lost_count() > 0 {
