@@ -20,6 +20,9 @@ pub type Refusal =
   | unknown(Machine)
   | has_failed(Machine)
   | has_left(Machine)
+  | unknown_rack(Text)
+  | none_running(rack: Text)
+  | none_serving(rack: Text)
 
 pub type Cluster {
   settings: Settings,
@@ -252,6 +255,35 @@ pub fn Cluster.retire(edit self, machines: [Machine]) {
 pub fn Cluster.cut(edit self, machines: [Machine]) {
   @check_not_failed(machines)
   @network.cut(machines)
+}
+
+pub fn Cluster.destroy_racks(edit self, names: [Text]) {
+  @destroy(@in_racks(names, @nodes.keys(), name => :none_running(name)))
+}
+
+pub fn Cluster.retire_racks(edit self, names: [Text]) {
+  @retire(@in_racks(names, @operator.layout.members, name => :none_serving(name)))
+}
+
+pub fn Cluster.cut_racks(edit self, names: [Text]) {
+  @cut(@in_racks(names, @nodes.keys(), name => :none_running(name)))
+}
+
+// Those of `machines` that are in these racks, in rising order. It fails at the first rack that's
+// unknown or has none of them.
+fn Cluster.in_racks(
+  self,
+  names: [Text],
+  machines: [Machine],
+  has_none: fn(Str) -> Refusal,
+) -> List<Machine> {
+  racks = @operator.layout.racks
+  for name in names {
+    if machines.any(machine => racks.is_in(machine, name)) { continue }
+    fail if racks.names().has(name) { has_none(name) } else { Refusal.unknown_rack(name) }
+  }
+
+  machines.filter(machine => names.any(name => racks.is_in(machine, name))).sorted()
 }
 
 pub fn Cluster.heal(edit self) { @network.heal() }

@@ -15,7 +15,7 @@ import ./session { Refused, Unsettled }
 // Simulates storage nodes that keep their copies in a few groups of three, and counts the trios
 // whose failure would destroy data. Reads standard input if there's no SCRIPT. Its commands are
 // join N [rack NAME], write N, fail M..., retire M..., rebalance, cut M..., heal, run N, settle,
-// and show groups|machines|trios.
+// fail|retire|cut rack NAME..., and show groups|machines|trios.
 data Options {
   script: cli.File?,
   seats: Positive = 2,           // how many groups each machine should sit in
@@ -58,6 +58,9 @@ fn explain(refusal: Refusal) -> Text {
     :unknown(machine) => "there's no machine {machine}"
     :has_failed(machine) => "machine {machine} has already failed"
     :has_left(machine) => "machine {machine} has already been told to retire"
+    :unknown_rack(name) => "there's no rack {name}"
+    :none_running(name) => "rack {name} has no running machines"
+    :none_serving(name) => "rack {name} has no serving machines"
   }
 }
 

@@ -248,7 +248,7 @@ test "the machines' racks are listed once a named rack has joined, even if it's 
 test "six racks of ten lose nothing when the first one fails" with scenarios {
   var steps = ""
   for rack in 1..=6 { steps.add("join 10 rack r{rack}\n") }
-  steps.add("write 8400\nsettle\nfail 1 2 3 4 5 6 7 8 9 10\nsettle\n")
+  steps.add("write 8400\nsettle\nfail rack r1\nsettle\n")
   with_tool(() => {
     rows = rows_of(run_command("--room 300", input: steps).stdout)
     expect rows.last_items(2).map(row => row[8]) == ["0", "0"] and rows[9][7] == "0"
@@ -278,5 +278,56 @@ test "another rack is advised just when three or more machines serve in fewer th
       expect summary.ends_with("room: {waiting}. Join more machines.\n")
       expect refusal.ends_with("room for 0 more blocks; join more machines or raise --room\n")
     }
+  })
+}
+
+// Rack a has machines 1, 2, 7 and 8, and rack b has 3, 4 and 9. Then 2 fails, 4 retires, and 7 is
+// left retiring.
+const mixed_racks = """
+  join 2 rack a
+  join 2 rack b
+  join 2
+  join 2 rack a
+  join 1 rack b
+  join 2 rack c
+  join 1 rack d
+  write 60
+  settle
+  fail 2
+  retire 4
+  settle
+  retire 7
+  run 9
+  """
+
+test "a command on racks does what naming their machines in rising order does" with scenarios {
+  (by_rack, by_number) = each(
+    ("fail rack b a", "fail 1 3 7 8 9"),
+    ("fail rack d a", "fail 1 7 8 12"),
+    ("retire rack b a", "retire 1 3 8 9"),
+    ("cut rack a", "cut 1 7 8"),
+  )
+  rest = "run 90\nshow machines\nheal\nsettle\nshow groups\n"
+  with_tool(() => {
+    expected = run_command("--watch", input: "{mixed_racks}\n{by_number}\n{rest}")
+    expect expected.exit_code == 0
+    expect run_command("--watch", input: "{mixed_racks}\n{by_rack}\n{rest}")
+      == CommandResult { stdout: expected.stdout.replace(by_number, by_rack) }
+  })
+}
+
+test "a command on racks is refused at the first one that it can't act on" with scenarios {
+  (steps, message) = each(
+    ("fail rack a A x", "there's no rack A"),
+    ("cut rack 5", "there's no rack 5"),
+    ("fail 12\nretire rack x d", "there's no rack x"),
+    ("fail 12\nfail rack a d x", "rack d has no running machines"),
+    ("retire 12\nsettle\ncut rack d", "rack d has no running machines"),
+    ("retire 12\nretire rack a d", "rack d has no serving machines"),
+  )
+  with_tool(() => {
+    result = run_command("", input: "{mixed_racks}\n{steps}\n")
+    expect result.exit_code == 2
+    expect result.stderr == "copysets: line {14 + steps.lines().size}: {message}\n"
   })
 }

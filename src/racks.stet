@@ -21,6 +21,10 @@ pub fn Racks.add(edit self, machines: [Machine], name: Text?) {
 
 pub fn Racks.of(self, machine: Machine) -> read Rack { @by_machine[machine] }
 
+pub fn Racks.is_in(self, machine: Machine, name: Str) -> Bool {
+  @by_machine.get(machine) is some(:named(own)) and own == name
+}
+
 // The named racks, emptied ones too, in the order that they first joined.
 pub fn Racks.names(self) -> Set<Text> {
   var names = Set<Text>()

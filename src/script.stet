@@ -7,9 +7,12 @@ pub type Command =
   | join(u32, rack: Text?)
   | write(u32)
   | destroy(List<Machine>)
+  | destroy_racks(List<Text>)
   | retire(List<Machine>)
+  | retire_racks(List<Text>)
   | rebalance
   | cut(List<Machine>)
+  | cut_racks(List<Text>)
   | heal
   | run(ticks: u32)
   | settle
@@ -24,6 +27,7 @@ pub table Mistake | message: Str {
   bad_count       | "expected one number, from 1 to 4294967295"
   bad_machines    | "expected the numbers of one or more different machines"
   bad_join_rack   | "expected the name of one rack"
+  bad_racks       | "expected the names of one or more different racks"
   bad_rack_name   | "a rack's name is ASCII letters, digits and hyphens, with no hyphen first"
   bad_listing     | "expected groups, machines or trios"
   extra_words     | "expected nothing after this command"
@@ -45,8 +49,11 @@ fn parse_command(name: Str, operands: [Str]) -> Command {
   match name {
     "join" => parse_join(operands)
     "write" => :write(parse_count(operands))
+    "fail" if operands is ["rack", ..] => :destroy_racks(parse_racks(operands[1..]))
     "fail" => :destroy(parse_machines(operands))
+    "retire" if operands is ["rack", ..] => :retire_racks(parse_racks(operands[1..]))
     "retire" => :retire(parse_machines(operands))
+    "cut" if operands is ["rack", ..] => :cut_racks(parse_racks(operands[1..]))
     "cut" => :cut(parse_machines(operands))
     "run" => :run(parse_count(operands))
     "show" => :show(parse_listing(operands))
@@ -75,6 +82,12 @@ fn parse_machines(operands: [Str]) -> List<Machine> {
   machines = operands.map(word => Int(parse_positive(word) else fail Mistake.bad_machines))
   if machines.is_empty() or Set.of(machines).size < machines.size { fail Mistake.bad_machines }
   machines
+}
+
+fn parse_racks(operands: [Str]) -> List<Text> {
+  names = operands.map(word => parse_rack(word))
+  if names.is_empty() or Set.of(names).size < names.size { fail Mistake.bad_racks }
+  names
 }
 
 fn parse_rack(word: Str) -> Text {

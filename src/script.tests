@@ -8,6 +8,9 @@ test "each command is read" {
     ("retire 2", :retire([2])),
     ("rebalance", :rebalance),
     ("cut 4 5", :cut([4, 5])),
+    ("fail rack a A", :destroy_racks(["a", "A"])),
+    ("retire rack 7", :retire_racks(["7"])),
+    ("cut rack rack b", :cut_racks(["rack", "b"])),
     ("heal", :heal),
     ("run 9", :run(9)),
     ("settle", :settle),
@@ -42,6 +45,10 @@ test "each mistake is named" {
     ("fail", :bad_machines),
     ("fail 1 x", :bad_machines),
     ("retire 2 2", :bad_machines),
+    ("fail 1 rack a", :bad_machines),
+    ("cut rack", :bad_racks),
+    ("fail rack a b a", :bad_racks),
+    ("retire rack a b.c", :bad_rack_name),
     ("show blocks", :bad_listing),
     ("settle 5", :extra_words),
   )
@@ -49,5 +56,10 @@ test "each mistake is named" {
 }
 
 test "no line makes the reader panic" (bytes: List<u8>) {
-  _ = parse_line(concat([each("", "join ", "join 1 rack ", "fail "), bytes]), 1) catch _ { none }
+  _ = parse_line(
+    concat([each("", "join ", "join 1 rack ", "fail ", "cut rack "), bytes]),
+    1,
+  ) catch _ {
+    none
+  }
 }

@@ -41,9 +41,12 @@ fn Session.perform(edit self, command: Command) {
     :join(count, rack) => @cluster.join(count, rack)
     :write(count) => @cluster.write(count)
     :destroy(machines) => @cluster.destroy(machines)
+    :destroy_racks(names) => @cluster.destroy_racks(names)
     :retire(machines) => @cluster.retire(machines)
+    :retire_racks(names) => @cluster.retire_racks(names)
     :rebalance => @cluster.join(0)
     :cut(machines) => @cluster.cut(machines)
+    :cut_racks(names) => @cluster.cut_racks(names)
     :heal => @cluster.heal()
     :run(ticks) => for _ in 0..ticks { @tick() }
     :settle => for _ in 0..@patience {
