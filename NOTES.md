@@ -6,6 +6,10 @@
   `settle`, `fail 1` and `join 3` leave from 5 to 9 seats. The ticket on racks wants even seats after
   every join, and also that a script with no racks prints what it did. The second wins, so seats are
   evened a second time only once a named rack has joined. Until then, `rebalance` does it.
+- **Should a refused step get a heading?** If it's the first step or follows a listing, a script with no
+  racks prints the table's heading with no row under it. The ticket's cases with racks have no such
+  heading. Both are kept, so it's left out just when some line of the script is about racks. Leaving it
+  out everywhere would be simpler, and would change that one line of old output.
 
 ## Rules that must always hold
 1. The number of fatal trios that I'm shown is exactly the number of distinct holder sets among blocks

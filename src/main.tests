@@ -331,3 +331,19 @@ test "a command on racks is refused at the first one that it can't act on" with 
     expect result.stderr == "copysets: line {14 + steps.lines().size}: {message}\n"
   })
 }
+
+test "a refused step gets a heading only in a script with no racks" with scenarios {
+  with_tool(() => {
+    expect run_command("", input: "join 3\nshow groups\nfail 4\n").stdout.ends_with("  step\n")
+    expect run_command("", input: "join 3 rack a\nshow trios\nfail 4\n").stdout
+      .ends_with("kind\n\n")
+    expect run_command("", input: "cut rack a\n").stdout == ""
+  })
+}
+
+test "with racks, the heading still comes before the rows that watching adds" with scenarios {
+  steps = "join 2\njoin 1 rack a\nwrite 1\nshow trios\n{each("settle", "run 99")}\n"
+  with_tool(() => {
+    expect run_command("--watch", input: steps).stdout.contains("kind\n\n  tick  machines")
+  })
+}
