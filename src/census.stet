@@ -125,6 +125,11 @@ pub fn Census.fragile_count(self) -> Int { @fragile }
 
 pub fn Census.lost_count(self) -> Int { @unheld.size }
 
+// Blocks that have a copy on one of these machines, and on no other.
+pub fn Census.count_only_on(self, machines: [Machine]) -> Int {
+  @holders.count(holders => not holders.is_empty() and holders.all(holder => machines.has(holder)))
+}
+
 // How many other machines could help to rebuild this one, because they hold a copy of one of its
 // blocks.
 pub fn Census.partner_count(self, machine: Machine) -> Size {

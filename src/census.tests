@@ -57,3 +57,8 @@ test "the count agrees with a recount" (changes: List<(FewMachines, FewBlocks, B
     }
   }
 }
+
+test "a block is only on some machines if it has a copy, and every copy is on one of them" {
+  census = census_of([[1], [2, 1], [1, 2, 3], [], [4]])
+  expect census.count_only_on([1, 2]) == 2 and census.count_only_on([]) == 0
+}

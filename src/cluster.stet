@@ -269,6 +269,14 @@ pub fn Cluster.cut_racks(edit self, names: [Text]) {
   @cut(@in_racks(names, @nodes.keys(), name => :none_running(name)))
 }
 
+// The rack's machines that are serving or retiring.
+pub fn Cluster.running_in(self, name: Str) -> List<Machine> {
+  @nodes.keys().filter(machine => @operator.layout.racks.is_in(machine, name))
+}
+
+// How many blocks have a copy in this rack, and on no disk outside it.
+pub fn Cluster.only_in(self, name: Str) -> Int { @census.count_only_on(@running_in(name)) }
+
 // Those of `machines` that are in these racks, in rising order. It fails at the first rack that's
 // unknown or has none of them.
 fn Cluster.in_racks(

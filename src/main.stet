@@ -15,7 +15,7 @@ import ./session { Refused, Unsettled }
 // Simulates storage nodes that keep their copies in a few groups of three, and counts the trios
 // whose failure would destroy data. Reads standard input if there's no SCRIPT. Its commands are
 // join N [rack NAME], write N, fail M..., retire M..., rebalance, cut M..., heal, run N, settle,
-// fail|retire|cut rack NAME..., and show groups|machines|trios.
+// fail|retire|cut rack NAME..., and show groups|machines|racks|trios.
 data Options {
   script: cli.File?,
   seats: Positive = 2,           // how many groups each machine should sit in

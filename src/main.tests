@@ -347,3 +347,284 @@ test "with racks, the heading still comes before the rows that watching adds" wi
     expect run_command("--watch", input: steps).stdout.contains("kind\n\n  tick  machines")
   })
 }
+
+test "machines with no rack are racks of their own, and only allowed trios have room"
+    with scenarios {
+  steps = """
+    show racks
+    join 2 rack us-1a
+    join 2
+    write 6
+    run 500
+    show groups
+    show machines
+    show racks
+    write 1
+    """
+  stdout = """
+    rack  machines  copies  only here
+
+      tick  machines  groups  fatal  temporary  peak  partners  fragile   lost   copied  step
+         0         2       0      0          0     0         0        0      0        0  join 2 rack us-1a
+         0         4       2      0          0     0         0        0      0        0  join 2
+         0         4       2      0          0     0         0        6      0        0  write 6
+       500         4       2      2          0     2       2-3        0      0       12  run 500
+
+    group  blocks  in place  room left
+    1 3 4  3       3         0
+    2 3 4  3       3         0
+
+    machine  state    seats  copies  partners  rack
+    1        serving  1      3       2         us-1a
+    2        serving  1      3       2         us-1a
+    3        serving  2      6       3         -
+    4        serving  2      6       3         -
+
+    rack   machines  copies  only here
+    us-1a  2         6       0
+
+
+    """
+  with_tool(() => {
+    expect run_command("--room 3", input: steps) == CommandResult {
+      exit_code: 2,
+      stdout,
+      stderr: "copysets: line 9: there's room for 0 more blocks; join more machines or raise --room\n",
+    }
+  })
+}
+
+test "blocks outlive two racks, and wait for a third" with scenarios {
+  steps = """
+    join 4 rack west
+    join 4 rack east
+    join 4 rack East
+    write 40
+    run 500
+    show racks
+    fail rack east west
+    run 500
+    show racks
+    """
+  stdout = """
+      tick  machines  groups  fatal  temporary  peak  partners  fragile   lost   copied  step
+         0         4       0      0          0     0         0        0      0        0  join 4 rack west
+         0         8       0      0          0     0         0        0      0        0  join 4 rack east
+         0        12       4      0          0     0         0        0      0        0  join 4 rack East
+         0        12       4      0          0     0         0       40      0        0  write 40
+       500        12       4      4          0     4         2        0      0       80  run 500
+
+    rack  machines  copies  only here
+    west  4         40      0
+    east  4         40      0
+    East  4         40      0
+
+      tick  machines  groups  fatal  temporary  peak  partners  fragile   lost   copied  step
+       500         4       0      0          0     4         0       40      0       80  fail rack east west
+      1000         4       0      0          0     0         0       40      0       80  run 500
+
+    rack  machines  copies  only here
+    west  0         0       0
+    east  0         0       0
+    East  4         40      40
+
+    Fatal trios: 0 of 4 possible, and 4 at the peak.
+    Blocks waiting for a group with room: 40. Join machines in another rack.
+
+    """
+  with_tool(() => {
+    expect run_command("--seats 1", input: steps) == CommandResult { stdout }
+  })
+}
+
+test "a repair takes its new member from the rack that lost one" with scenarios {
+  steps = """
+    join 2 rack a
+    join 2 rack b
+    join 2 rack c
+    write 8
+    run 500
+    fail 5
+    run 500
+    show racks
+    """
+  stdout = """
+      tick  machines  groups  fatal  temporary  peak  partners  fragile   lost   copied  step
+         0         2       0      0          0     0         0        0      0        0  join 2 rack a
+         0         4       0      0          0     0         0        0      0        0  join 2 rack b
+         0         6       2      0          0     0         0        0      0        0  join 2 rack c
+         0         6       2      0          0     0         0        8      0        0  write 8
+       500         6       2      2          0     2         2        0      0       16  run 500
+       500         5       2      1          0     2       1-2        4      0       16  fail 5
+      1000         5       2      2          0     2       2-4        0      0       20  run 500
+
+    rack  machines  copies  only here
+    a     2         8       0
+    b     2         8       0
+    c     1         8       0
+
+    Fatal trios: 2 of 10 possible, and 2 at the peak.
+    With the same blocks scattered at random: about 6.
+
+    """
+  with_tool(() => {
+    expect run_command("--seats 1 --room 4", input: steps) == CommandResult { stdout }
+  })
+}
+
+test "a waiting block gets a group when an emptied rack is filled again" with scenarios {
+  steps = """
+    join 1 rack a
+    join 1 rack b
+    join 1 rack c
+    write 1
+    run 500
+    fail rack c
+    join 1 rack a
+    run 500
+    join 1 rack c
+    run 500
+    show groups
+    show machines
+    """
+  stdout = """
+      tick  machines  groups  fatal  temporary  peak  partners  fragile   lost   copied  step
+         0         1       0      0          0     0         0        0      0        0  join 1 rack a
+         0         2       0      0          0     0         0        0      0        0  join 1 rack b
+         0         3       1      0          0     0         0        0      0        0  join 1 rack c
+         0         3       1      0          0     0         0        1      0        0  write 1
+       500         3       1      1          0     1         2        0      0        2  run 500
+       500         2       0      0          0     1         1        1      0        2  fail rack c
+       500         3       0      0          0     0       0-1        1      0        2  join 1 rack a
+      1000         3       0      0          0     0       0-1        1      0        2  run 500
+      1000         4       2      0          0     0       0-1        1      0        2  join 1 rack c
+      1500         4       2      1          0     1       0-2        0      0        3  run 500
+
+    group  blocks  in place  room left
+    1 2 5  1       1         99
+    2 4 5  0       0         100
+
+    machine  state    seats  copies  partners  rack
+    1        serving  1      1       2         a
+    2        serving  2      1       2         b
+    3        failed   0      0       0         c
+    4        serving  1      0       0         a
+    5        serving  2      1       2         c
+
+    Fatal trios: 1 of 4 possible, and 1 at the peak.
+    With the same blocks scattered at random: about 1.
+
+    """
+  with_tool(() => {
+    expect run_command("", input: steps) == CommandResult { stdout }
+  })
+}
+
+test "a retiring rack keeps its copies while another is cut off" with scenarios {
+  steps = """
+    join 1 rack a
+    join 2
+    join 1 rack d
+    write 4
+    run 500
+    cut rack d
+    retire rack a
+    run 500
+    show racks
+    heal
+    run 500
+    show racks
+    retire rack d a
+    """
+  stdout = """
+      tick  machines  groups  fatal  temporary  peak  partners  fragile   lost   copied  step
+         0         1       0      0          0     0         0        0      0        0  join 1 rack a
+         0         3       1      0          0     0         0        0      0        0  join 2
+         0         4       4      0          0     0         0        0      0        0  join 1 rack d
+         0         4       4      0          0     0         0        4      0        0  write 4
+       500         4       4      4          0     4         3        0      0        8  run 500
+       500         4       4      4          0     4         3        0      0        8  cut rack d
+       500         4       1      4          3     4         3        0      0        8  retire rack a
+      1000         4       1      2          1     4         3        0      0       10  run 500
+
+    rack  machines  copies  only here
+    a     1         3       0
+    d     1         3       0
+
+      tick  machines  groups  fatal  temporary  peak  partners  fragile   lost   copied  step
+      1000         4       1      2          1     2         3        0      0       10  heal
+      1500         3       1      1          0     2         2        0      0       11  run 500
+
+    rack  machines  copies  only here
+    a     0         0       0
+    d     1         4       0
+
+
+    """
+  with_tool(() => {
+    expect run_command("--seats 3", input: steps) == CommandResult {
+      exit_code: 2,
+      stdout,
+      stderr: "copysets: line 13: rack a has no serving machines\n",
+    }
+  })
+}
+
+test "what's only in one rack is lost with it" with scenarios {
+  steps = """
+    join 1 rack 1
+    join 1 rack 3
+    join 1 rack 2
+    write 6
+    show racks
+    fail rack 2
+    fail rack 3 4
+    """
+  stdout = """
+      tick  machines  groups  fatal  temporary  peak  partners  fragile   lost   copied  step
+         0         1       0      0          0     0         0        0      0        0  join 1 rack 1
+         0         2       0      0          0     0         0        0      0        0  join 1 rack 3
+         0         3       1      0          0     0         0        0      0        0  join 1 rack 2
+         0         3       1      0          0     0         0        6      0        0  write 6
+
+    rack  machines  copies  only here
+    1     1         0       0
+    3     1         2       2
+    2     1         4       4
+
+      tick  machines  groups  fatal  temporary  peak  partners  fragile   lost   copied  step
+         0         2       0      0          0     0         0        2      4        0  fail rack 2
+
+    """
+  with_tool(() => {
+    expect run_command("", input: steps)
+      == CommandResult { exit_code: 2, stdout, stderr: "copysets: line 7: there's no rack 4\n" }
+  })
+}
+
+test "a write to two racks is refused" with scenarios {
+  steps = "join 5 rack a\njoin 5 rack b\nwrite 1\n"
+  stdout = """
+      tick  machines  groups  fatal  temporary  peak  partners  fragile   lost   copied  step
+         0         5       0      0          0     0         0        0      0        0  join 5 rack a
+         0        10       0      0          0     0         0        0      0        0  join 5 rack b
+
+    """
+  with_tool(() => {
+    expect run_command("", input: steps) == CommandResult {
+      exit_code: 2,
+      stdout,
+      stderr: "copysets: line 3: there's room for 0 more blocks; join machines in another rack\n",
+    }
+  })
+}
+
+test "a rack that's named twice stops the script before it starts" with scenarios {
+  steps = "join 3 rack a\nfail rack a a\n"
+  with_tool(() => {
+    expect run_command("", input: steps) == CommandResult {
+      exit_code: 2,
+      stderr: "copysets: line 2: expected the names of one or more different racks\n",
+    }
+  })
+}

@@ -71,6 +71,7 @@ pub fn listing(cluster: Cluster, kind: Listing) -> Text {
   rows = match kind {
     :groups => group_rows(cluster)
     :machines => machine_rows(cluster)
+    :racks => rack_rows(cluster)
     :trios => trio_rows(cluster)
   }
 
@@ -125,6 +126,17 @@ fn state_of(cluster: Cluster, machine: Machine) -> Text {
   if cluster.failed.has(machine) { return "failed" }
   if cluster.operator.layout.members.has(machine) { return "serving" }
   if cluster.nodes.has(machine) { "retiring" } else { "retired" }
+}
+
+fn rack_rows(cluster: Cluster) -> List<List<Text>> {
+  var rows: List<List<Text>> = [["rack", "machines", "copies", "only here"]]
+  for name in cluster.operator.layout.racks.names() {
+    machines = cluster.running_in(name)
+    copies = machines.sum(machine => cluster.nodes[machine].disk.size)
+    rows.push([name, "{machines.size}", "{copies}", "{cluster.only_in(name)}"])
+  }
+
+  rows
 }
 
 fn trio_rows(cluster: Cluster) -> List<List<Text>> {

@@ -1,7 +1,7 @@
 // Reads the operator's script, which has one command on each line.
 import ./trio { Machine }
 
-pub type Listing = groups | machines | trios
+pub type Listing = groups | machines | racks | trios
 
 pub type Command =
   | join(u32, rack: Text?)
@@ -19,7 +19,7 @@ pub type Command =
   | show(Listing)
 
 pub fn Command.is_about_racks(self) -> Bool {
-  self is :join(_, some(_)) | :destroy_racks(_) | :retire_racks(_) | :cut_racks(_)
+  self is :join(_, some(_)) | :destroy_racks(_) | :retire_racks(_) | :cut_racks(_) | :show(:racks)
 }
 
 // `text` is the command as it was written, for the report.
@@ -33,7 +33,7 @@ pub table Mistake | message: Str {
   bad_join_rack   | "expected the name of one rack"
   bad_racks       | "expected the names of one or more different racks"
   bad_rack_name   | "a rack's name is ASCII letters, digits and hyphens, with no hyphen first"
-  bad_listing     | "expected groups, machines or trios"
+  bad_listing     | "expected groups, machines, racks or trios"
   extra_words     | "expected nothing after this command"
 }
 

@@ -14,6 +14,7 @@ test "each command is read" {
     ("heal", :heal),
     ("run 9", :run(9)),
     ("settle", :settle),
+    ("show racks", :show(:racks)),
     ("show trios", :show(:trios)),
   )
   expect parse_line(text, 7) == Step { line: 7, text, command }
