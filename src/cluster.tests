@@ -1,4 +1,4 @@
-import ./report
+import ./report { Risk }
 import ./trio { Trio }
 
 const rough = Faults { loss: 20, repeats: 10, delay: 4 }
@@ -191,7 +191,9 @@ type Audit {
   cluster: Cluster,
   // Each block's holders when last checked, and those that held it when they failed.
   holders: List<List<Machine>> = [],
-  died_with: Map<Block, Int> = Map(),
+  died_with: Map<Block, List<Machine>> = Map(),
+  // The rack that each machine was told to join, if any.
+  racks: Map<Machine, Text> = Map(),
   peak: Int = 0,
 }
 
@@ -213,17 +215,25 @@ fn Audit.check(edit self) {
   @peak = max(@peak, fatal)
   expect @cluster.census.fatal_count() == fatal and @cluster.peak == @peak
 
-  // A drop leaves three copies, counting those that failures have destroyed.
+  // A drop leaves copies in three racks, counting those that failures have destroyed.
   for block, before in @holders {
     gone = before.filter(machine => not holders[block].has(machine))
-    @died_with.get_or_insert(block, 0) += gone.count(machine => @cluster.failed.has(machine))
+    @died_with.get_or_insert(block, []).extend(gone.filter(machine => @cluster.failed.has(machine)))
     if gone.any(machine => not @cluster.failed.has(machine)) {
-      expect holders[block].size + @died_with[block] >= 3
+      expect @rack_count(holders[block] + @died_with[block]) >= 3
     }
   }
 
   expect @cluster.operator.written_off.all(block => holders[block].is_empty())
+  expect @cluster.operator.layout.placement.loads.all(
+    (group, _) => @rack_count(group.members()) == 3
+  )
   @holders = holders
+}
+
+fn Audit.rack_count(self, machines: [Machine]) -> Int {
+  named = machines.filter_map(machine => copy @racks.get(machine))
+  Set.of(named).size + machines.size - named.size
 }
 
 // Works out the printed figures from the disks.
@@ -303,7 +313,7 @@ fn Audit.act(edit self, step: Step) {
   members = copy @cluster.operator.layout.members
   match step {
     :join(count) => @cluster.join(u32(count))
-    :write(count) => @cluster.write(u32(count)) catch :no_room(_) {}
+    :write(count) => @cluster.write(u32(count)) catch :no_room(_) | :too_few_racks {}
     :destroy(pick) => @cluster.destroy(one_of(running, pick))
     :destroy_holders(pick) =>
       @cluster.destroy(copy @cluster.census.holders[Int(pick) % @cluster.census.holders.size])
@@ -393,4 +403,114 @@ test "the rules and the figures hold for a thousand blocks" {
   }
 
   audit.finish()
+}
+
+type RackName = a | b | c | d
+
+type RackStep =
+  | join(Few, RackName)
+  | destroy(RackName)
+  | retire(RackName)
+  | cut(RackName)
+  | other(Step)
+
+type RackStory = List<RackStep> where it.size <= 30
+
+fn Audit.act_on_racks(edit self, step: RackStep) {
+  match step {
+    :join(count, rack) => {
+      for index in 1..=count { @racks[@cluster.joined + index] = rack.name }
+      @cluster.join(u32(count), rack.name)
+    }
+    :destroy(rack) => @cluster.destroy_racks([rack.name]) catch :none_running(_) {}
+    :retire(rack) => @cluster.retire_racks([rack.name]) catch :none_serving(_) {}
+    :cut(rack) => @cluster.cut_racks([rack.name]) catch :none_running(_) {}
+    :other(plain) => @act(plain)
+  }
+
+  @check()
+  @check_racks()
+}
+
+// Works out each rack's row from the disks, and by failing that rack in a copy of the cluster.
+fn Audit.check_racks(self) {
+  rows = report.listing(@cluster, :racks).lines()[1..].map(line => line.words().list().join(" "))
+  expect rows == Set.of(@racks.values()).map(name => {
+    machines = @cluster.nodes.keys().filter(machine => @racks.get(machine) == name)
+    copies = @holders.sum(holders => holders.count(holder => machines.has(holder)))
+    var trial = copy @cluster
+    if not machines.is_empty() { trial.destroy_racks([name]) }
+    "{name} {machines.size} {copies} {Risk(trial).lost - Risk(@cluster).lost}"
+  })
+}
+
+fn audit_rack_story(policy: Policy, faults: Faults, seed: u64, story: [RackStep]) {
+  var audit = Audit { cluster: Cluster(Settings { policy, faults, rate: 2, seed }) }
+  for rack in RackName.all { audit.act_on_racks(:join(2, rack)) }
+  audit.cluster.write(8)
+  for step in story { audit.act_on_racks(step) }
+  audit.finish()
+}
+
+test "the rules hold at every moment of any story with racks" (
+  seats: Few,
+  room: Few,
+  seed: u64,
+  story: RackStory,
+) {
+  set_time_limit(120s)
+  audit_rack_story(Policy { seats: u32(seats), room: u32(room * 2) }, rough, seed, story)
+}
+
+test "the rules hold while whole racks come and go on a slow network" {
+  set_time_limit(120s)
+  seed = each(0..30)
+  var rng = random.new(seed), story = List<RackStep>()
+  for _ in 0..25 {
+    rack = RackName.all[rng.below(4)]
+    changes: List<RackStep> = [
+      :join(1, rack),
+      :join(1, rack),
+      :join(2, rack),
+      :retire(rack),
+      :destroy(rack),
+      :cut(rack),
+      :other(:retire(u8(rng.below(256)))),
+      :other(:write(2)),
+      :other(:heal),
+    ]
+    story.extend([changes[rng.below(changes.size)], :other(:run(u8(rng.below(64))))])
+  }
+
+  audit_rack_story(
+    Policy { seats: 2, room: 6 },
+    Faults { loss: 15, repeats: 40, delay: 8 },
+    u64(seed),
+    story,
+  )
+}
+
+test "any two racks can fail at any moment of a move, and nothing is lost" {
+  policy = Policy { seats: 1, room: 12 }
+  var cluster = Cluster(Settings { policy, faults: rough, rate: 2, seed: 1 })
+  for rack in ["a", "b", "c"] { cluster.join(2, rack) }
+  cluster.write(20)
+  cluster.settle()
+  cluster.retire([1, 4])
+  cluster.join(2, "d")
+  cluster.join(1, "a")
+
+  pairs: List<List<Text>> = [["a", "b"], ["a", "c"], ["a", "d"], ["b", "c"], ["b", "d"], ["c", "d"]]
+  while not cluster.is_settled() {
+    for pair in pairs {
+      var trial = copy cluster
+      trial.destroy_racks(pair)
+      trial.settle()
+      expect trial.census.lost_count() == 0
+    }
+
+    cluster.tick()
+  }
+
+  expect cluster.copied > 60
 }
