@@ -53,7 +53,7 @@ pub type Cluster {
   // No drop takes a block below three copies. safety.stet says why.
   claim every method { @is_safe_since(old self) }
   claim every method { @records_drops_since(old self) }
-  claim every method except [destroy] {
+  claim every method except [destroy, destroy_racks] {
     identical(@failed, old @failed) and identical(@last_disks, old @last_disks)
   }
   claim @can_trust_mail()

@@ -167,13 +167,34 @@ fn Layout.join(edit self, newcomers: [Machine], rack: Text?) {
 }
 
 fn Layout.even_seats(edit self) {
+  claim @placement.loads.size == old @placement.loads.size
+  claim @placement.places_same_blocks(old @placement)
+
   var seating = Seating(@members, @racks, @placement.loads.keys())
   while seating.next_handover() is some(handover) {
+    invariant seating.machines == @members and identical(seating.racks, @racks)
+    invariant every group: Trio { seating.groups.has(group) == @placement.loads.has(group) }
+    invariant every group, _ in @placement.loads {
+      group.is_among(@members) and @racks.allows(group)
+    }
+
+    invariant @placement.loads.size == old @placement.loads.size
+    invariant @placement.places_same_blocks(old @placement) and @placement.follows(old @placement)
+
     seating.hand_over(handover)
     @placement.transfer(handover.before, handover.after)
   }
 
   while seating.next_detour() is some(handover) {
+    invariant seating.machines == @members and identical(seating.racks, @racks)
+    invariant every group: Trio { seating.groups.has(group) == @placement.loads.has(group) }
+    invariant every group, _ in @placement.loads {
+      group.is_among(@members) and @racks.allows(group)
+    }
+
+    invariant @placement.loads.size == old @placement.loads.size
+    invariant @placement.places_same_blocks(old @placement) and @placement.follows(old @placement)
+
     seating.hand_over(handover)
     @placement.transfer(handover.before, handover.after)
   }

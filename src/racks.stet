@@ -35,14 +35,15 @@ pub fn Racks.names(self) -> Set<Text> {
   names
 }
 
+pub spec fn Racks.are_apart(self, a: Machine, b: Machine) -> Bool {
+  @by_machine.get(a) is some(one) and @by_machine.get(b) is some(other) and one != other
+}
+
 // The trio's machines are in three different racks.
 pub spec fn Racks.allows(self, trio: Trio) -> Bool {
-  @by_machine.get(trio.low) is some(a)
-    and @by_machine.get(trio.middle) is some(b)
-    and @by_machine.get(trio.high) is some(c)
-    and a != b
-    and b != c
-    and a != c
+  @are_apart(trio.low, trio.middle)
+    and @are_apart(trio.middle, trio.high)
+    and @are_apart(trio.low, trio.high)
 }
 
 // How many of these machines there are in each rack that has any.

@@ -17,6 +17,7 @@ pub type Seating {
   claim every machine, held in @seats {
     every group in held { @groups.has(group) and group.has(machine) }
   }
+  claim every machine: Machine { not @seats.has(machine) or @machines.has(machine) }
 
 spec fn are_from(seats: Map<Machine, List<Trio>>, groups: [Trio]) -> Bool {
   every machine, held in seats {
@@ -55,11 +56,34 @@ pub fn Seating.new(machines: [Machine], racks: Racks, groups: [Trio]) -> Seating
 
 // Leaves it just as `new` would, given the groups with `before` taken out and `after` put last.
 pub fn Seating.hand_over(edit self, handover: Handover) {
+  claim @machines == old @machines and identical(@racks, old @racks)
+  claim every group: Trio {
+    @groups.has(group)
+      == (group == handover.after or (group != handover.before and (old @groups).has(group)))
+  }
+
   Handover { before, after } = handover
-  for member in before.members() { @seats[member].retain(group => group != before) }
+  for done, member in before.members() {
+    invariant every machine, held in @seats {
+      every group in held {
+        @groups.has(group)
+          and group.has(machine)
+          and not (group == before and before.members()[..done].has(machine))
+      }
+    }
+
+    @seats[member].retain(group => group != before)
+  }
+
   @groups.swap_remove(before)
   @groups.add(after)
-  for member in after.members() { @seats[member].push(after) }
+  for member in after.members() {
+    invariant every machine, held in @seats {
+      every group in held { @groups.has(group) and group.has(machine) }
+    }
+
+    @seats[member].push(after)
+  }
 }
 
 // Returns an allowed trio that isn't a group yet, or none if they all are. It includes as many of
@@ -183,6 +207,8 @@ fn Seating.idlest_first_by_rack(self) -> List<List<Machine>> {
 // Returns a seat for the first of `takers` that can have one. They're all in one rack, which is
 // ruled out at one go if it's in all of the giver's groups, as it is when there are only three.
 fn Seating.handover_to_rack(self, giver: Machine, takers: [Machine]) -> Handover? {
+  claim if result is some(handover) { @allows(handover) }
+
   if not @seats[giver].any(group => @can_sit_with(takers[0], group.without(giver))) { return none }
 
   for taker in takers {
@@ -194,11 +220,11 @@ fn Seating.handover_to_rack(self, giver: Machine, takers: [Machine]) -> Handover
 
 // Of the giver's seats that the taker could have, returns the one that brings it most partners.
 fn Seating.handover(self, giver: Machine, taker: Machine) -> Handover? {
-  claim if result is some(handover) and @machines.has(taker) { @allows(handover) }
+  claim if result is some(handover) { @allows(handover) }
 
   var choices = List<(Int, Handover)>()
   for before in @seats[giver] {
-    invariant every choice in choices { @allows(choice.1) or not @machines.has(taker) }
+    invariant every choice in choices { @allows(choice.1) }
 
     staying = before.without(giver)
     if not @can_sit_with(taker, staying) { continue }
@@ -215,26 +241,29 @@ fn Seating.handover(self, giver: Machine, taker: Machine) -> Handover? {
 // The machines that could sit beside those already chosen, best first.
 fn Seating.candidates(self, survivors: [Machine], chosen: [Machine]) -> List<Machine> {
   claim every machine: Machine {
-    result.has(machine) == (@machines.has(machine) and @can_sit_with(machine, chosen))
+    result.has(machine) == (@machines.has(machine) and @is_apart_from(machine, chosen))
   }
 
   // Every node does this for every group, so each rank is worked out just once.
   taken = chosen.map(other => @racks.of(other))
-  var ranked = @machines
-    .filter(machine => not taken.has(@racks.of(machine)))
-    .map(machine => (machine, @rank(machine, survivors, chosen)))
-  ranked.sort_by(((_, rank)) => rank)
-  ranked.map(((machine, _)) => machine)
+  var ranked = List<(Machine, (Bool, Int, Int))>()
+  for done, machine in @machines {
+    invariant every each: Machine {
+      ranked.map(entry => entry.0).has(each)
+        == (@machines[..done].has(each) and @is_apart_from(each, chosen))
+    }
+
+    if taken.has(@racks.of(machine)) { continue }
+    held = @seats[machine]
+    ranked.push((machine, (not survivors.has(machine), times_met(held, chosen), held.size)))
+  }
+
+  ranked.sort_by(entry => entry.1)
+  ranked.map(entry => entry.0)
 }
 
-fn Seating.rank(
-  self,
-  machine: Machine,
-  survivors: [Machine],
-  chosen: [Machine],
-) -> (Bool, Int, Int) {
-  held = @seats[machine]
-  (not survivors.has(machine), times_met(held, chosen), held.size)
+spec fn Seating.is_apart_from(self, machine: Machine, others: [Machine]) -> Bool {
+  every other in others { @racks.are_apart(machine, other) }
 }
 
 fn Seating.seat_count(self, machine: Machine) -> Size { @seats[machine].size }

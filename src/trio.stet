@@ -41,6 +41,9 @@ pub fn Trio.members(self) -> [Machine; 3] {
 // The other two members.
 pub fn Trio.without(self, member: Machine) -> [Machine; 2] {
   require @has(member)
+  claim every machine: Machine {
+    (machine == result[0] or machine == result[1]) == (@has(machine) and machine != member)
+  }
 
   [if member == @low { @middle } else { @low }, if member == @high { @middle } else { @high }]
 }
