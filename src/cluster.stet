@@ -50,8 +50,9 @@ pub type Cluster {
     @census.holds(machine, block) == (@nodes.get(machine) is some(node) and node.disk.has(block))
   }
   claim every machine, node in @nodes { machine <= @joined and node.id == machine }
-  // No drop takes a block below three copies. safety.stet says why.
+  // No drop takes a block below three copies, or three racks. safety.stet says why.
   claim every method { @is_safe_since(old self) }
+  claim every method { @keeps_three_racks_since(old self) }
   claim every method { @records_drops_since(old self) }
   claim every method except [destroy, destroy_racks] {
     identical(@failed, old @failed) and identical(@last_disks, old @last_disks)
@@ -62,6 +63,8 @@ pub type Cluster {
   claim every block: Block {
     if @highest_drop.get(block) is some(home) {
       home.version <= @operator.layout.placement.home(block).version
+        and home.group is some(group)
+        and @operator.layout.racks.allows(group)
     }
   }
   claim every machine: Machine {
@@ -72,6 +75,12 @@ pub type Cluster {
   // The layout has every block that was written, and seats only machines that are running.
   claim @operator.layout.placement.homes.size == @census.holders.size
   claim every machine in @operator.layout.members { @nodes.has(machine) }
+  // A machine gets its rack when it joins, and never changes it.
+  claim every machine: Machine {
+    @operator.layout.racks.by_machine.has(machine) == (1 <= machine <= @joined)
+  }
+  claim @joined >= 0
+  claim every method { @operator.layout.racks.follows(old @operator.layout.racks) }
   // A machine that has left is never seated again.
   claim every method {
     @joined >= old @joined and every machine in @operator.layout.members {
@@ -118,8 +127,21 @@ pub fn Cluster.new(settings: Settings) -> Cluster {
 }
 
 pub fn Cluster.join(edit self, count: u32, rack: Text? = none) {
+  claim @joined == old @joined + count
+  claim every machine in old @joined + 1..=@joined {
+    @operator.layout.racks.has_joined(machine, rack)
+  }
+
   pace = Pace { rate: @settings.rate, timeout: @timeout() }
   newcomers = List.filled_by(count, index => @joined + 1 + index)
+  prove every machine: Machine {
+    if @joined < machine <= @joined + count { newcomers[machine - @joined - 1] == machine }
+  }
+
+  prove every machine: Machine {
+    newcomers.has(machine) == (@joined < machine <= @joined + count)
+  }
+
   for done, id in newcomers {
     invariant every machine: Machine {
       @nodes.has(machine) == ((old @nodes).has(machine) or newcomers[..done].has(machine))
@@ -396,6 +418,8 @@ fn Cluster.deliver_letter(edit self, letter: Letter) {
     prove if @census.holds(letter.to, letter.block) and not is_held {
       node.home(letter.block).group is some(group)
         and not group.has(letter.to)
+        and node.layout.placement.loads.has(group)
+        and @operator.layout.racks.allows(group)
         and (old self).can_trust(group.low, letter.block, node.home(letter.block).version)
         and (old self).can_trust(group.middle, letter.block, node.home(letter.block).version)
         and (old self).can_trust(group.high, letter.block, node.home(letter.block).version)

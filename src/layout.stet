@@ -66,16 +66,24 @@ pub fn Layout.new(policy: Policy) -> Layout {
   Layout { seats: policy.seats, placement: Placement(policy.room) }
 }
 
-// Whether it has just the machines and the blocks that `earlier` should have after this change.
+// Whether it has just the machines, racks and blocks that `earlier` should have after this change.
 pub spec fn Layout.reflects(self, change: Change, earlier: Layout) -> Bool {
   written = if change is :write(count) { Int(count) } else { 0 }
-  @placement.homes.size == earlier.placement.homes.size + written and every machine: Machine {
-    @members.has(machine) == match change {
-      :join(newcomers, _) => earlier.members.has(machine) or newcomers.has(machine)
-      :depart(leavers) => earlier.members.has(machine) and not leavers.has(machine)
-      :write(_) | :write_off(_) => earlier.members.has(machine)
-    }
+  has_racks = if change is :join(newcomers, rack) {
+    @racks.adds(newcomers, rack, earlier.racks)
+  } else {
+    identical(@racks, earlier.racks)
   }
+
+  has_racks
+    and @placement.homes.size == earlier.placement.homes.size + written
+    and every machine: Machine {
+      @members.has(machine) == match change {
+        :join(newcomers, _) => earlier.members.has(machine) or newcomers.has(machine)
+        :depart(leavers) => earlier.members.has(machine) and not leavers.has(machine)
+        :write(_) | :write_off(_) => earlier.members.has(machine)
+      }
+    }
 }
 
 pub fn Layout.apply(edit self, change: Change) {
@@ -95,7 +103,9 @@ pub fn Layout.apply(edit self, change: Change) {
 
 // `apply` as a value, for claims. To a proof it's none if `apply` doesn't return.
 pub fn Layout.after(self, change: Change) -> Layout? {
-  claim if result is some(next) { next.placement.follows(@placement) }
+  claim if result is some(next) {
+    next.placement.follows(@placement) and next.racks.follows(@racks)
+  }
 
   var next = copy self
   next.apply(change)
@@ -113,7 +123,7 @@ pub proof fn replay_raises_versions(policy: Policy, changes: [Change], heard: In
   decreases changes.size
   claim if replay(policy, changes) is some(later)
       and replay(policy, changes[..heard]) is some(earlier) {
-    later.placement.follows(earlier.placement)
+    later.placement.follows(earlier.placement) and later.racks.follows(earlier.racks)
   }
 
   if heard < changes.size {
@@ -138,6 +148,7 @@ pub fn Layout.lacks_racks(self) -> Bool { @members.size >= 3 and @racks.sizes(@m
 // Forms only the groups that the larger cluster calls for. Beyond that, newcomers take seats from
 // busier machines, which gives them partners at no cost in fatal trios.
 fn Layout.join(edit self, newcomers: [Machine], rack: Text?) {
+  claim @racks.adds(newcomers, rack, old @racks)
   claim @waits_only_for_room()
   claim @placement.homes.size == old @placement.homes.size
 

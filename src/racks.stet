@@ -13,9 +13,39 @@ pub fn Racks.new() -> Racks { Racks {} }
 
 // A machine stays for good in the rack that it first joined.
 pub fn Racks.add(edit self, machines: [Machine], name: Text?) {
-  for machine in machines {
+  claim @adds(machines, name, old self)
+
+  for done, machine in machines {
+    invariant @adds(machines[..done], name, old self)
+
     if @by_machine.has(machine) { continue }
     @by_machine[machine] = if name is some(text) { :named(text) } else { :alone(machine) }
+  }
+}
+
+// It has what `earlier` has, and those of `machines` that are new are in the rack of that name.
+pub spec fn Racks.adds(self, machines: [Machine], name: Text?, earlier: Racks) -> Bool {
+  every machine: Machine {
+    if earlier.by_machine.has(machine) or not machines.has(machine) {
+      @by_machine.get(machine) == earlier.by_machine.get(machine)
+    } else {
+      @has_joined(machine, name)
+    }
+  }
+}
+
+pub spec fn Racks.has_joined(self, machine: Machine, name: Text?) -> Bool {
+  @by_machine.get(machine) is some(rack) and match rack {
+    :named(own) => name == own
+    :alone(own) => name is none and own == machine
+  }
+}
+
+// No machine has changed its rack.
+pub spec fn Racks.follows(self, earlier: Racks) -> Bool {
+  every machine: Machine {
+    not earlier.by_machine.has(machine)
+      or @by_machine.get(machine) == earlier.by_machine.get(machine)
   }
 }
 

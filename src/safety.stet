@@ -7,6 +7,7 @@ part of cluster
 // version. So take the highest version at which anyone has dropped a block. The three members at
 // that version all promised, and none has dropped its copy since, as that would have taken a higher
 // version still. This needs no agreement between nodes, and no limit on how late a letter may be.
+// Those three were a group, so they're in three racks.
 
 spec fn Cluster.died_with(self, machine: Machine, block: Block) -> Bool {
   @last_disks.get(machine) is some(disk) and disk.has(block)
@@ -29,6 +30,25 @@ spec fn Cluster.is_safe_since(self, earlier: Cluster) -> Bool {
   every block: Block {
     @has_three(block)
       or (not earlier.has_three(block) and every machine: Machine {
+        @has_kept(machine, block) or not earlier.has_kept(machine, block)
+      })
+  }
+}
+
+spec fn Cluster.has_three_racks(self, block: Block) -> Bool {
+  any trio: Trio {
+    @operator.layout.racks.allows(trio)
+      and @has_kept(trio.low, block)
+      and @has_kept(trio.middle, block)
+      and @has_kept(trio.high, block)
+  }
+}
+
+// The same goes for copies in three different racks.
+spec fn Cluster.keeps_three_racks_since(self, earlier: Cluster) -> Bool {
+  every block: Block {
+    @has_three_racks(block)
+      or (not earlier.has_three_racks(block) and every machine: Machine {
         @has_kept(machine, block) or not earlier.has_kept(machine, block)
       })
   }
@@ -113,6 +133,26 @@ pub proof fn three_holders_are_three_copies(cluster: Cluster, block: Block) {
     prove cluster.census.holds(trio.low, block)
       and cluster.census.holds(trio.middle, block)
       and cluster.census.holds(trio.high, block)
+  }
+}
+
+// The harm again: a block that has had copies in three racks is on some disk, unless machines in
+// three different racks have failed.
+pub proof fn only_three_racks_lose_a_block(cluster: Cluster, block: Block) {
+  claim if cluster.has_three_racks(block) and cluster.census.unheld.has(block) {
+    any trio: Trio {
+      cluster.operator.layout.racks.allows(trio)
+        and cluster.failed.has(trio.low)
+        and cluster.failed.has(trio.middle)
+        and cluster.failed.has(trio.high)
+    }
+  }
+}
+
+pub proof fn holders_in_three_racks_count(cluster: Cluster, block: Block, trio: Trio) {
+  claim if cluster.operator.layout.racks.allows(trio)
+      and every machine in trio.members() { cluster.census.holds(machine, block) } {
+    cluster.has_three_racks(block)
   }
 }
 
