@@ -21,6 +21,7 @@ pub type Census {
   claim every block: Block {
     @unheld.has(block) == (0 <= block < @holders.size and @holders[block].is_empty())
   }
+  claim @unheld.size == @holders.count(machines => machines.is_empty())
   claim @fragile == @holders.count(machines => 1 <= machines.size <= 2)
   claim every a: Machine, b: Machine {
     @partners.shared(a, b)
@@ -127,7 +128,49 @@ pub fn Census.lost_count(self) -> Int { @unheld.size }
 
 // Blocks that have a copy on one of these machines, and on no other.
 pub fn Census.count_only_on(self, machines: [Machine]) -> Int {
-  @holders.count(holders => not holders.is_empty() and holders.all(holder => machines.has(holder)))
+  @holders.count(holders => is_only_on(holders, machines))
+}
+
+fn is_only_on(holders: [Machine], machines: [Machine]) -> Bool {
+  not holders.is_empty() and holders.all(holder => machines.has(holder))
+}
+
+// Erasing some machines loses just the blocks that were only on them.
+pub proof fn erasing_loses(before: Census, after: Census, machines: [Machine]) {
+  require after.holders.size == before.holders.size
+  require every machine: Machine, block: Block {
+    after.holds(machine, block) == (before.holds(machine, block) and not machines.has(machine))
+  }
+
+  claim after.lost_count() == before.lost_count() + before.count_only_on(machines)
+
+  prove every block in 0..before.holders.size {
+    after.holders[block].is_empty()
+      == (before.holders[block].is_empty() or is_only_on(before.holders[block], machines))
+  } by {
+    prove after.holders[block].is_empty() or after.holds(after.holders[block][0], block)
+    prove every holder in before.holders[block] {
+      machines.has(holder) or after.holds(holder, block)
+    }
+  }
+
+  count_emptied(before.holders, after.holders, machines)
+}
+
+proof fn count_emptied(before: [List<Machine>], after: [List<Machine>], machines: [Machine]) {
+  require after.size == before.size
+  require every block in 0..before.size {
+    after[block].is_empty() == (before[block].is_empty() or is_only_on(before[block], machines))
+  }
+
+  decreases before.size
+  claim after.count(holders => holders.is_empty())
+    == before.count(holders => holders.is_empty())
+      + before.count(holders => is_only_on(holders, machines))
+
+  if before.size > 0 {
+    count_emptied(before[..before.size - 1], after[..after.size - 1], machines)
+  }
 }
 
 // How many other machines could help to rebuild this one, because they hold a copy of one of its

@@ -3,7 +3,7 @@
 part safety
 
 import random
-import ./census { Census }
+import ./census { Census, erasing_loses }
 import ./layout { Policy, is_excerpt, replay_raises_versions }
 import ./network { Faults, Network, Packet }
 import ./node { Letter, Node, Pace, Positive, Receipt, Replica }
@@ -49,7 +49,8 @@ pub type Cluster {
   claim every machine: Machine, block: Block {
     @census.holds(machine, block) == (@nodes.get(machine) is some(node) and node.disk.has(block))
   }
-  claim every machine, node in @nodes { machine <= @joined and node.id == machine }
+  claim every machine, node in @nodes { 1 <= machine <= @joined and node.id == machine }
+  claim every machine in @failed { machine <= @joined and not @nodes.has(machine) }
   // No drop takes a block below three copies, or three racks. safety.stet says why.
   claim every method { @is_safe_since(old self) }
   claim every method { @keeps_three_racks_since(old self) }
@@ -280,14 +281,29 @@ pub fn Cluster.cut(edit self, machines: [Machine]) {
 }
 
 pub fn Cluster.destroy_racks(edit self, names: [Text]) {
+  claim fails == any name in names { (old self).running_in(name).is_empty() }
+  claim if fails { identical(self, old self) }
+
+  // A rack's failure loses just as many blocks as were said to be only there.
+  claim if succeeds and names is [name] {
+    @census.lost_count() == (old @census).lost_count() + (old self).only_in(name)
+  }
+
   @destroy(@in_racks(names, @nodes.keys(), name => :none_running(name)))
+  proof if names is [name] {
+    erasing_loses(old @census, @census, (old self).running_in(name))
+  }
 }
 
 pub fn Cluster.retire_racks(edit self, names: [Text]) {
+  claim if fails { identical(self, old self) }
+
   @retire(@in_racks(names, @operator.layout.members, name => :none_serving(name)))
 }
 
 pub fn Cluster.cut_racks(edit self, names: [Text]) {
+  claim if fails { identical(self, old self) }
+
   @cut(@in_racks(names, @nodes.keys(), name => :none_running(name)))
 }
 
@@ -307,6 +323,18 @@ fn Cluster.in_racks(
   machines: [Machine],
   has_none: fn(Str) -> Refusal,
 ) -> List<Machine> {
+  claim succeeds == every name in names {
+    any machine in machines { @operator.layout.racks.is_in(machine, name) }
+  }
+
+  claim if succeeds {
+    result.is_sorted() and every machine: Machine {
+      result.has(machine)
+        == (machines.has(machine)
+          and any name in names { @operator.layout.racks.is_in(machine, name) })
+    }
+  }
+
   racks = @operator.layout.racks
   for name in names {
     if machines.any(machine => racks.is_in(machine, name)) { continue }
