@@ -153,24 +153,6 @@ pub proof fn erasing_loses(before: Census, after: Census, machines: [Machine]) {
       machines.has(holder) or after.holds(holder, block)
     }
   }
-
-  count_emptied(before.holders, after.holders, machines)
-}
-
-proof fn count_emptied(before: [List<Machine>], after: [List<Machine>], machines: [Machine]) {
-  require after.size == before.size
-  require every block in 0..before.size {
-    after[block].is_empty() == (before[block].is_empty() or is_only_on(before[block], machines))
-  }
-
-  decreases before.size
-  claim after.count(holders => holders.is_empty())
-    == before.count(holders => holders.is_empty())
-      + before.count(holders => is_only_on(holders, machines))
-
-  if before.size > 0 {
-    count_emptied(before[..before.size - 1], after[..after.size - 1], machines)
-  }
 }
 
 // How many other machines could help to rebuild this one, because they hold a copy of one of its

@@ -139,10 +139,6 @@ pub fn Cluster.join(edit self, count: u32, rack: Text? = none) {
     if @joined < machine <= @joined + count { newcomers[machine - @joined - 1] == machine }
   }
 
-  prove every machine: Machine {
-    newcomers.has(machine) == (@joined < machine <= @joined + count)
-  }
-
   for done, id in newcomers {
     invariant every machine: Machine {
       @nodes.has(machine) == ((old @nodes).has(machine) or newcomers[..done].has(machine))
