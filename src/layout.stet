@@ -23,6 +23,8 @@ pub type Layout {
   // The machines that may sit in groups.
   pub readonly members: List<Machine> = [],
   pub readonly racks: Racks = Racks(),
+  // How many groups the members could form. It's kept because every node needs it for every write.
+  allowed_trios: i128 = 0,
   pub readonly placement: Placement,
   // Blocks that lost their group when there was no room anywhere. They keep the copies they have.
   pub readonly waiting: List<Orphan> = [],
@@ -32,6 +34,7 @@ pub type Layout {
   claim accounts_for_all(@placement, @waiting, @written_off)
   // No group has a machine that has left.
   claim every group, _ in @placement.loads { group.is_among(@members) }
+  claim @allowed_trios == @racks.allowed_trios(@members)
   // No group has two machines in one rack.
   claim every group, _ in @placement.loads { @racks.allows(group) }
   claim every pub method {
@@ -139,7 +142,7 @@ pub spec fn is_excerpt(first: Int, changes: [Change], history: [Change]) -> Bool
 
 // How many more blocks could be written, even if that took every allowed trio.
 pub fn Layout.spare_room(self) -> i128 {
-  @racks.allowed_trios(@members) * @placement.room - @placement.loads.values().sum()
+  @allowed_trios * @placement.room - @placement.loads.values().sum()
 }
 
 // There are machines enough for a group, but they're in too few racks.
@@ -159,6 +162,7 @@ fn Layout.join(edit self, newcomers: [Machine], rack: Text?) {
 
   @members.extend(newcomers)
   @racks.add(newcomers, rack)
+  @allowed_trios = @racks.allowed_trios(@members)
 
   while @placement.loads.size * 3 < @members.size * @seats {
     if form_group(edit @placement, @members, @racks, []) is none { break }
@@ -244,6 +248,7 @@ fn Layout.depart(edit self, machines: [Machine]) {
 
   @dissolve_groups_with(machines)
   @members.retain(member => not machines.has(member))
+  @allowed_trios = @racks.allowed_trios(@members)
   @repair_waiting()
 }
 
