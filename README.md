@@ -43,13 +43,16 @@ comment. Machines are numbered from 1 as they join. Time passes only in `run` an
 | Command | What it does |
 |-|-|
 | `join N` | Adds N machines, and evens out seats and blocks |
+| `join N rack NAME` | Adds them to that rack, which may be new, in use or emptied |
 | `write N` | Writes N blocks. Each starts on one machine, which has to copy it |
 | `fail M...` | Destroys these machines and their disks, all at once |
 | `retire M...` | Has these machines hand over their copies, and then stop |
 | `rebalance` | Does what `join` does with no newcomers, to win back partners after repairs |
 | `cut M...`, `heal` | Splits these machines off from the others and the operator, or ends the split |
+| `fail rack NAME...`, `retire rack NAME...`, `cut rack NAME...` | Does the same to those racks' serving and retiring machines, or for `retire` just the serving ones |
 | `run N`, `settle` | Runs for N ticks, or until there's nothing left to copy or drop |
 | `show groups`, `show machines`, `show trios` | Lists the groups, each machine's partners, or the fatal trios |
+| `show racks` | Lists the named racks, with their running machines, their copies and what's only there |
 
 `--seats` is how many groups each machine sits in, and `--room` is how many blocks a group holds.
 `--watch` adds a row for each tick that changes the risk, and `--help` lists the network's options.
@@ -61,6 +64,44 @@ To see the trade between fatal trios and the time that a repair takes, compare t
     printf 'join 30\nwrite 9000\nsettle\nfail 1\nsettle\n' | tmp/main --seats 1 --room 900
     printf 'join 30\nwrite 9000\nsettle\nfail 1\nsettle\n' | tmp/main --seats 6 --room 150
 
+## Surviving a rack's failure
+A group's three machines are always in three different racks. Such a trio is *allowed*, and a machine
+that joins without a rack counts as a rack of its own. With only two racks there are no groups, so
+writes are refused and blocks wait. A rack's name is ASCII letters, digits and hyphens, doesn't begin
+with a hyphen, and case matters.
+
+    tmp/main examples/racks.txt --room 300
+
+      tick  machines  groups  fatal  temporary  peak  partners  fragile   lost   copied  step
+         0        10       0      0          0     0         0        0      0        0  join 10 rack a
+         0        20       0      0          0     0         0        0      0        0  join 10 rack b
+         0        30      20      0          0     0         0        0      0        0  join 10 rack c
+         0        40      27      0          0     0         0        0      0        0  join 10 rack d
+         0        50      34      0          0     0         0        0      0        0  join 10 rack e
+         0        60      40      0          0     0         0        0      0        0  join 10 rack f
+         0        60      40      0          0     0         0     8400      0        0  write 8400
+       403        60      40     40          0    40       3-4        0      0    16800  settle
+
+    rack  machines  copies  only here
+    a     10        4200    0
+    b     10        4200    0
+    c     10        4200    0
+    d     10        4200    0
+    e     10        4200    0
+    f     10        4200    0
+
+      tick  machines  groups  fatal  temporary  peak  partners  fragile   lost   copied  step
+       403        50      28     20          0    40       2-4     4200      0    16800  fail rack a
+      1098        50      28     28          0   112       2-4        0      0    26820  settle
+
+After a plain `join 60`, the same ten machines would take 840 blocks with them. `only here` counts the
+blocks with a copy in that rack and on no disk outside it, which is how much `lost` would rise if the
+rack failed now. It's above 0 just after a write, for example, until the new blocks have been copied.
+Once a named rack has joined, `show machines` gives each machine's rack too.
+
+Seats are as even as the racks allow. With just three racks each has a machine in every group, so a
+small rack's machines may sit in many more groups than `--seats`.
+
 ## How it works
 The operator announces only what happened, such as who joined or left (src/operator.stet). Each node
 polls for that news, and works out the groups for itself by the same rules (src/layout.stet). It
@@ -71,7 +112,8 @@ all three members have confirmed theirs (src/node.stet). An observer counts what
 Since every node keeps the whole layout, memory grows with machines times blocks. A run with a failure
 and a join took 9 s and 0.9 GB for 300 machines and 60,000 blocks, and 72 s and 3.3 GB for twice each.
 Even with no blocks, time grows with the cube of the machines: `join 500` took 8 s to settle, and
-`join 1000` took 64 s.
+`join 1000` took 64 s. So it's meant for hundreds of machines. Racks make little difference, though
+very uneven ones can double the time, as more seats change hands.
 
 ## What's proved
 These hold for any number of machines and blocks, and whatever the network loses, repeats or delays.
@@ -91,23 +133,30 @@ These hold for any number of machines and blocks, and whatever the network loses
   they failed, and once that's so it stays so. So a block that once had three copies is lost only if
   three of its holders fail. The failed ones count because a confirmation can outlive its sender, so a
   drop can leave fewer than three copies on running machines, or none. src/safety.stet has the argument.
-- **No block is forgotten.** Each has a group, is waiting, or is written off, and just one of those.
-  In the operator's layout, every group's machines are running, and none has been told to retire. A
-  block waits only if all groups are full and no other trio could be formed. After each command and
+- **Racks.** No group has two machines in one rack, in the operator's layout or in any node's. A machine
+  is in the rack that it joined, and stays there. Once a block has had copies in three racks, it's lost
+  only if machines in three different racks have failed, even in the middle of a move.
+- **Only here.** Failing a rack raises the number of lost blocks by exactly that rack's `only here`.
+- **No block is forgotten.** Each has a group, is waiting, or is written off, and just one of those. In
+  the operator's layout, every group's machines are running, and none has been told to retire. A block
+  waits only if all groups are full and no other allowed trio could be formed. After each command and
   each tick, the blocks that are written off are just those with no copy on a disk or in the mail, so
   none of them takes up room.
 - **Agreement.** Nodes that have heard the same news have the same layout. Whenever the cluster counts
   as settled, each surviving block is on just the three machines of its group, unless it's waiting.
 - **Refusals.** A refused `write`, `fail` or `retire` changes nothing. `fail` and `retire` are refused
-  just when they name a machine that's unknown or has failed, or `retire` names one that has left.
+  just when they name a machine that's unknown or has failed, or `retire` names one that has left. A
+  refused command on racks changes nothing either, and `fail rack` is refused just when one of its racks
+  has no running machine.
 
 The proofs are about calls that return, so they don't rule out a panic or an endless loop. That's also
-why `stet prove` lists `Layout.after` and `Layout.spare_room` under Assumed. They stop at the numbers
-that the cluster holds, and don't cover what's printed.
+why `stet prove` lists `Layout.after`, `Layout.spare_room` and `Racks.allowed_trios` under Assumed. They
+stop at the numbers that the cluster holds, and don't cover what's printed.
 
 ## What's checked as it runs
 A slip in these would stop the program with a panic: that a write which was accepted finds room, that a
-new group isn't one already, and that no group is given more blocks than its room.
+new group isn't one already, that no group is given more blocks than its room, and that equal racks
+with uneven seats have a seat to move.
 
 ## What's only tested
 - That the cluster does settle once the network lets messages through, that no disk changes after that,
@@ -117,7 +166,9 @@ new group isn't one already, and that no group is given more blocks than its roo
   groups after a join when blocks were waiting. Also that a departure leaves the blocks of other groups
   where they are, and makes no more new groups than its blocks need.
 - How much room is left for a write, and the shortcut by which a repair sees that no trio could be
-  formed: that there are as many groups as possible trios.
-- That `--watch` stays quick with many blocks.
+  formed: that there are as many groups as allowed trios. Counting those is only tested too.
+- That a command on racks does what naming their machines would, which refusal or advice it gives, and
+  the other columns of `show racks`.
+- That `--watch` stays quick with many blocks, and that a run stays quick with few racks.
 - That the peak is reset between steps, the peak of the whole run, the fewest and most partners, the
   other columns, the network's faults, reading the script, and printing the numbers.

@@ -3,6 +3,7 @@ import server/scenarios { CommandResult, run_command }
 
 const tour: [u8] = embed "../examples/tour.txt"
 const tour_output: [u8] = embed "../examples/tour.out"
+const six_racks: [u8] = embed "../examples/racks.txt"
 
 fn with_tool(scene: fn()) {
   scenarios.run(main, autostart: false, files: [("tour", tour)], scene)
@@ -245,13 +246,13 @@ test "the machines' racks are listed once a named rack has joined, even if it's 
   })
 }
 
-test "six racks of ten lose nothing when the first one fails" with scenarios {
-  var steps = ""
-  for rack in 1..=6 { steps.add("join 10 rack r{rack}\n") }
-  steps.add("write 8400\nsettle\nfail rack r1\nsettle\n")
+test "six racks of ten lose nothing when the first one fails, and 840 blocks if they're unnamed"
+    with scenarios {
+  unnamed = "join 60\nwrite 8400\nsettle\nfail 1 2 3 4 5 6 7 8 9 10\n"
   with_tool(() => {
-    rows = rows_of(run_command("--room 300", input: steps).stdout)
-    expect rows.last_items(2).map(row => row[8]) == ["0", "0"] and rows[9][7] == "0"
+    rows = rows_of(run_command("--room 300", input: six_racks).stdout)
+    expect rows.last_items(2).map(row => row[7..=8].join(" ")) == ["4200 0", "0 0"]
+    expect run_command("--room 300", input: unnamed).stdout.ends_with("Blocks lost: 840 of 8400.\n")
   })
 }
 
