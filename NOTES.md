@@ -31,7 +31,7 @@
 10. A rack's `only here` is exactly how much the lost column would rise if that rack failed now.
 11. After a join or a rebalance, no machine has a seat that it could hand to one with at least two
     fewer, making an allowed trio that isn't a group yet. If every serving rack has equally many serving
-    machines, all their seats are within one of each other. The open question has the one exception.
+    machines, all their seats are within one of each other. The first open question has an exception.
 
 ## Other rules
 - A confirmation still counts once its sender has failed, until the holder hears of the failure. So a
