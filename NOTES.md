@@ -1,15 +1,14 @@
 # Notes
 
 ## Open questions about the spec
-- **Should a script with no racks get rule 11 too?** A join that finds blocks waiting may form groups
-  for them after it has evened the seats. With `--seats 1 --room 1`, the steps `join 6`, `write 20`,
-  `settle`, `fail 1` and `join 3` leave from 5 to 9 seats. The ticket on racks wants even seats after
-  every join, and also that a script with no racks prints what it did. The second wins, so seats are
-  evened a second time only once a named rack has joined. Until then, `rebalance` does it.
-- **Should a refused step get a heading?** If it's the first step or follows a listing, a script with no
-  racks prints the table's heading with no row under it. The ticket's cases with racks have no such
-  heading. Both are kept, so it's left out just when some line of the script is about racks. Leaving it
-  out everywhere would be simpler, and would change that one line of old output.
+- **Should a `move` that breaks rule 9 be allowed?** The ticket lets a machine move to any rack, but
+  rule 9 outranks it, so such a move is refused. After `join 3` and `move 1 rack a`, `move 2 rack a` is
+  refused because the two share a group, even an empty one. So a rack that's learned late can't always be
+  recorded, and the machine has to be retired and replaced as before. Allowing it would mean breaking up
+  that group, and having its blocks in two racks until they're copied.
+- **Should a copy that failed still count for its rack?** Rule 9 says so. If a block was in racks a, b
+  and c, and c fails, then moving its holder from b to c would let failures in just a and c lose it. That
+  move is refused until the block has been repaired. A new name for the rack is accepted at once.
 
 ## Rules that must always hold
 1. The number of fatal trios that I'm shown is exactly the number of distinct holder sets among blocks
@@ -27,11 +26,12 @@
 8. A step's peak is the most fatal trios at any moment of it, so it never falls within the step.
 9. No group ever has two machines in one rack. So once a block has had copies in three racks, it's lost
    only if machines in three different racks fail, even in the middle of a move. A machine that joins
-   without a rack is a rack of its own, and a trio is *allowed* if it spans three racks.
+   without a rack is a rack of its own until it's moved, and a trio is *allowed* if it spans three racks.
 10. A rack's `only here` is exactly how much the lost column would rise if that rack failed now.
 11. After a join or a rebalance, no machine has a seat that it could hand to one with at least two
     fewer, making an allowed trio that isn't a group yet. If every serving rack has equally many serving
-    machines, all their seats are within one of each other. The first open question has an exception.
+    machines, all their seats are within one of each other.
+12. A `move` never destroys a copy, and a refused one changes nothing.
 
 ## Other rules
 - A confirmation still counts once its sender has failed, until the holder hears of the failure. So a
@@ -63,6 +63,13 @@
   of running machines, allowed or not.
 - A command on whole racks acts on all of their machines in rising order, whatever the order of the
   names. It's refused whole at the first name that has never joined, or has no machine to act on.
+- A `move` is refused if it would put two of a group's machines in one rack, or leave a block that has
+  had copies in three racks with copies in two. Copies on retiring machines count, and so do those that
+  machines held when they failed.
+- A `move` is also refused while a machine could drop a copy on old news, which it has or is about to
+  get, if the move would bring together two of that block's holders or two of its group in that news.
+  This errs on the safe side, since the drop might never come. A `heal` and a `settle` always end it.
+- A refused step prints no row, and no heading for one.
 - Members are chosen greedily, so a pair may share two groups, and have fewer partners than two a seat.
 - A machine's packets may arrive after it has failed. So a copy in the mail can bring back a block that
   was shown as lost, and a confirmation in the mail can let an old copy go, just as if the failure had
