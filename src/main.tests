@@ -333,16 +333,16 @@ test "a command on racks is refused at the first one that it can't act on" with 
   })
 }
 
-test "a refused step gets a heading only in a script with no racks" with scenarios {
+test "a refused step gets no heading, with racks or without" with scenarios {
   with_tool(() => {
-    expect run_command("", input: "join 3\nshow groups\nfail 4\n").stdout.ends_with("  step\n")
+    expect run_command("", input: "join 3\nshow groups\nfail 4\n").stdout.ends_with(" 100\n\n")
     expect run_command("", input: "join 3 rack a\nshow trios\nfail 4\n").stdout
       .ends_with("kind\n\n")
-    expect run_command("", input: "cut rack a\n").stdout == ""
+    expect run_command("", input: each("cut rack a\n", "cut 1\n")).stdout == ""
   })
 }
 
-test "with racks, the heading still comes before the rows that watching adds" with scenarios {
+test "the heading still comes before the rows that watching adds" with scenarios {
   steps = "join 2\njoin 1 rack a\nwrite 1\nshow trios\n{each("settle", "run 99")}\n"
   with_tool(() => {
     expect run_command("--watch", input: steps).stdout.contains("kind\n\n  tick  machines")

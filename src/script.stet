@@ -18,10 +18,6 @@ pub type Command =
   | settle
   | show(Listing)
 
-pub fn Command.is_about_racks(self) -> Bool {
-  self is :join(_, some(_)) | :destroy_racks(_) | :retire_racks(_) | :cut_racks(_) | :show(:racks)
-}
-
 // `text` is the command as it was written, for the report.
 pub data Step { line: Int, text: Text, command: Command }
 

@@ -16,15 +16,14 @@ type Session { cluster: Cluster, patience: u32, is_watching: Bool }
 pub fn run(settings: Settings, patience: u32, is_watching: Bool, steps: [Step]) {
   var session = Session { cluster: Cluster(settings), patience, is_watching }, peak: Size = 0
 
-  has_racks = steps.any(step => step.command.is_about_racks())
   var needs_heading = true
   for step in steps {
     is_listing = step.command is :show(_)
     starts_table = needs_heading and not is_listing
 
-    // A refused step gets no heading, except in a script with no racks, whose output has to stay as
-    // it was. Steps that take time are never refused, and may print rows as they go.
-    heading_waits = has_racks and step.command is not :run(_) | :settle
+    // A refused step gets no heading. Steps that take time are never refused, and may print rows as
+    // they go.
+    heading_waits = step.command is not :run(_) | :settle
     if starts_table and not heading_waits { Console.print(report.heading()) }
     if is_listing and not needs_heading { Console.print("") }
     needs_heading = is_listing
