@@ -173,10 +173,8 @@ fn Layout.join(edit self, newcomers: [Machine], rack: Text?) {
   @repair_waiting()
 
   // Groups that the repairs formed can leave the seats uneven again. If blocks still wait, every
-  // allowed trio is a group, so no seat can move. NOTES.md says why this takes a named rack.
-  if @placement.loads.size > groups and @waiting.is_empty() and not @racks.names().is_empty() {
-    @even_seats()
-  }
+  // allowed trio is a group, so no seat can move.
+  if @placement.loads.size > groups and @waiting.is_empty() { @even_seats() }
 
   @placement.level()
 }

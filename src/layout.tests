@@ -105,6 +105,8 @@ test "the rules for groups hold through any changes" (seats: Few, room: Few, ste
         wanted = (layout.members.size * (seats + 1)).ceil_div(3)
         needed = layout.placement.homes.count(home => home.group is not none).ceil_div(room + 1)
         expect layout.groups().size <= max(before.groups().size, max(wanted, needed))
+        held = layout.members.map(machine => layout.groups().count(group => group.has(machine)))
+        expect (held.max() else 0) - (held.min() else 0) <= 1
       }
       :write(count) => layout.apply(:write(u32(min(i128(count % 16), layout.spare_room()))))
       :depart(picks) => {

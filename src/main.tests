@@ -629,3 +629,40 @@ test "a rack that's named twice stops the script before it starts" with scenario
     }
   })
 }
+
+test "a join evens the groups that it forms for waiting blocks, with no racks too" with scenarios {
+  steps = """
+    join 6
+    write 20
+    retire 1
+    join 5
+    show machines
+    fail 12
+    """
+  stdout = """
+      tick  machines  groups  fatal  temporary  peak  partners  fragile   lost   copied  step
+         0         6       2      0          0     0         0        0      0        0  join 6
+         0         6      20      0          0     0         0       20      0        0  write 20
+         0         6      10      0          0     0         0       20      0        0  retire 1
+         0        11      20      0          0     0         0       20      0        0  join 5
+
+    machine  state     seats  copies  partners
+    1        retiring  0      5       0
+    2        serving   6      1       0
+    3        serving   6      3       0
+    4        serving   6      2       0
+    5        serving   6      6       0
+    6        serving   6      3       0
+    7        serving   6      0       0
+    8        serving   6      0       0
+    9        serving   6      0       0
+    10       serving   6      0       0
+    11       serving   6      0       0
+
+
+    """
+  with_tool(() => {
+    expect run_command("--seats 1 --room 1", input: steps)
+      == CommandResult { exit_code: 2, stdout, stderr: "copysets: line 6: there's no machine 12\n" }
+  })
+}
