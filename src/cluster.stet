@@ -334,7 +334,7 @@ fn Cluster.in_racks(
   racks = @operator.layout.racks
   for name in names {
     if machines.any(machine => racks.is_in(machine, name)) { continue }
-    fail if racks.names().has(name) { has_none(name) } else { Refusal.unknown_rack(name) }
+    fail if racks.names.has(name) { has_none(name) } else { Refusal.unknown_rack(name) }
   }
 
   machines.filter(machine => names.any(name => racks.is_in(machine, name))).sorted()

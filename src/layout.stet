@@ -16,6 +16,7 @@ pub type Change =
   | join(List<Machine>, rack: Text?)  // With no machines, this only rebalances.
   | write(u32)
   | depart(List<Machine>)  // They failed or are retiring, which is all the same to their groups.
+  | move(Machine, rack: Text)
   | write_off(Set<Block>)  // These are lost for good, and need no room.
 
 pub type Layout {
@@ -72,10 +73,10 @@ pub fn Layout.new(policy: Policy) -> Layout {
 // Whether it has just the machines, racks and blocks that `earlier` should have after this change.
 pub spec fn Layout.reflects(self, change: Change, earlier: Layout) -> Bool {
   written = if change is :write(count) { Int(count) } else { 0 }
-  has_racks = if change is :join(newcomers, rack) {
-    @racks.adds(newcomers, rack, earlier.racks)
-  } else {
-    identical(@racks, earlier.racks)
+  has_racks = match change {
+    :join(newcomers, rack) => @racks.adds(newcomers, rack, earlier.racks)
+    :move(machine, rack) => @racks.moves(machine, rack, earlier.racks)
+    :write(_) | :depart(_) | :write_off(_) => identical(@racks, earlier.racks)
   }
 
   has_racks
@@ -84,7 +85,7 @@ pub spec fn Layout.reflects(self, change: Change, earlier: Layout) -> Bool {
       @members.has(machine) == match change {
         :join(newcomers, _) => earlier.members.has(machine) or newcomers.has(machine)
         :depart(leavers) => earlier.members.has(machine) and not leavers.has(machine)
-        :write(_) | :write_off(_) => earlier.members.has(machine)
+        :write(_) | :move(_, _) | :write_off(_) => earlier.members.has(machine)
       }
     }
 }
@@ -100,15 +101,14 @@ pub fn Layout.apply(edit self, change: Change) {
     :join(machines, rack) => @join(machines, rack)
     :write(count) => @write(count)
     :depart(machines) => @depart(machines)
+    :move(machine, rack) => @move(machine, rack)
     :write_off(blocks) => @write_off(blocks)
   }
 }
 
 // `apply` as a value, for claims. To a proof it's none if `apply` doesn't return.
 pub fn Layout.after(self, change: Change) -> Layout? {
-  claim if result is some(next) {
-    next.placement.follows(@placement) and next.racks.follows(@racks)
-  }
+  claim if result is some(next) { next.placement.follows(@placement) }
 
   var next = copy self
   next.apply(change)
@@ -126,7 +126,7 @@ pub proof fn replay_raises_versions(policy: Policy, changes: [Change], heard: In
   decreases changes.size
   claim if replay(policy, changes) is some(later)
       and replay(policy, changes[..heard]) is some(earlier) {
-    later.placement.follows(earlier.placement) and later.racks.follows(earlier.racks)
+    later.placement.follows(earlier.placement)
   }
 
   if heard < changes.size {
@@ -281,6 +281,29 @@ fn Layout.dissolve_groups_with(edit self, machines: [Machine]) {
       }
     }
   }
+}
+
+// Every group stays as it is, so the move mustn't bring two members of one together.
+fn Layout.move(edit self, machine: Machine, rack: Text) {
+  require @group_in_the_way(machine, rack) is none
+  claim @racks.moves(machine, rack, old @racks)
+  claim @waits_only_for_room()
+  claim @placement.homes.size == old @placement.homes.size
+
+  // It forms groups and places blocks only to repair those that were waiting.
+  claim if (old @waiting).is_empty() { identical(@placement, old @placement) }
+  claim fills_before_growing(old @placement, @placement)
+
+  @racks.move(machine, rack)
+  @allowed_trios = @racks.allowed_trios(@members)
+  @repair_waiting()
+}
+
+// The oldest of the machine's groups that has another member in this rack.
+pub fn Layout.group_in_the_way(self, machine: Machine, rack: Str) -> Trio? {
+  @placement.loads.keys().first_where(group => {
+    group.has(machine) and group.without(machine).any(other => @racks.is_in(other, rack))
+  })
 }
 
 fn Layout.write_off(edit self, blocks: Set<Block>) {

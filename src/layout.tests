@@ -178,7 +178,18 @@ test "with two racks there are no groups, and blocks wait until a third joins" {
   expect layout.waiting.is_empty() and layout.spare_room() == 5 * 2 * 1 * 5 - 7
 }
 
-type RackStep = join(Few, rack: Few?) | write(u8) | depart(List<u8>)
+test "a move that makes room repairs waiting blocks, and forms just the groups that they need" {
+  var layout = racked(Policy { seats: 3, room: 5 }, [3, 2, 1])
+  layout.apply(:write(7))
+  layout.apply(:depart([6]))
+  layout.apply(:move(1, "1"))
+  expect layout.waiting.size == 7
+
+  layout.apply(:move(1, "3"))
+  expect layout.waiting.is_empty() and layout.placement.loads.values() == [5, 2]
+}
+
+type RackStep = join(Few, rack: Few?) | write(u8) | depart(List<u8>) | move(u8, rack: Few)
 
 test "the rules for groups hold through any changes to racks" (
   seats: Few,
@@ -202,6 +213,19 @@ test "the rules for groups hold through any changes to racks" (
       :write(count) => layout.apply(:write(u32(min(i128(count % 32), layout.spare_room()))))
       :depart(picks) => {
         layout.apply(:depart(picks.first_items(3).map(pick => 1 + Int(pick) % racks.size)))
+        expect_frugal_repair(before, layout)
+      }
+      :move(pick, rack) => {
+        machine = 1 + Int(pick) % racks.size
+        was_in = replace(edit racks[machine - 1], rack)
+        is_allowed = allowed(layout, racks).has_all(Set.of(layout.groups()))
+        expect (layout.group_in_the_way(machine, "{rack}") is none) == is_allowed
+        if is_allowed {
+          layout.apply(:move(machine, "{rack}"))
+        } else {
+          racks[machine - 1] = was_in
+        }
+
         expect_frugal_repair(before, layout)
       }
     }

@@ -7,11 +7,13 @@ pub type Rack = named(Text) | alone(Machine)
 pub type Racks {
   // Every machine that has ever joined, in that order.
   pub readonly by_machine: Map<Machine, Rack> = Map(),
+  // The named racks, emptied ones too, in the order that they first had a machine.
+  pub readonly names: Set<Text> = Set(),
 }
 
 pub fn Racks.new() -> Racks { Racks {} }
 
-// A machine stays for good in the rack that it first joined.
+// A machine that has a rack already stays in it.
 pub fn Racks.add(edit self, machines: [Machine], name: Text?) {
   claim @adds(machines, name, old self)
 
@@ -20,6 +22,21 @@ pub fn Racks.add(edit self, machines: [Machine], name: Text?) {
 
     if @by_machine.has(machine) { continue }
     @by_machine[machine] = if name is some(text) { :named(text) } else { :alone(machine) }
+    if name is some(text) { @names.add(text) }
+  }
+}
+
+pub fn Racks.move(edit self, machine: Machine, name: Text) {
+  claim @moves(machine, name, old self)
+
+  @by_machine[machine] = :named(name)
+  @names.add(name)
+}
+
+// The machine is in the rack of that name, and every other is where `earlier` has it.
+pub spec fn Racks.moves(self, machine: Machine, name: Text, earlier: Racks) -> Bool {
+  @has_joined(machine, name) and every other: Machine {
+    other == machine or @by_machine.get(other) == earlier.by_machine.get(other)
   }
 }
 
@@ -53,16 +70,6 @@ pub fn Racks.of(self, machine: Machine) -> read Rack { @by_machine[machine] }
 
 pub fn Racks.is_in(self, machine: Machine, name: Str) -> Bool {
   @by_machine.get(machine) is some(:named(own)) and own == name
-}
-
-// The named racks, emptied ones too, in the order that they first joined.
-pub fn Racks.names(self) -> Set<Text> {
-  var names = Set<Text>()
-  for _, rack in @by_machine {
-    if rack is :named(name) { names.add(name) }
-  }
-
-  names
 }
 
 pub spec fn Racks.are_apart(self, a: Machine, b: Machine) -> Bool {

@@ -25,3 +25,14 @@ test "a machine with no rack isn't in the rack that's named after its number" {
   racks.add([4], none)
   expect racks.sizes([1, 2, 3, 4]) == [1, 2, 1] and racks.sizes([2, 4]) == [1, 1]
 }
+
+test "racks are named in the order that they first had a machine, and stay when they're left" {
+  var racks = Racks()
+  racks.add([1, 2], "b")
+  racks.add([3], none)
+  racks.move(3, "c")
+  racks.add([4], "a")
+  racks.move(1, "d")
+  racks.move(3, "b")
+  expect racks.names.keys() == ["b", "c", "a", "d"] and racks.sizes([1, 2, 3, 4]) == [1, 2, 1]
+}

@@ -112,7 +112,7 @@ fn machine_rows(cluster: Cluster) -> List<List<Text>> {
   }
 
   racks = cluster.operator.layout.racks
-  if not racks.names().is_empty() {
+  if not racks.names.is_empty() {
     rows[0].push("rack")
     for machine in 1..=cluster.joined {
       rows[machine].push(if racks.of(machine) is :named(name) { name } else { "-" })
@@ -130,7 +130,7 @@ fn state_of(cluster: Cluster, machine: Machine) -> Text {
 
 fn rack_rows(cluster: Cluster) -> List<List<Text>> {
   var rows: List<List<Text>> = [["rack", "machines", "copies", "only here"]]
-  for name in cluster.operator.layout.racks.names() {
+  for name in cluster.operator.layout.racks.names {
     machines = cluster.running_in(name)
     copies = machines.sum(machine => cluster.nodes[machine].disk.size)
     rows.push([name, "{machines.size}", "{copies}", "{cluster.only_in(name)}"])
