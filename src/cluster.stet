@@ -1,6 +1,6 @@
 // The simulation: the nodes, the network between them, the operator who announces changes, and a
 // census of what's on their disks.
-part safety
+part moving, safety
 
 import random
 import ./census { Census, erasing_loses }
@@ -23,6 +23,7 @@ pub type Refusal =
   | unknown_rack(Text)
   | none_running(rack: Text)
   | none_serving(rack: Text)
+  | crowds_group(Trio, rack: Text)
 
 pub type Cluster {
   settings: Settings,
@@ -76,12 +77,12 @@ pub type Cluster {
   // The layout has every block that was written, and seats only machines that are running.
   claim @operator.layout.placement.homes.size == @census.holders.size
   claim every machine in @operator.layout.members { @nodes.has(machine) }
-  // A machine gets its rack when it joins, and never changes it.
+  // A machine gets its rack when it joins, and only a move changes it.
   claim every machine: Machine {
     @operator.layout.racks.by_machine.has(machine) == (1 <= machine <= @joined)
   }
   claim @joined >= 0
-  claim every method { @operator.layout.racks.follows(old @operator.layout.racks) }
+  claim every method except [move] { @operator.layout.racks.follows(old @operator.layout.racks) }
   // A machine that has left is never seated again.
   claim every method {
     @joined >= old @joined and every machine in @operator.layout.members {
@@ -263,11 +264,7 @@ pub fn Cluster.retire(edit self, machines: [Machine]) {
     every machine in machines { not @operator.layout.members.has(machine) }
   }
 
-  @check_not_failed(machines)
-  for machine in machines {
-    if not @operator.layout.members.has(machine) { fail Refusal.has_left(machine) }
-  }
-
+  @check_serving(machines)
   @operator.announce(:depart(machines), @census, @network)
 }
 
@@ -490,6 +487,13 @@ fn Cluster.check_not_failed(self, machines: [Machine]) {
   for machine in machines {
     if not 1 <= machine <= @joined { fail Refusal.unknown(machine) }
     if @failed.has(machine) { fail Refusal.has_failed(machine) }
+  }
+}
+
+fn Cluster.check_serving(self, machines: [Machine]) {
+  @check_not_failed(machines)
+  for machine in machines {
+    if not @operator.layout.members.has(machine) { fail Refusal.has_left(machine) }
   }
 }
 

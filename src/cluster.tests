@@ -514,3 +514,23 @@ test "any two racks can fail at any moment of a move, and nothing is lost" {
 
   expect cluster.copied > 60
 }
+
+// One machine in each of these racks, with one block that has settled on the first three.
+fn one_block_in(racks: [Str]) -> Cluster {
+  faults = Faults { loss: 0, repeats: 0, delay: 1 }
+  var cluster = Cluster(Settings { policy: Policy { seats: 1, room: 1 }, faults, rate: 1, seed: 1 })
+  for rack in racks { cluster.join(1, rack) }
+  cluster.write(1)
+  cluster.settle()
+  cluster
+}
+
+test "a move to a machine's own rack isn't even news, and nor is a refused one" {
+  var cluster = one_block_in(["a", "b", "c"])
+  cluster.move(1, "a")
+  expect cluster.move(1, "b") fails :crowds_group(Trio(1, 2, 3), "b")
+  expect cluster.is_settled()
+
+  cluster.move(1, "d")
+  expect not cluster.is_settled()
+}

@@ -14,8 +14,8 @@ import ./session { Refused, Unsettled }
 
 // Simulates storage nodes that keep their copies in a few groups of three, and counts the trios
 // whose failure would destroy data. Reads standard input if there's no SCRIPT. Its commands are
-// join N [rack NAME], write N, fail M..., retire M..., rebalance, cut M..., heal, run N, settle,
-// fail|retire|cut rack NAME..., and show groups|machines|racks|trios.
+// join N [rack NAME], write N, fail M..., retire M..., move M rack NAME, rebalance, cut M...,
+// heal, run N, settle, fail|retire|cut rack NAME..., and show groups|machines|racks|trios.
 data Options {
   script: cli.File?,
   seats: Positive = 2,           // how many groups each machine should sit in
@@ -61,6 +61,7 @@ fn explain(refusal: Refusal) -> Text {
     :unknown_rack(name) => "there's no rack {name}"
     :none_running(name) => "rack {name} has no running machines"
     :none_serving(name) => "rack {name} has no serving machines"
+    :crowds_group(group, rack) => "group {group} would have two machines in rack {rack}"
   }
 }
 

@@ -10,6 +10,7 @@ pub type Command =
   | destroy_racks(List<Text>)
   | retire(List<Machine>)
   | retire_racks(List<Text>)
+  | move(Machine, rack: Text)
   | rebalance
   | cut(List<Machine>)
   | cut_racks(List<Text>)
@@ -23,10 +24,11 @@ pub data Step { line: Int, text: Text, command: Command }
 
 pub table Mistake | message: Str {
   not_utf8        | "the line isn't UTF-8"
-  unknown_command | "expected join, write, fail, retire, rebalance, cut, heal, run, settle or show"
+  unknown_command | "expected join, write, fail, retire, move, rebalance, cut, heal, run, settle or show"
   bad_count       | "expected one number, from 1 to 4294967295"
   bad_machines    | "expected the numbers of one or more different machines"
   bad_join_rack   | "expected the name of one rack"
+  bad_move        | "expected the number of one machine, the word rack, and the name of one rack"
   bad_racks       | "expected the names of one or more different racks"
   bad_rack_name   | "a rack's name is ASCII letters, digits and hyphens, with no hyphen first"
   bad_listing     | "expected groups, machines, racks or trios"
@@ -53,6 +55,7 @@ fn parse_command(name: Str, operands: [Str]) -> Command {
     "fail" => :destroy(parse_machines(operands))
     "retire" if operands is ["rack", ..] => :retire_racks(parse_racks(operands[1..]))
     "retire" => :retire(parse_machines(operands))
+    "move" => parse_move(operands)
     "cut" if operands is ["rack", ..] => :cut_racks(parse_racks(operands[1..]))
     "cut" => :cut(parse_machines(operands))
     "run" => :run(parse_count(operands))
@@ -71,6 +74,11 @@ fn parse_join(operands: [Str]) -> Command {
     [_, "rack", ..] => fail Mistake.bad_join_rack
     else => :join(parse_count(operands), none)
   }
+}
+
+fn parse_move(operands: [Str]) -> Command {
+  [machine, "rack", name] = operands else fail Mistake.bad_move
+  :move(Int(parse_positive(machine) else fail Mistake.bad_move), parse_rack(name))
 }
 
 fn parse_count(operands: [Str]) -> u32 {

@@ -6,6 +6,7 @@ test "each command is read" {
     ("write 4294967295", :write(4294967295)),
     ("fail 3 1", :destroy([3, 1])),
     ("retire 2", :retire([2])),
+    ("move 2 rack rack", :move(2, "rack")),
     ("rebalance", :rebalance),
     ("cut 4 5", :cut([4, 5])),
     ("fail rack a A", :destroy_racks(["a", "A"])),
@@ -50,6 +51,14 @@ test "each mistake is named" {
     ("cut rack", :bad_racks),
     ("fail rack a b a", :bad_racks),
     ("retire rack a b.c", :bad_rack_name),
+    ("move", :bad_move),
+    ("move 1 a", :bad_move),
+    ("move 1 rack", :bad_move),
+    ("move 0 rack a", :bad_move),
+    ("move 1 2 rack a", :bad_move),
+    ("move 1 rack a b", :bad_move),
+    ("move rack a rack b", :bad_move),
+    ("move 1 rack -a", :bad_rack_name),
     ("show blocks", :bad_listing),
     ("settle 5", :extra_words),
   )
@@ -58,7 +67,7 @@ test "each mistake is named" {
 
 test "no line makes the reader panic" (bytes: List<u8>) {
   _ = parse_line(
-    concat([each("", "join ", "join 1 rack ", "fail ", "cut rack "), bytes]),
+    concat([each("", "join ", "join 1 rack ", "fail ", "cut rack ", "move 1 "), bytes]),
     1,
   ) catch _ {
     none

@@ -50,6 +50,7 @@ fn Session.perform(edit self, command: Command) {
     :destroy_racks(names) => @cluster.destroy_racks(names)
     :retire(machines) => @cluster.retire(machines)
     :retire_racks(names) => @cluster.retire_racks(names)
+    :move(machine, rack) => @cluster.move(machine, rack)
     :rebalance => @cluster.join(0)
     :cut(machines) => @cluster.cut(machines)
     :cut_racks(names) => @cluster.cut_racks(names)
