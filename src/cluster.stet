@@ -9,6 +9,7 @@ import ./network { Faults, Network, Packet }
 import ./node { Letter, Node, Pace, Positive, Receipt, Replica }
 import ./operator { Operator, is_lost }
 import ./placement { Home }
+import ./racks { Racks }
 import ./trio { Block, Machine, Trio }
 
 pub data Settings { policy: Policy, faults: Faults, rate: Positive, seed: u64 }
@@ -24,6 +25,7 @@ pub type Refusal =
   | none_running(rack: Text)
   | none_serving(rack: Text)
   | crowds_group(Trio, rack: Text)
+  | crowds_block(keepers: List<Machine>)
 
 pub type Cluster {
   settings: Settings,
@@ -41,8 +43,7 @@ pub type Cluster {
   // How many copies nodes have saved from each other.
   pub readonly copied: Int = 0,
   // What each failed machine held when it failed.
-  last_disks: ProofOnly<SpecMap<Machine, Map<Block, Replica>>> =
-    proof_only(SpecMap<Machine, Map<Block, Replica>>()),
+  last_disks: Map<Machine, Map<Block, Replica>> = Map(),
   // For each block that has been dropped, the home with the highest version that allowed a drop.
   highest_drop: ProofOnly<SpecMap<Block, Home>> = proof_only(SpecMap<Block, Home>()),
 }
@@ -237,13 +238,7 @@ pub fn Cluster.destroy(edit self, machines: [Machine]) {
       }
     }
 
-    @last_disks = proof_only(
-      if @nodes.get(machine) is some(node) {
-        @last_disks.with_entry(machine, node.disk)
-      } else {
-        @last_disks
-      }
-    )
+    if @nodes.get(machine) is some(node) { @last_disks[machine] = node.disk }
     @failed.add(machine)
     @nodes.swap_remove(machine)
     @census.erase(machine)

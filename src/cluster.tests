@@ -534,3 +534,43 @@ test "a move to a machine's own rack isn't even news, and nor is a refused one" 
   cluster.move(1, "d")
   expect not cluster.is_settled()
 }
+
+test "two holders of a block can't be brought together, though they're no longer a group" {
+  var cluster = one_block_in(["a", "b", "c", "d", "e", "f"])
+  [a, b, c] = cluster.census.holders[0].sorted() else panic("it has three copies")
+  cluster.retire([c])
+  :named(rack) = copy cluster.operator.layout.racks.of(each(b, c)) else panic("it has a name")
+  expect cluster.move(a, rack) fails :crowds_block([a, b, c])
+
+  cluster.settle()
+  expect cluster.move(a, rack) succeeds
+}
+
+test "a copy that failed counts for its rack until the block has been repaired" {
+  var cluster = one_block_in(["a", "b", "c"])
+  cluster.destroy([3])
+  cluster.settle()
+  expect cluster.move(1, each("b", "c")) fails :crowds_block([1, 2, 3])
+
+  cluster.join(1, "d")
+  cluster.settle()
+  expect cluster.move(1, "c") succeeds
+}
+
+test "two holders can share a rack if the block is still in three" {
+  var cluster = one_block_in(["a", "b", "c"])
+  cluster.retire([3])
+  cluster.join(1, "d")
+  while cluster.census.holders[0].size < 4 { cluster.tick() }
+  expect cluster.move(4, "c") succeeds
+}
+
+test "two holders can share a rack if the block never was in three" {
+  var cluster = loaded(3, 0, Policy { seats: 1, room: 9 })
+  cluster.cut([3])
+  cluster.write(9)
+  for _ in 0..200 { cluster.tick() }
+  cluster.destroy([3])
+  for machine in [1, 2] { cluster.move(machine, "a") }
+  expect cluster.only_in("a") == cluster.copied and cluster.copied > 0
+}

@@ -62,6 +62,10 @@ fn explain(refusal: Refusal) -> Text {
     :none_running(name) => "rack {name} has no running machines"
     :none_serving(name) => "rack {name} has no serving machines"
     :crowds_group(group, rack) => "group {group} would have two machines in rack {rack}"
+    :crowds_block(keepers) => {
+      machines = keepers.map(machine => "{machine}").join(" ")
+      "a block that machines {machines} hold or failed with would be in only two racks"
+    }
   }
 }
 

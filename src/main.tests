@@ -939,6 +939,10 @@ test "a move that can't be made says why, and prints no row" with scenarios {
     ("fail 1\nmove 1 rack a", "machine 1 has already failed"),
     ("retire 1\nmove 1 rack a", "machine 1 has already been told to retire"),
     ("run 1\nmove 1 rack c", "group 1 2 3 would have two machines in rack c"),
+    (
+      "retire 3\nmove 1 rack c",
+      "a block that machines 1 2 3 hold or failed with would be in only two racks",
+    ),
   )
   script = "join 1 rack a\njoin 1 rack b\njoin 1 rack c\nwrite 1\nsettle\n{steps}\n"
   with_tool(() => {

@@ -18,5 +18,25 @@ pub fn Cluster.move(edit self, machine: Machine, rack: Text) {
     fail Refusal.crowds_group(group, rack)
   }
 
+  var moved = copy @operator.layout.racks
+  moved.move(machine, rack)
+  @check_copies(machine, moved)
   @operator.announce(:move(machine, rack), @census, @network)
+}
+
+// The groups don't say where every copy is, since a block may be waiting or on its way to another.
+fn Cluster.check_copies(self, machine: Machine, moved: Racks) {
+  for block, _ in @nodes[machine].disk {
+    keepers = @keepers(block)
+    if @operator.layout.racks.span_three(keepers) and not moved.span_three(keepers) {
+      fail Refusal.crowds_block(keepers.sorted())
+    }
+  }
+}
+
+// The machines that have a copy, or had one when they failed.
+fn Cluster.keepers(self, block: Block) -> List<Machine> {
+  claim every machine: Machine { result.has(machine) == @has_kept(machine, block) }
+
+  @census.holders[block] + @last_disks.keys().filter(machine => @last_disks[machine].has(block))
 }

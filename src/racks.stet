@@ -83,6 +83,15 @@ pub spec fn Racks.allows(self, trio: Trio) -> Bool {
     and @are_apart(trio.low, trio.high)
 }
 
+// Whether these machines are in three or more racks.
+pub fn Racks.span_three(self, machines: [Machine]) -> Bool {
+  claim result == any trio: Trio { @allows(trio) and trio.is_among(machines) }
+
+  first = machines.first() else return false
+  second = machines.first_where(machine => @of(machine) != @of(first)) else return false
+  machines.any(machine => @of(machine) != @of(first) and @of(machine) != @of(second))
+}
+
 // How many of these machines there are in each rack that has any.
 pub fn Racks.sizes(self, machines: [Machine]) -> List<Int> {
   var sizes = Map<Rack, Int>()

@@ -36,3 +36,10 @@ test "racks are named in the order that they first had a machine, and stay when 
   racks.move(3, "b")
   expect racks.names.keys() == ["b", "c", "a", "d"] and racks.sizes([1, 2, 3, 4]) == [1, 2, 1]
 }
+
+test "machines span three racks just when some trio of them is allowed" (joins: Joins) {
+  var racks = Racks()
+  for machine, rack in joins { racks.add([machine], rack.map(number => "{number}")) }
+  machines = range_of(joins.size)
+  expect racks.span_three(machines) == (racks.allowed_trios(machines) > 0)
+}
