@@ -26,6 +26,7 @@ pub type Refusal =
   | none_serving(rack: Text)
   | crowds_group(Trio, rack: Text)
   | crowds_block(keepers: List<Machine>)
+  | old_news
 
 pub type Cluster {
   settings: Settings,

@@ -301,9 +301,7 @@ fn Layout.move(edit self, machine: Machine, rack: Text) {
 
 // The oldest of the machine's groups that has another member in this rack.
 pub fn Layout.group_in_the_way(self, machine: Machine, rack: Str) -> Trio? {
-  @placement.loads.keys().first_where(group => {
-    group.has(machine) and group.without(machine).any(other => @racks.is_in(other, rack))
-  })
+  @placement.loads.keys().first_where(group => @racks.would_crowd(group.members(), machine, rack))
 }
 
 fn Layout.write_off(edit self, blocks: Set<Block>) {

@@ -66,6 +66,7 @@ fn explain(refusal: Refusal) -> Text {
       machines = keepers.map(machine => "{machine}").join(" ")
       "a block that machines {machines} hold or failed with would be in only two racks"
     }
+    :old_news => "a machine acting on old news could leave a block in two racks; heal any cut, and settle first"
   }
 }
 

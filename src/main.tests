@@ -951,3 +951,27 @@ test "a move that can't be made says why, and prints no row" with scenarios {
     expect rows_of(result.stdout).size == 6
   })
 }
+
+test "a move that old news makes unsafe can be made after a heal and a settle" with scenarios {
+  steps = """
+    join 1 rack a
+    join 1 rack b
+    join 1 rack c
+    write 1
+    settle
+    retire 3
+    join 1 rack d
+    run 6
+    cut 1 2 3 4
+    retire 2
+    """
+  with_tool(() => {
+    expect run_command(quiet_network, input: "{steps}\nmove 4 rack b\n").stderr
+      == "copysets: line 11: a machine acting on old news could leave a block in two racks; "
+        + "heal any cut, and settle first\n"
+    expect run_command(
+      quiet_network,
+      input: "{steps}\nheal\njoin 1\nsettle\nmove 4 rack b\n",
+    ).exit_code == 0
+  })
+}

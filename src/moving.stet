@@ -21,6 +21,8 @@ pub fn Cluster.move(edit self, machine: Machine, rack: Text) {
   var moved = copy @operator.layout.racks
   moved.move(machine, rack)
   @check_copies(machine, moved)
+  @check_nodes(machine, rack)
+  @check_mail(machine, rack)
   @operator.announce(:move(machine, rack), @census, @network)
 }
 
@@ -31,6 +33,42 @@ fn Cluster.check_copies(self, machine: Machine, moved: Racks) {
     if @operator.layout.racks.span_three(keepers) and not moved.span_three(keepers) {
       fail Refusal.crowds_block(keepers.sorted())
     }
+  }
+}
+
+// A node that's behind on the news may be about to drop a copy, for a group that has since gone.
+fn Cluster.check_nodes(self, machine: Machine, rack: Str) {
+  for _, node in @nodes {
+    for block, _ in node.disk {
+      if not node.belongs_here(block) { @check_drop(block, node.home(block), machine, rack) }
+    }
+  }
+}
+
+// So may one whose next news was sent before that group went. All news that ends at the same change
+// leads to the same layout.
+fn Cluster.check_mail(self, machine: Machine, rack: Str) {
+  var checked = Set<Int>()
+  for (to, end) in @network.news_in_flight() {
+    receiver = @nodes.get(to) else continue
+    if end <= receiver.heard or checked.has(end) { continue }
+    var node = copy receiver
+    node.hear(0, @operator.changes[..end], @now)
+    for block, home in node.layout.placement.homes { @check_drop(block, home, machine, rack) }
+    checked.add(end)
+  }
+}
+
+// A drop for an old home counts on that home's group. If some of those have since dropped their own
+// copies, it counts on whoever else has kept one.
+fn Cluster.check_drop(self, block: Block, home: Home, machine: Machine, rack: Str) {
+  layout = @operator.layout
+  group = home.group else return
+  if home == layout.placement.home(block) { return }
+
+  if layout.racks.would_crowd(group.members(), machine, rack)
+      or layout.racks.would_crowd(@keepers(block), machine, rack) {
+    fail Refusal.old_news
   }
 }
 

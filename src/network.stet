@@ -82,6 +82,14 @@ pub fn Network.copies_in_flight(self) -> List<Letter> {
   })
 }
 
+// For each piece of news that's on its way, its receiver, and how many changes that will have
+// heard.
+pub fn Network.news_in_flight(self) -> List<(Machine, Int)> {
+  @flights.unordered().filter_map(flight => {
+    if flight.packet is :news(to, first, changes) { (to, first + changes.size) } else { none }
+  })
+}
+
 fn Network.crosses_cut(self, packet: Packet) -> Bool {
   match packet {
     :letter(letter) => @cut_off.has(letter.from) != @cut_off.has(letter.to)

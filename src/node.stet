@@ -272,7 +272,7 @@ fn Node.unconfirmed(self, block: Block) -> List<Machine> {
   })
 }
 
-fn Node.belongs_here(self, block: Block) -> Bool {
+pub fn Node.belongs_here(self, block: Block) -> Bool {
   @home(block).group is some(group) and group.has(@id)
 }
 

@@ -83,6 +83,11 @@ pub spec fn Racks.allows(self, trio: Trio) -> Bool {
     and @are_apart(trio.low, trio.high)
 }
 
+// Whether `mover` is one of these machines, and moving it to that rack would put it with another.
+pub fn Racks.would_crowd(self, machines: [Machine], mover: Machine, name: Str) -> Bool {
+  machines.has(mover) and machines.any(other => other != mover and @is_in(other, name))
+}
+
 // Whether these machines are in three or more racks.
 pub fn Racks.span_three(self, machines: [Machine]) -> Bool {
   claim result == any trio: Trio { @allows(trio) and trio.is_among(machines) }
