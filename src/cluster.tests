@@ -192,8 +192,11 @@ type Audit {
   // Each block's holders when last checked, and those that held it when they failed.
   holders: List<List<Machine>> = [],
   died_with: Map<Block, List<Machine>> = Map(),
-  // The rack that each machine was told to join, if any.
+  // The rack that each machine was told to join or move to, if any, and all that were ever named.
   racks: Map<Machine, Text> = Map(),
+  names: List<Text> = [],
+  // The blocks that have had copies in three racks.
+  spread: Set<Block> = Set(),
   peak: Int = 0,
 }
 
@@ -221,6 +224,15 @@ fn Audit.check(edit self) {
     @died_with.get_or_insert(block, []).extend(gone.filter(machine => @cluster.failed.has(machine)))
     if gone.any(machine => not @cluster.failed.has(machine)) {
       expect @rack_count(holders[block] + @died_with[block]) >= 3
+    }
+  }
+
+  // Nor does anything else take a block out of three racks.
+  for block, machines in holders {
+    if @rack_count(machines + (@died_with.get(block) else [])) >= 3 {
+      @spread.add(block)
+    } else {
+      expect not @spread.has(block)
     }
   }
 
@@ -412,6 +424,7 @@ type RackStep =
   | destroy(RackName)
   | retire(RackName)
   | cut(RackName)
+  | move(u8, RackName)
   | other(Step)
 
 type RackStory = List<RackStep> where it.size <= 30
@@ -420,11 +433,15 @@ fn Audit.act_on_racks(edit self, step: RackStep) {
   match step {
     :join(count, rack) => {
       for index in 1..=count { @racks[@cluster.joined + index] = rack.name }
+      @names.push_unique(rack.name)
       @cluster.join(u32(count), rack.name)
     }
     :destroy(rack) => @cluster.destroy_racks([rack.name]) catch :none_running(_) {}
     :retire(rack) => @cluster.retire_racks([rack.name]) catch :none_serving(_) {}
     :cut(rack) => @cluster.cut_racks([rack.name]) catch :none_running(_) {}
+    :move(pick, rack) => for machine in one_of(@cluster.operator.layout.members, pick) {
+      @move(machine, rack.name)
+    }
     :other(plain) => @act(plain)
   }
 
@@ -432,10 +449,30 @@ fn Audit.act_on_racks(edit self, step: RackStep) {
   @check_racks()
 }
 
+// A move is refused if it would break the rule on racks, and otherwise only if some node is behind.
+fn Audit.move(edit self, machine: Machine, rack: Str) {
+  var moved = copy self
+  moved.racks[machine] = rack
+  moved.names.push_unique(rack)
+  breaks_rule = @cluster.operator.layout.placement.loads.any(
+    (group, _) => moved.rack_count(group.members()) < 3
+  ) or @spread.any(block => moved.rack_count(@holders[block] + (@died_with.get(block) else [])) < 3)
+
+  moved.cluster.move(machine, rack) catch refusal {
+    expect breaks_rule == (refusal is not :old_news)
+    expect breaks_rule
+      or @cluster.nodes.any((_, node) => node.heard < @cluster.operator.changes.size)
+    return
+  }
+
+  expect not breaks_rule and holders_on_disk(moved.cluster) == @holders
+  self = moved
+}
+
 // Works out each rack's row from the disks, and by failing that rack in a copy of the cluster.
 fn Audit.check_racks(self) {
   rows = report.listing(@cluster, :racks).lines()[1..].map(line => line.words().list().join(" "))
-  expect rows == Set.of(@racks.values()).map(name => {
+  expect rows == @names.map(name => {
     machines = @cluster.nodes.keys().filter(machine => @racks.get(machine) == name)
     copies = @holders.sum(holders => holders.count(holder => machines.has(holder)))
     var trial = copy @cluster
@@ -484,6 +521,38 @@ test "the rules hold while whole racks come and go on a slow network" {
 
   audit_rack_story(
     Policy { seats: 2, room: 6 },
+    Faults { loss: 15, repeats: 40, delay: 8 },
+    u64(seed),
+    story,
+  )
+}
+
+test "the rules hold while machines move between racks on a slow network" {
+  set_time_limit(120s)
+  seed = each(0..30)
+  var rng = random.new(seed), story = List<RackStep>()
+  for _ in 0..25 {
+    (pick, rack) = (u8(rng.below(256)), RackName.all[rng.below(4)])
+    changes: List<RackStep> = [
+      :join(1, rack),
+      :join(1, rack),
+      :other(:retire(pick)),
+      :other(:retire(pick)),
+      :other(:destroy(pick)),
+      :other(:cut(pick)),
+      :other(:write(2)),
+      :other(:heal),
+    ]
+    story.push(changes[rng.below(changes.size)])
+    for _ in 0..4 {
+      story.push(:move(u8(rng.below(256)), RackName.all[rng.below(4)]))
+    }
+
+    story.push(:other(:run(u8(rng.below(64)))))
+  }
+
+  audit_rack_story(
+    Policy { seats: 1, room: 6 },
     Faults { loss: 15, repeats: 40, delay: 8 },
     u64(seed),
     story,
