@@ -45,17 +45,19 @@ fn Cluster.check_nodes(self, machine: Machine, rack: Str) {
   }
 }
 
-// So may one whose next news was sent before that group went. All news that ends at the same change
-// leads to the same layout.
+// So may one whose next news was sent before that group went. News that ends at the same change
+// leads any node to the same layout, so one stand-in can hear it all, from the oldest on.
 fn Cluster.check_mail(self, machine: Machine, rack: Str) {
-  var checked = Set<Int>()
-  for (to, end) in @network.news_in_flight() {
-    receiver = @nodes.get(to) else continue
-    if end <= receiver.heard or checked.has(end) { continue }
-    var node = copy receiver
-    node.hear(0, @operator.changes[..end], @now)
-    for block, home in node.layout.placement.homes { @check_drop(block, home, machine, rack) }
-    checked.add(end)
+  unheard = @network.news_in_flight()
+    .filter(((to, end)) => @nodes.get(to) is some(node) and node.heard < end)
+    .sorted_by(((_, end)) => end)
+  (first, _) = unheard.first() else return
+
+  var stand_in = copy @nodes[first]
+  for (_, end) in unheard {
+    if end == stand_in.heard { continue }
+    stand_in.hear(0, @operator.changes[..end], @now)
+    for block, home in stand_in.layout.placement.homes { @check_drop(block, home, machine, rack) }
   }
 }
 
