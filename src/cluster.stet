@@ -4,12 +4,12 @@ part moving, safety
 
 import random
 import ./census { Census, erasing_loses }
-import ./layout { Policy, is_excerpt, replay_raises_versions }
+import ./layout { Change, Policy, is_excerpt, replay, replay_raises_versions }
 import ./network { Faults, Network, Packet }
 import ./node { Letter, Node, Pace, Positive, Receipt, Replica }
 import ./operator { Operator, is_lost }
 import ./placement { Home }
-import ./racks { Racks }
+import ./racks { Racks, move_keeps_apart }
 import ./trio { Block, Machine, Trio }
 
 pub data Settings { policy: Policy, faults: Faults, rate: Positive, seed: u64 }
@@ -67,8 +67,13 @@ pub type Cluster {
   claim every block: Block {
     if @highest_drop.get(block) is some(home) {
       home.version <= @operator.layout.placement.home(block).version
-        and home.group is some(group)
-        and @operator.layout.racks.allows(group)
+    }
+  }
+  claim @nodes_drop_safely()
+  claim @mail_drops_safely()
+  claim every packet: Packet {
+    if @network.carries(packet) and packet is :poll(machine, _) | :news(machine, _, _) {
+      machine <= @joined
     }
   }
   claim every machine: Machine {
@@ -147,11 +152,46 @@ pub fn Cluster.join(edit self, count: u32, rack: Text? = none) {
       @nodes.has(machine) == ((old @nodes).has(machine) or newcomers[..done].has(machine))
     }
 
+    invariant every machine: Machine {
+      if @nodes.get(machine) is some(node) {
+        if machine > @joined {
+          node.disk.is_empty()
+        } else {
+          identical(@nodes.get(machine), (old @nodes).get(machine))
+        }
+      }
+    }
+
     @nodes[id] = Node(id, @settings.policy, pace)
   }
 
   @joined += count
   @operator.announce(:join(newcomers, rack), @census, @network)
+
+  proof {
+    prove every trio: Trio {
+      @operator.layout.racks.allows(trio) or not (old @operator).layout.racks.allows(trio)
+    }
+
+    prove every block: Block, home: Home {
+      @can_drop_for(block, home) or not (old self).can_drop_for(block, home)
+    }
+
+    prove every holder: Machine, block: Block {
+      if @is_outsider(holder, block) {
+        (old self).is_outsider(holder, block)
+          and @nodes[holder].home(block) == (old @nodes)[holder].home(block)
+      }
+    }
+
+    prove every machine: Machine, end: Int {
+      if @awaits(machine, end) {
+        (old self).awaits(machine, end) and end <= (old @operator).changes.size
+      }
+    }
+
+    history_stands(@settings.policy, (old @operator).changes, @operator.changes)
+  }
 }
 
 // A client hands each new block to one member of its group, and the nodes make the other copies.
@@ -191,7 +231,16 @@ pub fn Cluster.write(edit self, count: u32) {
       @has_kept(machine, each) or not (old self).has_kept(machine, each)
     }
 
+    invariant every machine: Machine, each: Block {
+      @census.holds(machine, each) == (@nodes.get(machine) is some(node) and node.disk.has(each))
+    }
+
     invariant @can_trust_receipts()
+    invariant @nodes_drop_safely()
+    invariant every _, node in @nodes {
+      node.has_replayed(@settings.policy, (old @operator).changes)
+    }
+
     invariant every machine: Machine, each: Block {
       @census.holds(machine, each) or not (old @census).holds(machine, each)
     }
@@ -201,8 +250,25 @@ pub fn Cluster.write(edit self, count: u32) {
       @operator.layout.placement.homes[block].group else panic("a write is refused unless it fits")
     contents = contents_of(block)
     first_holder = group.members()[Int(contents % 3)]
+
+    // No node has heard of the new block, so none could drop it.
+    proof if @nodes.get(first_holder) is some(node) {
+      replay_raises_versions(@settings.policy, (old @operator).changes, node.heard)
+      prove node.home(block).group is none
+    }
+
     @nodes[first_holder].store(block, contents, @now)
     @census.record(first_holder, block, true)
+  }
+
+  proof {
+    prove every machine: Machine, end: Int {
+      if @awaits(machine, end) {
+        (old self).awaits(machine, end) and end <= (old @operator).changes.size
+      }
+    }
+
+    history_stands(@settings.policy, (old @operator).changes, @operator.changes)
   }
 }
 
@@ -385,12 +451,25 @@ fn Cluster.begin_tick(edit self) {
 
 // Returns false if nothing more arrives in this tick.
 fn Cluster.deliver_next(edit self) -> Bool {
+  // The operator's own news is always safe to act on.
+  prove every block: Block {
+    @can_drop_for(block, @home_after(@operator.changes.size, block))
+  } by {
+    latest_news_is_safe(self, block)
+  }
+
   match @network.next_arrival(@now) else return false {
     :letter(letter) => @deliver_letter(letter)
     :poll(from, heard) => if heard < @operator.changes.size {
       @network.send(:news(from, heard, @operator.changes[heard..]), @now)
     }
-    :news(to, first, changes) => if @nodes.has(to) { @nodes[to].hear(first, changes, @now) }
+    :news(to, first, changes) => if @nodes.has(to) {
+      prove (old @network).carries_news(to, first + changes.size)
+      @nodes[to].hear(first, changes, @now)
+      prove every block: Block {
+        @nodes[to].home(block) == @home_after(@nodes[to].heard, block)
+      }
+    }
   }
 
   true
@@ -431,6 +510,23 @@ fn Cluster.deliver_letter(edit self, letter: Letter) {
       @can_trust(machine, block, version) or not (old self).can_trust(machine, block, version)
     }
 
+    // The drop was a safe one, so those that it overtakes still are.
+    prove if @census.holds(letter.to, letter.block) and not is_held {
+      (old self).is_outsider(letter.to, letter.block)
+        and (old self).can_drop_for(letter.block, node.home(letter.block))
+    }
+
+    prove every block: Block, home: Home {
+      @can_drop_for(block, home) or not (old self).can_drop_for(block, home)
+    }
+
+    prove every holder: Machine, block: Block {
+      if @is_outsider(holder, block) {
+        (old self).is_outsider(holder, block)
+          and @nodes[holder].home(block) == (old @nodes)[holder].home(block)
+      }
+    }
+
     // A drop rests on three confirmations.
     prove if @census.holds(letter.to, letter.block) and not is_held {
       node.home(letter.block).group is some(group)
@@ -441,6 +537,27 @@ fn Cluster.deliver_letter(edit self, letter: Letter) {
         and (old self).can_trust(group.middle, letter.block, node.home(letter.block).version)
         and (old self).can_trust(group.high, letter.block, node.home(letter.block).version)
     }
+  }
+
+  // Three machines in three racks still have it.
+  proof if @census.holds(letter.to, letter.block) and not is_held {
+    spec home = node.home(letter.block)
+    prove (if (old @highest_drop).get(letter.block) is some(drop) and drop.version > home.version {
+      drop
+    } else {
+      home
+    }).group is some(group)
+      and @operator.layout.racks.allows(group)
+      and @has_kept(group.low, letter.block)
+      and @has_kept(group.middle, letter.block)
+      and @has_kept(group.high, letter.block)
+    prove @has_three_racks(letter.block)
+  }
+
+  prove every machine: Machine, block: Block {
+    @has_kept(machine, block)
+      or not (old self).has_kept(machine, block)
+      or (block == letter.block and @has_three_racks(block))
   }
 
   if is_held and not @census.holds(letter.to, letter.block) { @copied += 1 }

@@ -101,6 +101,7 @@ pub fn Layout.apply(edit self, change: Change) {
     :join(machines, rack) => @join(machines, rack)
     :write(count) => @write(count)
     :depart(machines) => @depart(machines)
+    // allow(slow-guard): each node looks through the groups just once for a move.
     :move(machine, rack) => @move(machine, rack)
     :write_off(blocks) => @write_off(blocks)
   }
@@ -108,7 +109,9 @@ pub fn Layout.apply(edit self, change: Change) {
 
 // `apply` as a value, for claims. To a proof it's none if `apply` doesn't return.
 pub fn Layout.after(self, change: Change) -> Layout? {
-  claim if result is some(next) { next.placement.follows(@placement) }
+  claim if result is some(next) {
+    next.placement.follows(@placement) and next.placement.homes.size >= @placement.homes.size
+  }
 
   var next = copy self
   next.apply(change)
@@ -127,6 +130,7 @@ pub proof fn replay_raises_versions(policy: Policy, changes: [Change], heard: In
   claim if replay(policy, changes) is some(later)
       and replay(policy, changes[..heard]) is some(earlier) {
     later.placement.follows(earlier.placement)
+      and later.placement.homes.size >= earlier.placement.homes.size
   }
 
   if heard < changes.size {
@@ -301,6 +305,11 @@ fn Layout.move(edit self, machine: Machine, rack: Text) {
 
 // The oldest of the machine's groups that has another member in this rack.
 pub fn Layout.group_in_the_way(self, machine: Machine, rack: Str) -> Trio? {
+  claim (result is not none) == any group, _ in @placement.loads {
+    group.has(machine)
+      and any other in group.members() { other != machine and @racks.is_in(other, rack) }
+  }
+
   @placement.loads.keys().first_where(group => @racks.would_crowd(group.members(), machine, rack))
 }
 

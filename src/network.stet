@@ -35,6 +35,16 @@ pub spec fn Network.carries(self, packet: Packet) -> Bool {
   any flight in @flights.items() { identical(flight.packet, packet) }
 }
 
+// News is on its way to this machine that ends after that many changes.
+pub spec fn Network.carries_news(self, machine: Machine, end: Int) -> Bool {
+  any packet: Packet {
+    @carries(packet)
+      and packet is :news(to, first, changes)
+      and to == machine
+      and first + changes.size == end
+  }
+}
+
 pub fn Network.new(faults: Faults, seed: u64) -> Network {
   claim every packet: Packet { not result.carries(packet) }
 
@@ -85,6 +95,8 @@ pub fn Network.copies_in_flight(self) -> List<Letter> {
 // For each piece of news that's on its way, its receiver, and how many changes that will have
 // heard.
 pub fn Network.news_in_flight(self) -> List<(Machine, Int)> {
+  claim every to: Machine, end: Int { result.has((to, end)) == @carries_news(to, end) }
+
   @flights.unordered().filter_map(flight => {
     if flight.packet is :news(to, first, changes) { (to, first + changes.size) } else { none }
   })

@@ -115,6 +115,12 @@ pub fn Node.is_idle(self) -> Bool {
 // Applies the operator's changes from number `first` on, skipping any that it has heard before.
 pub fn Node.hear(edit self, first: Size, changes: [Change], now: Int) {
   claim identical(@disk, old @disk)
+  claim if first <= old @heard < first + changes.size {
+    @heard == first + changes.size
+  } else {
+    identical(self, old self)
+  }
+
   claim every policy: Policy, history: List<Change> {
     if (old self).has_replayed(policy, history) and is_excerpt(first, changes, history) {
       @has_replayed(policy, history)

@@ -83,6 +83,20 @@ pub spec fn Racks.allows(self, trio: Trio) -> Bool {
     and @are_apart(trio.low, trio.high)
 }
 
+pub proof fn move_keeps_apart(before: Racks, after: Racks, mover: Machine, name: Text, trio: Trio) {
+  require after.moves(mover, name, before) and before.allows(trio)
+  require not trio.has(mover) or every other: Machine {
+    other == mover or not trio.has(other) or not before.is_in(other, name)
+  }
+
+  claim after.allows(trio)
+
+  prove not trio.has(mover)
+    or ((trio.low == mover or not before.is_in(trio.low, name))
+      and (trio.middle == mover or not before.is_in(trio.middle, name))
+      and (trio.high == mover or not before.is_in(trio.high, name)))
+}
+
 // Whether `mover` is one of these machines, and moving it to that rack would put it with another.
 pub fn Racks.would_crowd(self, machines: [Machine], mover: Machine, name: Str) -> Bool {
   machines.has(mover) and machines.any(other => other != mover and @is_in(other, name))
@@ -94,7 +108,11 @@ pub fn Racks.span_three(self, machines: [Machine]) -> Bool {
 
   first = machines.first() else return false
   second = machines.first_where(machine => @of(machine) != @of(first)) else return false
-  machines.any(machine => @of(machine) != @of(first) and @of(machine) != @of(second))
+  third = machines.first_where(
+    machine => @of(machine) != @of(first) and @of(machine) != @of(second)
+  ) else return false
+  prove @allows(Trio(first, second, third)) and Trio(first, second, third).is_among(machines)
+  true
 }
 
 // How many of these machines there are in each rack that has any.

@@ -7,7 +7,9 @@ part of cluster
 // version. So take the highest version at which anyone has dropped a block. The three members at
 // that version all promised, and none has dropped its copy since, as that would have taken a higher
 // version still. This needs no agreement between nodes, and no limit on how late a letter may be.
-// Those three were a group, so they're in three racks.
+//
+// Those three were a group, so they were in three racks. A move may since have brought two of them
+// together, but not while anyone could still drop that block at a lower version.
 
 spec fn Cluster.died_with(self, machine: Machine, block: Block) -> Bool {
   @last_disks.get(machine) is some(disk) and disk.has(block)
@@ -36,8 +38,12 @@ spec fn Cluster.is_safe_since(self, earlier: Cluster) -> Bool {
 }
 
 spec fn Cluster.has_three_racks(self, block: Block) -> Bool {
+  @is_spread(block, @operator.layout.racks)
+}
+
+spec fn Cluster.is_spread(self, block: Block, racks: Racks) -> Bool {
   any trio: Trio {
-    @operator.layout.racks.allows(trio)
+    racks.allows(trio)
       and @has_kept(trio.low, block)
       and @has_kept(trio.middle, block)
       and @has_kept(trio.high, block)
@@ -101,6 +107,75 @@ spec fn Cluster.backs_every_drop(self) -> Bool {
         and @keeps_promise(group.high, block, home.version)
     }
   }
+}
+
+// A drop for this home would leave the block in three racks: those of its group, or else those of
+// the highest drop, if that has overtaken it.
+spec fn is_safe_drop(home: Home, highest: Home?, racks: Racks) -> Bool {
+  opaque
+  if home.group is some(group) {
+    racks.allows(group)
+      and if highest is some(drop) and drop.version > home.version {
+        drop.group is some(later) and racks.allows(later)
+      }
+  }
+}
+
+spec fn Cluster.can_drop_for(self, block: Block, home: Home) -> Bool {
+  is_safe_drop(home, @highest_drop.get(block), @operator.layout.racks)
+}
+
+// The machine holds a block that, as far as it has heard, doesn't belong there.
+spec fn Cluster.is_outsider(self, machine: Machine, block: Block) -> Bool {
+  @nodes.get(machine) is some(node) and node.disk.has(block) and not node.belongs_here(block)
+}
+
+spec fn Cluster.nodes_drop_safely(self) -> Bool {
+  every holder: Machine, block: Block {
+    if @is_outsider(holder, block) { @can_drop_for(block, @nodes[holder].home(block)) }
+  }
+}
+
+// The block's home for a node that has heard this many changes.
+spec fn home_after(policy: Policy, changes: [Change], heard: Int, block: Block) -> Home {
+  opaque
+  if 0 <= heard <= changes.size and replay(policy, changes[..heard]) is some(layout) {
+    layout.placement.home(block)
+  } else {
+    Home {}
+  }
+}
+
+proof fn history_stands(policy: Policy, earlier: [Change], later: [Change]) {
+  require earlier.size <= later.size and identical(later[..earlier.size], earlier)
+  claim every heard: Int, block: Block {
+    if heard <= earlier.size {
+      home_after(policy, later, heard, block) == home_after(policy, earlier, heard, block)
+    }
+  }
+}
+
+spec fn Cluster.home_after(self, heard: Int, block: Block) -> Home {
+  home_after(@settings.policy, @operator.changes, heard, block)
+}
+
+// News in the mail would bring this machine up to `end` changes, which is more than it has heard.
+spec fn Cluster.awaits(self, machine: Machine, end: Int) -> Bool {
+  @network.carries_news(machine, end) and @nodes.get(machine) is some(node) and node.heard < end
+}
+
+spec fn Cluster.mail_drops_safely(self) -> Bool {
+  every machine: Machine, end: Int, block: Block {
+    if @awaits(machine, end) { @can_drop_for(block, @home_after(end, block)) }
+  }
+}
+
+proof fn latest_news_is_safe(cluster: Cluster, block: Block) {
+  claim cluster.can_drop_for(block, cluster.home_after(cluster.operator.changes.size, block))
+
+  spec placement = cluster.operator.layout.placement
+  prove cluster.home_after(cluster.operator.changes.size, block) == placement.home(block)
+  prove if placement.home(block).group is some(group) { placement.loads.has(group) }
 }
 
 spec fn after_drop(
