@@ -230,7 +230,6 @@ proof fn move_spares_drop(
       and cluster.can_drop_for(block, home)
       and cluster.spares_drop(block, home, machine, rack)
       and home.group is some(group) {
-    prove racks.allows(group)
     if home == cluster.operator.layout.placement.home(block) {
       prove cluster.operator.layout.placement.loads.has(group)
     }
@@ -239,11 +238,9 @@ proof fn move_spares_drop(
     if cluster.highest_drop.get(block) is some(drop)
         and drop.version > home.version
         and drop.group is some(later) {
-      prove home != cluster.operator.layout.placement.home(block)
       prove cluster.has_kept(later.low, block)
         and cluster.has_kept(later.middle, block)
         and cluster.has_kept(later.high, block)
-      move_keeps_apart(racks, moved, machine, rack, later)
     }
   }
 }

@@ -90,11 +90,6 @@ pub proof fn move_keeps_apart(before: Racks, after: Racks, mover: Machine, name:
   }
 
   claim after.allows(trio)
-
-  prove not trio.has(mover)
-    or ((trio.low == mover or not before.is_in(trio.low, name))
-      and (trio.middle == mover or not before.is_in(trio.middle, name))
-      and (trio.high == mover or not before.is_in(trio.high, name)))
 }
 
 // Whether `mover` is one of these machines, and moving it to that rack would put it with another.

@@ -174,7 +174,6 @@ proof fn latest_news_is_safe(cluster: Cluster, block: Block) {
   claim cluster.can_drop_for(block, cluster.home_after(cluster.operator.changes.size, block))
 
   spec placement = cluster.operator.layout.placement
-  prove cluster.home_after(cluster.operator.changes.size, block) == placement.home(block)
   prove if placement.home(block).group is some(group) { placement.loads.has(group) }
 }
 
