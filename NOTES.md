@@ -8,7 +8,7 @@
   that group, and having its blocks in two racks until they're copied.
 - **Should a copy that failed still count for its rack?** Rule 9 says so. If a block was in racks a, b
   and c, and c fails, then moving its holder from b to c would let failures in just a and c lose it. That
-  move is refused until the block has been repaired. A new name for the rack is accepted at once.
+  move is refused until the block has been repaired. A rack with a new name is accepted at once.
 
 ## Rules that must always hold
 1. The number of fatal trios that I'm shown is exactly the number of distinct holder sets among blocks

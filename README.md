@@ -47,6 +47,7 @@ comment. Machines are numbered from 1 as they join. Time passes only in `run` an
 | `write N` | Writes N blocks. Each starts on one machine, which has to copy it |
 | `fail M...` | Destroys these machines and their disks, all at once |
 | `retire M...` | Has these machines hand over their copies, and then stop |
+| `move M rack NAME` | Puts a serving machine in that rack, which may be new, in use or emptied, with its copies |
 | `rebalance` | Does what `join` does with no newcomers, to win back partners after repairs |
 | `cut M...`, `heal` | Splits these machines off from the others and the operator, or ends the split |
 | `fail rack NAME...`, `retire rack NAME...`, `cut rack NAME...` | Does the same to those racks' serving and retiring machines, or for `retire` just the serving ones |
@@ -97,10 +98,26 @@ with a hyphen, and case matters.
 After a plain `join 60`, the same ten machines would take 840 blocks with them. `only here` counts the
 blocks with a copy in that rack and on no disk outside it, which is how much `lost` would rise if the
 rack failed now. It's above 0 just after a write, for example, until the new blocks have been copied.
-Once a named rack has joined, `show machines` gives each machine's rack too.
+Once a rack has been named, `show machines` gives each machine's rack too.
 
 Seats are as even as the racks allow. With just three racks each has a machine in every group, so a
 small rack's machines may sit in many more groups than `--seats`.
+
+## Moving a machine to another rack
+`move 1 rack g` takes no time, and machine 1 keeps its number, its copies, its groups and its side of any
+cut. In the six racks above it makes no copies, where retiring it and joining another makes 1,886. If the
+move makes room for waiting blocks, they're repaired at once. Otherwise it forms no groups, and leaves
+the seats for `rebalance` to even out. The rack that it left is still listed.
+
+A move mustn't let two racks destroy a block, so it's refused with exit 2 in these cases:
+
+| The move would | What to do |
+|-|-|
+| Put two of a group's machines in one rack | Choose another rack, or retire the machine and join a new one |
+| Leave a block in two racks that has been in three, counting the copies that machines failed with | Choose another rack, or `settle` once the block has a group |
+| Bring together machines that a node with old news may count on when it drops a copy | `heal` any cut, and `settle` |
+
+A serving machine can always move to a new rack.
 
 ## How it works
 The operator announces only what happened, such as who joined or left (src/operator.stet). Each node
@@ -133,10 +150,16 @@ These hold for any number of machines and blocks, and whatever the network loses
   they failed, and once that's so it stays so. So a block that once had three copies is lost only if
   three of its holders fail. The failed ones count because a confirmation can outlive its sender, so a
   drop can leave fewer than three copies on running machines, or none. src/safety.stet has the argument.
-- **Racks.** No group has two machines in one rack, in the operator's layout or in any node's. A machine
-  is in the rack that it joined, and stays there. Once a block has had copies in three racks, it's lost
-  only if machines in three different racks have failed, even in the middle of a move.
-- **Only here.** Failing a rack raises the number of lost blocks by exactly that rack's `only here`.
+- **Racks.** No group has two machines in one rack, in the operator's layout, or in any node's by the
+  racks that it has heard of. A machine stays in the rack that it joined until a `move` names it. Once a
+  block has had copies in three racks, it's lost only if machines in three different racks have failed,
+  even while it's changing groups, and whichever machines are moved.
+- **Moves.** A `move` changes one serving machine's rack, and touches no disk, no mail and no cut. One
+  that's refused, or is to the machine's own rack, changes nothing. A layout with no waiting blocks keeps
+  its groups and its blocks' homes through a move. Once every node has heard all the news, a serving
+  machine is refused only if the move would take a group or a block out of three racks.
+- **Only here.** Failing a rack raises the number of lost blocks by exactly that rack's `only here`,
+  after moves too.
 - **No block is forgotten.** Each has a group, is waiting, or is written off, and just one of those. In
   the operator's layout, every group's machines are running, and none has been told to retire. A block
   waits only if all groups are full and no other allowed trio could be formed. After each command and
@@ -155,8 +178,8 @@ stop at the numbers that the cluster holds, and don't cover what's printed.
 
 ## What's checked as it runs
 A slip in these would stop the program with a panic: that a write which was accepted finds room, that a
-new group isn't one already, that no group is given more blocks than its room, and that equal racks
-with uneven seats have a seat to move.
+new group isn't one already, that no group is given more blocks than its room, that equal racks
+with uneven seats have a seat to move, and that a move which a node hears of crowds none of its groups.
 
 ## What's only tested
 - That the cluster does settle once the network lets messages through, that no disk changes after that,
@@ -169,6 +192,8 @@ with uneven seats have a seat to move.
   formed: that there are as many groups as allowed trios. Counting those is only tested too.
 - That a command on racks does what naming their machines would, which refusal or advice it gives, and
   the other columns of `show racks`.
-- That `--watch` stays quick with many blocks, and that a run stays quick with few racks.
+- Which message a refused `move` gives, which moves are allowed while some node is behind on the news,
+  and the order in which racks are listed.
+- That `--watch` stays quick with many blocks, and that a run stays quick with few racks or many moves.
 - That the peak is reset between steps, the peak of the whole run, the fewest and most partners, the
   other columns, the network's faults, reading the script, and printing the numbers.
