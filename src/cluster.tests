@@ -485,6 +485,7 @@ fn audit_rack_story(policy: Policy, faults: Faults, seed: u64, story: [RackStep]
   var audit = Audit { cluster: Cluster(Settings { policy, faults, rate: 2, seed }) }
   for rack in RackName.all { audit.act_on_racks(:join(2, rack)) }
   audit.cluster.write(8)
+  audit.check()
   for step in story { audit.act_on_racks(step) }
   audit.finish()
 }
