@@ -255,6 +255,12 @@ proof fn quiet_means_in_place(cluster: Cluster, holder: Machine, block: Block) {
         and cluster.nodes.has(group.middle)
         and cluster.nodes.has(group.high)
       prove cluster.nodes[holder].is_confirmed(block)
+
+      // Each of the others has confirmed, and no drop can have overtaken that.
+      prove every member in group.members() {
+        member == holder or cluster.can_trust(member, block, home.version)
+      }
+
       prove cluster.census.holds(group.low, block)
       prove cluster.census.holds(group.middle, block)
       prove cluster.census.holds(group.high, block)
