@@ -146,31 +146,38 @@ These hold for any number of machines and blocks, and whatever the network loses
 - **Drops.** A node drops a copy only if it's outside the block's group, as far as it has heard, and all
   three members have confirmed that same version of the block's placement. The version goes up whenever
   the group changes.
-- **Three copies, across the cluster.** After any drop, three machines have the block or had it when
-  they failed, and once that's so it stays so. So a block that once had three copies is lost only if
-  three of its holders fail. The failed ones count because a confirmation can outlive its sender, so a
-  drop can leave fewer than three copies on running machines, or none. src/safety.stet has the argument.
+- **Three copies.** A block that once had three copies is lost only if three of its holders fail. After
+  any drop, three machines have the block or had it when they failed. src/safety.stet has the argument.
 - **Racks.** No group has two machines in one rack, in the operator's layout, or in any node's by the
   racks that it has heard of. A machine stays in the rack that it joined until a `move` names it. Once a
-  block has had copies in three racks, it's lost only if machines in three different racks have failed,
-  even while it's changing groups, and whichever machines are moved.
+  block has had copies in three racks, it's lost only if its holders in three different racks have
+  failed, even if it changes groups or machines are moved.
 - **Moves.** A `move` changes one serving machine's rack, and touches no disk, no mail and no cut. One
-  that's refused, or is to the machine's own rack, changes nothing. A layout with no waiting blocks keeps
-  its groups and its blocks' homes through a move. Once every node has heard all the news, a serving
-  machine is refused only if the move would take a group or a block out of three racks.
+  that's refused, or is to the machine's own rack, changes nothing. If no block is waiting, a move
+  changes no group and gives no block a new one. Once every node has heard all the news, a serving
+  machine's move is refused only if it would leave a group or a block in fewer than three racks.
 - **Only here.** Failing a rack raises the number of lost blocks by exactly that rack's `only here`,
   after moves too.
 - **No block is forgotten.** Each has a group, is waiting, or is written off, and just one of those. In
   the operator's layout, every group's machines are running, and none has been told to retire. A block
-  waits only if all groups are full and no other allowed trio could be formed. After each command and
-  each tick, the blocks that are written off are just those with no copy on a disk or in the mail, so
-  none of them takes up room.
+  waits only if all groups are full and no other allowed trio could be formed, though that rests on a
+  count of allowed trios that's only tested. After each command and each tick, the blocks that are
+  written off are just those with no copy on a disk or in the mail, so none of them takes up room.
 - **Agreement.** Nodes that have heard the same news have the same layout. Whenever the cluster counts
   as settled, each surviving block is on just the three machines of its group, unless it's waiting.
 - **Refusals.** A refused `write`, `fail` or `retire` changes nothing. `fail` and `retire` are refused
   just when they name a machine that's unknown or has failed, or `retire` names one that has left. A
   refused command on racks changes nothing either, and `fail rack` is refused just when one of its racks
   has no running machine.
+
+**Three copies, Racks and Moves count a failed machine's copy for the rest of the run,** even after it
+has been replaced. So it isn't proved that a repaired block can again survive two failures, or two
+racks' failures. Those rules allow two ways to lose data, and REVIEWS.md has an example of each:
+- After a repair, a `move` may be allowed that leaves a block's remaining copies in two racks, or in one.
+- A node may drop a copy, even the last one, on the word of machines that have since failed.
+
+What Repairs and Moves say about groups is proved of each step in src/layout.stet. That a command takes
+the right step, and no other, is only tested.
 
 The proofs are about calls that return, so they don't rule out a panic or an endless loop. That's also
 why `stet prove` lists `Layout.after`, `Layout.spare_room` and `Racks.allowed_trios` under Assumed. They
@@ -188,8 +195,8 @@ with uneven seats have a seat to move, and that a move which a node hears of cro
 - The choice of members and of a block's group, the evening out of seats and blocks, and the number of
   groups after a join when blocks were waiting. Also that a departure leaves the blocks of other groups
   where they are, and makes no more new groups than its blocks need.
-- How much room is left for a write, and the shortcut by which a repair sees that no trio could be
-  formed: that there are as many groups as allowed trios. Counting those is only tested too.
+- How much room is left for a write, and the count of allowed trios. A repair gives up on forming a
+  group when there are that many already.
 - That a command on racks does what naming their machines would, which refusal or advice it gives, and
   the other columns of `show racks`.
 - Which message a refused `move` gives, which moves are allowed while some node is behind on the news,
