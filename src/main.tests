@@ -30,6 +30,16 @@ test "the summary tells of blocks that are lost, or have nowhere to go" with sce
   })
 }
 
+test "the summary tells of blocks that have just one copy" with scenarios {
+  with_tool(() => {
+    expect run_command("", input: "join 3\nwrite 100\n").stdout.lines().last_items(2).join("\n")
+      == """
+        Fatal trios: 0 of 1 possible, and 0 at the peak.
+        Fragile blocks, with one or two copies: 100 of 100.
+        """
+  })
+}
+
 test "an empty script reports an empty cluster" with scenarios {
   with_tool(() => {
     expect run_command("")
@@ -973,5 +983,30 @@ test "a move that old news makes unsafe can be made after a heal and a settle" w
       quiet_network,
       input: "{steps}\nheal\njoin 1\nsettle\nmove 4 rack b\n",
     ).exit_code == 0
+  })
+}
+
+test "fragile blocks are counted out of all that were written, after the line on scattering"
+    with scenarios {
+  steps = """
+    join 3
+    write 4
+    run 500
+    write 3
+    """
+  stdout = """
+      tick  machines  groups  fatal  temporary  peak  partners  fragile   lost   copied  step
+         0         3       1      0          0     0         0        0      0        0  join 3
+         0         3       1      0          0     0         0        4      0        0  write 4
+       500         3       1      1          0     1         2        0      0        8  run 500
+       500         3       1      1          0     1         2        3      0        8  write 3
+
+    Fatal trios: 1 of 1 possible, and 1 at the peak.
+    With the same blocks scattered at random: about 1.
+    Fragile blocks, with one or two copies: 3 of 7.
+
+    """
+  with_tool(() => {
+    expect run_command("", input: steps) == CommandResult { stdout }
   })
 }
