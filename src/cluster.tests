@@ -273,6 +273,22 @@ fn Audit.check_row(self) {
     ].join(" ")
 }
 
+// However a run ends, the summary tells of every block that has fewer than three copies.
+fn Audit.check_summary(self) {
+  holders = holders_on_disk(@cluster)
+  fragile = holders.count(machines => 0 < machines.size < 3)
+  lost = holders.count(machines => machines.is_empty())
+  var expected = List<Text>()
+  if fragile > 0 {
+    expected.push("Fragile blocks, with one or two copies: {fragile} of {holders.size}.")
+  }
+
+  if lost > 0 { expected.push("Blocks lost: {lost} of {holders.size}.") }
+  expect report.summary(@cluster, @cluster.peak)
+      .filter(line => line.starts_with("Fragile") or line.starts_with("Blocks lost"))
+    == expected
+}
+
 fn Audit.tick(edit self) {
   @cluster.begin_tick()
   while @cluster.deliver_next() { @check() }
@@ -338,6 +354,7 @@ fn Audit.act(edit self, step: Step) {
 
   @check()
   @check_row()
+  @check_summary()
 }
 
 fn one_of(machines: [Machine], pick: u8) -> List<Machine> {
