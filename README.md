@@ -36,6 +36,9 @@ data too, while a block has fewer copies or is being moved. NOTES.md says how.
 | fragile, lost | Blocks with one or two copies, and with none |
 | copied | Copies made over the network so far |
 
+If a run ends with blocks that are fragile, waiting for a group or lost, the summary has a line for each
+of those, in that order.
+
 ## Scripts
 A script comes from a file or standard input. It has one command on each line, and `#` starts a
 comment. Machines are numbered from 1 as they join. Time passes only in `run` and `settle`.

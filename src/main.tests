@@ -18,12 +18,13 @@ test "the tour prints the same from a file or a pipe, until the seed changes" wi
   })
 }
 
-test "the summary tells of blocks that are lost, or have nowhere to go" with scenarios {
+test "the summary tells of blocks that are fragile, lost, or have nowhere to go" with scenarios {
   with_tool(() => {
     result = run_command("--seats 1 --room 5", input: "join 6\nwrite 10\nsettle\nfail 1 2 3 4\n")
     expect result.exit_code == 0
-    expect result.stdout.lines().last_items(3).join("\n") == """
+    expect result.stdout.lines().last_items(4).join("\n") == """
       Fatal trios: 0 of 0 possible, and 2 at the peak.
+      Fragile blocks, with one or two copies: 5 of 10.
       Blocks waiting for a group with room: 5. Join more machines.
       Blocks lost: 5 of 10.
       """
@@ -440,6 +441,7 @@ test "blocks outlive two racks, and wait for a third" with scenarios {
     East  4         40      40
 
     Fatal trios: 0 of 4 possible, and 4 at the peak.
+    Fragile blocks, with one or two copies: 40 of 40.
     Blocks waiting for a group with room: 40. Join machines in another rack.
 
     """
@@ -760,6 +762,7 @@ test "a machine can move to its own rack, a new one or one that's in use" with s
       1000         2       0      0          0     2         1        4      0        8  fail rack d
 
     Fatal trios: 0 of 0 possible, and 2 at the peak.
+    Fragile blocks, with one or two copies: 4 of 4.
     Blocks waiting for a group with room: 4. Join more machines.
 
     """

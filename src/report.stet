@@ -162,6 +162,11 @@ pub fn summary(cluster: Cluster, peak: Size) -> List<Text> {
     lines.push("With the same blocks scattered at random: about {expected.to_fixed(0)}.")
   }
 
+  fragile = census.fragile_count()
+  if fragile > 0 {
+    lines.push("Fragile blocks, with one or two copies: {fragile} of {census.holders.size}.")
+  }
+
   layout = cluster.operator.layout
   if not layout.waiting.is_empty() {
     advice = if layout.lacks_racks() {
