@@ -208,6 +208,11 @@ pub fn Cluster.write(edit self, count: u32) {
     not @census.holders[block].is_empty()
   }
 
+  // That copy is out of reach only if the block's whole group is.
+  claim every block in (old @census).holders.size..@census.holders.size {
+    @starts_within_reach(block)
+  }
+
   spare = @operator.layout.spare_room()
   if count > spare {
     fail if @operator.layout.lacks_racks() { Refusal.too_few_racks } else { Refusal.no_room(spare) }
@@ -220,6 +225,10 @@ pub fn Cluster.write(edit self, count: u32) {
 
     invariant every each in (old @census).holders.size..@census.holders.size {
       not @census.holders[each].is_empty()
+    }
+
+    invariant every each in (old @census).holders.size..@census.holders.size {
+      @starts_within_reach(each)
     }
 
     // A write takes no copy away, and so breaks no promise.
@@ -269,6 +278,18 @@ pub fn Cluster.write(edit self, count: u32) {
     }
 
     history_stands(@settings.policy, (old @operator).changes, @operator.changes)
+  }
+}
+
+// The block's holders are in its group, and are cut off only if all three members are.
+spec fn Cluster.starts_within_reach(self, block: Block) -> Bool {
+  @operator.layout.placement.home(block).group is some(group) and every holder: Machine {
+    if @census.holds(holder, block) {
+      group.has(holder)
+        and if @network.cut_off.has(holder) {
+          every member in group.members() { @network.cut_off.has(member) }
+        }
+    }
   }
 }
 

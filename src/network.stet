@@ -24,7 +24,7 @@ pub type Network {
   flights: Heap<Flight> = Heap(),
   launched: Int = 0,
   // These machines can reach each other, but not the rest or the operator.
-  cut_off: Set<Machine> = Set(),
+  pub readonly cut_off: Set<Machine> = Set(),
 }
   // It never makes up a packet, or alters one.
   claim every method except [send] {
