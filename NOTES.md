@@ -32,6 +32,7 @@
     fewer, making an allowed trio that isn't a group yet. If every serving rack has equally many serving
     machines, all their seats are within one of each other.
 12. A `move` never destroys a copy, and a refused one changes nothing.
+13. A new block never starts on a cut-off machine while its group has one that isn't.
 
 ## Other rules
 - A confirmation still counts once its sender has failed, until the holder hears of the failure. So a
@@ -76,7 +77,6 @@
   come after the drop.
 - A block with no copy on a disk or in the mail is written off by the end of that command or tick. It
   stays in the lost column, and takes up no room. `settle` waits until every node has heard so.
-- There's one cut at a time, so a second `cut` adds machines to the same far side. A client's write
-  reaches its first holder even across a cut.
+- There's one cut at a time, so a second `cut` adds machines to the same far side.
 - Hundreds of machines are supported, and thousands aren't practical. Counts in a script go up to
   4,294,967,295 and none is refused for its size, so a mistyped `join` can use up the memory.

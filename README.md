@@ -58,6 +58,10 @@ comment. Machines are numbered from 1 as they join. Time passes only in `run` an
 | `show groups`, `show machines`, `show trios` | Lists the groups, each machine's partners, or the fatal trios |
 | `show racks` | Lists the named racks, with their running machines, their copies and what's only there |
 
+A block that would start on a cut-off machine starts on the lowest-numbered member of its group that
+isn't cut off. A cut never changes the choice of group. So if all three members are cut off, the block
+starts beyond the cut anyway, and stays on that one disk until a `heal`.
+
 `--seats` is how many groups each machine sits in, and `--room` is how many blocks a group holds.
 `--watch` adds a row for each tick that changes the risk, and `--help` lists the network's options.
 The same script, options and `--seed` give the same output. It exits with 1 if a `settle` runs out of

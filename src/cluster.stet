@@ -258,7 +258,7 @@ pub fn Cluster.write(edit self, count: u32) {
     group =
       @operator.layout.placement.homes[block].group else panic("a write is refused unless it fits")
     contents = contents_of(block)
-    first_holder = group.members()[Int(contents % 3)]
+    first_holder = first_holder_of(group, contents, @network.cut_off)
 
     // No node has heard of the new block, so none could drop it.
     proof if @nodes.get(first_holder) is some(node) {
@@ -279,6 +279,19 @@ pub fn Cluster.write(edit self, count: u32) {
 
     history_stands(@settings.policy, (old @operator).changes, @operator.changes)
   }
+}
+
+// The client picks a member by the block's contents. If that one is cut off, it takes the
+// lowest-numbered one that isn't, and reaches across the cut only if there's none.
+fn first_holder_of(group: Trio, contents: u64, cut_off: Set<Machine>) -> Machine {
+  claim group.has(result)
+  claim if cut_off.has(result) {
+    every member in group.members() { cut_off.has(member) }
+  }
+
+  picked = group.members()[Int(contents % 3)]
+  if not cut_off.has(picked) { return picked }
+  group.members().first_where(member => not cut_off.has(member)) else picked
 }
 
 // The block's holders are in its group, and are cut off only if all three members are.

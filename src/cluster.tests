@@ -131,16 +131,38 @@ test "a block that's lost in the mail leaves its room to a write" {
   expect cluster.write(1) succeeds
 }
 
-test "a second cut adds to the same side, and a write reaches across it" {
-  var cluster = loaded(3, 0, Policy { seats: 1, room: 30 })
+test "a second cut adds to the same side, and a write reaches across it only if it has to" {
+  var cluster = loaded(3, 0, Policy { seats: 1, room: 60 })
   cluster.cut([1])
   cluster.cut([2])
   cluster.write(30)
   for _ in 0..200 { cluster.tick() }
+  expect cluster.copied == 0 and cluster.nodes.map((_, node) => node.disk.size) == [0, 0, 30]
 
-  // Machines 1 and 2 have copies that they haven't heard of, and machine 3 can't reach either.
-  expect cluster.copied == 0 and cluster.census.fragile_count() == 30
-  expect cluster.nodes.all((_, node) => not node.disk.is_empty())
+  // Now each machine gets blocks, which it can't copy until it hears of them.
+  cluster.cut([3])
+  cluster.write(30)
+  for _ in 0..200 { cluster.tick() }
+  expect cluster.census.holders[30..].all(holders => holders.size == 1)
+  expect Set.of(cluster.census.holders[30..]).size == 3
+}
+
+test "a cut changes no block's group, and moves only the blocks that would start beyond it" {
+  var plain = loaded(6, 0, Policy { seats: 2, room: 10 }), split = copy plain
+  cut_off = [1, 2, 3, 4, 5, 6].filter(_ => each(true, false))
+  split.cut(cut_off)
+  plain.write(40)
+  split.write(40)
+
+  homes = split.operator.layout.placement.homes
+  expect homes == plain.operator.layout.placement.homes
+  for block, home in homes {
+    group = home.group else panic("it was written")
+    usual = plain.census.holders[block][0]
+    lowest = group.members().filter(member => not cut_off.has(member)).min()
+    expect split.census.holders[block]
+      == [if cut_off.has(usual) { lowest else usual } else { usual }]
+  }
 }
 
 test "a retiring machine runs while it holds a waiting block, and the cluster settles anyway" {

@@ -162,7 +162,7 @@ test "the peak starts afresh at each step, never falls within one, and ends in t
 }
 
 test "watching shows a tick that changes only the peak" with scenarios {
-  // In tick 124, the count of fatal trios rises to 31 and falls back.
+  // In tick 123, the count of fatal trios rises to 31 and falls back.
   steps = """
     join 5
     rebalance
@@ -183,10 +183,10 @@ test "watching shows a tick that changes only the peak" with scenarios {
     run 70
     """
   with_tool(() => {
-    options = "--watch --room 3 --seats 1 --loss 50 --delay 1 --seed 89"
+    options = "--watch --room 3 --seats 1 --loss 50 --delay 1 --seed 62"
     rows = rows_of(run_command(options, input: steps).stdout)
-    expect rows.filter(row => 120 <= number_at(row, 0) <= 124).map(row => row[..9].join(" "))
-      == ["120 9 45 30 6 30 8 80 6", "124 9 45 30 6 31 8 80 6"]
+    expect rows.filter(row => 122 <= number_at(row, 0) <= 123).map(row => row[..9].join(" "))
+      == ["122 9 45 30 4 30 8 81 6", "123 9 45 30 4 31 8 81 6"]
   })
 }
 
