@@ -178,10 +178,13 @@ pub fn Placement.level(edit self) {
 
     for block in 0..@homes.size {
       group = @homes[block].group else continue
-      if @loads[group] > share and @emptiest() is some(target) and @loads[target] < share {
-        @unassign(block)
-        @assign(block, target)
-      }
+      if @loads[group] <= share { continue }
+
+      // Once no group is below its share, the search would fail again for every block that's left.
+      target = @emptiest() else break
+      if @loads[target] >= share { break }
+      @unassign(block)
+      @assign(block, target)
     }
   }
 }
