@@ -6,7 +6,7 @@ import random
 import ./census { Census, erasing_loses }
 import ./layout { Change, Policy, is_excerpt, replay, replay_raises_versions }
 import ./network { Faults, Network, Packet }
-import ./node { Letter, Node, Pace, Positive, Receipt, Replica }
+import ./node { Letter, Node, Pace, Positive, Receipt, Replayed, Replica }
 import ./operator { Operator, is_lost }
 import ./placement { Home }
 import ./racks { Racks, move_keeps_apart }
@@ -499,7 +499,12 @@ fn Cluster.deliver_next(edit self) -> Bool {
     }
     :news(to, first, changes) => if @nodes.has(to) {
       prove (old @network).carries_news(to, first + changes.size)
-      @nodes[to].hear(first, changes, @now)
+      shortcut = @furthest_replay(first + changes.size)
+      proof if shortcut is some(ahead) and ahead.heard > @nodes[to].heard {
+        replay_raises_versions(@settings.policy, @operator.changes[..ahead.heard], @nodes[to].heard)
+      }
+
+      @nodes[to].hear(first, changes, @now, shortcut)
       prove every block: Block {
         @nodes[to].home(block) == @home_after(@nodes[to].heard, block)
       }
@@ -507,6 +512,20 @@ fn Cluster.deliver_next(edit self) -> Bool {
   }
 
   true
+}
+
+// Of the layouts that nodes have worked out, the latest that's from no more than `end` changes.
+fn Cluster.furthest_replay(self, end: Int) -> Replayed? {
+  claim if result is some(best) { best.is_from(@settings.policy, @operator.changes) }
+
+  var best: Replayed? = none
+  for _, node in @nodes {
+    if (best?.heard else 0) < node.heard <= end {
+      best = Replayed { heard: node.heard, layout: node.layout }
+    }
+  }
+
+  best
 }
 
 fn Cluster.deliver_letter(edit self, letter: Letter) {

@@ -1,6 +1,6 @@
-// The rules for forming and mending groups. Every node keeps its own Layout, and applies the same
-// numbered changes to it in the same order. So nodes that have heard the same changes agree on
-// every group without a vote, and nothing here may depend on chance or on the time.
+// The rules for forming and mending groups. Every node has a Layout, and applies the same numbered
+// changes to it in the same order. So nodes that have heard the same changes agree on every group
+// without a vote, and nothing here may depend on chance or on the time.
 import ./placement { Placement, Room }
 import ./racks { Racks }
 import ./seating { Seating }

@@ -31,7 +31,7 @@ pub fn Cluster.move(edit self, machine: Machine, rack: Text) {
   }
 
   prove if @has_no_news() {
-    every _, node in @nodes { identical(node.layout, @operator.layout) }
+    every _, node in @nodes { identical(node.layout.value, @operator.layout) }
   }
 
   @check_copies(machine, moved)

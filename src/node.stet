@@ -28,12 +28,21 @@ pub data Pace { rate: Positive, timeout: Size }
 pub data Receipt { from: Machine, version: Int }
 pub data Replica { contents: u64, receipts: List<Receipt> = [] }
 
+// The layout that the operator's first `heard` changes lead to.
+pub data Replayed { heard: Size, layout: Frozen<Layout> }
+
+pub spec fn Replayed.is_from(self, policy: Policy, history: [Change]) -> Bool {
+  @heard <= history.size
+    and replay(policy, history[..@heard]) is some(layout)
+    and identical(layout, @layout.value)
+}
+
 pub type Node {
   pub readonly id: Machine,
   pace: Pace,
   // How many of the operator's changes `layout` reflects.
   pub readonly heard: Size = 0,
-  pub readonly layout: Layout,
+  pub readonly layout: Frozen<Layout>,
   pub readonly disk: Map<Block, Replica> = Map(),
   chores: Chores = Chores(),
   // When each missing block was last requested, so that two offers don't bring two copies.
@@ -90,13 +99,11 @@ pub spec fn Node.tends_every_block(self) -> Bool {
 
 // Its layout is the one that the first `heard` changes of this history lead to.
 pub spec fn Node.has_replayed(self, policy: Policy, history: [Change]) -> Bool {
-  @heard <= history.size
-    and replay(policy, history[..@heard]) is some(layout)
-    and identical(layout, @layout)
+  Replayed { heard: @heard, layout: @layout }.is_from(policy, history)
 }
 
 pub fn Node.new(id: Machine, policy: Policy, pace: Pace) -> Node {
-  Node { id, pace, layout: Layout(policy) }
+  Node { id, pace, layout: Frozen.of(Layout(policy)) }
 }
 
 // Whether every block that it holds is confirmed, as far as it has heard.
@@ -113,7 +120,14 @@ pub fn Node.is_idle(self) -> Bool {
 }
 
 // Applies the operator's changes from number `first` on, skipping any that it has heard before.
-pub fn Node.hear(edit self, first: Size, changes: [Change], now: Int) {
+//
+// Every node would work out the same layouts, and the simulation has just one processor for them
+// all. So it may pass one that's been worked out already, which changes nothing but the time taken.
+pub fn Node.hear(edit self, first: Size, changes: [Change], now: Int, shortcut: Replayed? = none) {
+  proved require if shortcut is some(ahead) and ahead.heard > @heard {
+    ahead.layout.placement.follows(@layout.placement)
+  }
+
   claim identical(@disk, old @disk)
   claim if first <= old @heard < first + changes.size {
     @heard == first + changes.size
@@ -122,21 +136,31 @@ pub fn Node.hear(edit self, first: Size, changes: [Change], now: Int) {
   }
 
   claim every policy: Policy, history: List<Change> {
-    if (old self).has_replayed(policy, history) and is_excerpt(first, changes, history) {
+    if (old self).has_replayed(policy, history)
+        and is_excerpt(first, changes, history)
+        and if shortcut is some(ahead) { ahead.is_from(policy, history) } {
       @has_replayed(policy, history)
     }
   }
 
   if not first <= @heard < first + changes.size { return }
+  if shortcut is some(ahead) and @heard < ahead.heard <= first + changes.size {
+    @heard = ahead.heard
+    @layout = ahead.layout
+  }
+
+  spec start = @heard
   for done, change in changes[@heard - first..] {
-    invariant @heard == old @heard + done
+    invariant @heard == start + done
     invariant every policy: Policy, history: List<Change> {
-      if (old self).has_replayed(policy, history) and is_excerpt(first, changes, history) {
+      if (old self).has_replayed(policy, history)
+          and is_excerpt(first, changes, history)
+          and if shortcut is some(ahead) { ahead.is_from(policy, history) } {
         @has_replayed(policy, history)
       }
     }
 
-    @layout.apply(change)
+    @layout.edit_value(layout => layout.apply(change))
     @heard += 1
   }
 

@@ -135,3 +135,15 @@ test "a block never falls below three copies, whatever the mail does" {
     expect nodes.count(each => each.disk.has(0)) >= 3
   }
 }
+
+test "a shortcut changes nothing that a node hears, and leaves the other node as it was" {
+  (heard, ahead, end) = (each(0..=4), each(0..=4), each(0..=4))
+  other = node_after(2, ahead)
+  var alone = holder_after(1, heard), helped = copy alone
+  alone.hear(0, history[..end], 0)
+  helped.hear(0, history[..end], 0, Replayed { heard: other.heard, layout: other.layout })
+
+  expect helped.heard == alone.heard and helped.home(0) == alone.home(0)
+  expect helped.tick(0) == alone.tick(0)
+  expect other.home(0) == node_after(2, ahead).home(0)
+}

@@ -243,7 +243,7 @@ proof fn quiet_means_in_place(cluster: Cluster, holder: Machine, block: Block) {
   }
 
   spec home = cluster.operator.layout.placement.home(block)
-  prove every _, node in cluster.nodes { identical(node.layout, cluster.operator.layout) }
+  prove every _, node in cluster.nodes { identical(node.layout.value, cluster.operator.layout) }
   if cluster.census.holds(holder, block) {
     if home.group is some(group) {
       prove every machine: Machine {
