@@ -168,8 +168,11 @@ fn Layout.join(edit self, newcomers: [Machine], rack: Text?) {
   @racks.add(newcomers, rack)
   @allowed_trios = @racks.allowed_trios(@members)
 
+  var seating = Seating(@members, @racks, @placement.loads.keys())
   while @placement.loads.size * 3 < @members.size * @seats {
-    if form_group(edit @placement, @members, @racks, []) is none { break }
+    invariant is_seating_of(seating, @placement, @members, @racks)
+
+    if form_group(edit @placement, edit seating, []) is none { break }
   }
 
   @even_seats()
@@ -189,8 +192,7 @@ fn Layout.even_seats(edit self) {
 
   var seating = Seating(@members, @racks, @placement.loads.keys())
   while seating.next_handover() is some(handover) {
-    invariant seating.machines == @members and identical(seating.racks, @racks)
-    invariant every group: Trio { seating.groups.has(group) == @placement.loads.has(group) }
+    invariant is_seating_of(seating, @placement, @members, @racks)
     invariant every group, _ in @placement.loads {
       group.is_among(@members) and @racks.allows(group)
     }
@@ -203,8 +205,7 @@ fn Layout.even_seats(edit self) {
   }
 
   while seating.next_detour() is some(handover) {
-    invariant seating.machines == @members and identical(seating.racks, @racks)
-    invariant every group: Trio { seating.groups.has(group) == @placement.loads.has(group) }
+    invariant is_seating_of(seating, @placement, @members, @racks)
     invariant every group, _ in @placement.loads {
       group.is_among(@members) and @racks.allows(group)
     }
@@ -222,12 +223,14 @@ fn Layout.write(edit self, count: u32) {
   claim @placement.homes.size == old @placement.homes.size + count
   claim if (old self).waits_only_for_room() { @waits_only_for_room() }
 
+  var seating = Seating(@members, @racks, @placement.loads.keys())
   for done in 0..count {
+    invariant is_seating_of(seating, @placement, @members, @racks)
     invariant @placement.homes.size == old @placement.homes.size + done
     invariant if (old self).waits_only_for_room() { @waits_only_for_room() }
 
     group = @placement.emptiest()
-      else form_group(edit @placement, @members, @racks, [])
+      else form_group(edit @placement, edit seating, [])
       else panic("there's spare room")
     block = @placement.add_block()
     @placement.assign(block, group)
@@ -369,14 +372,16 @@ fn Layout.repair_waiting(edit self) {
   claim if (old @waiting).is_empty() { identical(@placement, old @placement) }
 
   orphans = replace(edit @waiting, [])
+  var seating = Seating(@members, @racks, @placement.loads.keys())
   for at, orphan in orphans {
+    invariant is_seating_of(seating, @placement, @members, @racks)
     invariant accounts_for_all(@placement, @waiting + orphans[at..], @written_off)
     invariant @placement.follows(old @placement)
     invariant fills_before_growing(old @placement, @placement)
     invariant @waits_only_for_room()
 
     // Once one block finds no room, neither will the rest.
-    if not @waiting.is_empty() or not repair(edit @placement, @members, @racks, orphan) {
+    if not @waiting.is_empty() or not repair(edit @placement, edit seating, orphan) {
       @waiting.push(orphan)
     }
   }
@@ -384,7 +389,10 @@ fn Layout.repair_waiting(edit self) {
 
 // Puts the block in an existing group with room. Only if there's none does it mend the block's old
 // group, by replacing the members who left. Returns false if every allowed trio is full.
-fn repair(edit placement: Placement, members: [Machine], racks: Racks, orphan: Orphan) -> Bool {
+fn repair(edit placement: Placement, edit seating: Seating, orphan: Orphan) -> Bool {
+  proved require has_same_groups(seating, placement)
+  claim is_seating_of(seating, placement, (old seating).machines, (old seating).racks)
+
   // While any group has room, the block goes to one that exists, and no group is made.
   claim if not (old placement).is_full() {
     result
@@ -395,39 +403,54 @@ fn repair(edit placement: Placement, members: [Machine], racks: Racks, orphan: O
 
   claim result
     or (placement.is_full()
-      and has_every_trio(placement, members, racks)
+      and has_every_trio(placement, seating.machines, seating.racks)
       and identical(placement, old placement))
 
   group = placement.nearest(orphan.former)
-    else form_group(edit placement, members, racks, orphan.former.members())
+    else form_group(edit placement, edit seating, orphan.former.members())
     else return false
   placement.assign(orphan.block, group)
   true
 }
 
-// Returns none if every allowed trio is a group already.
-fn form_group(
-  edit placement: Placement,
-  members: [Machine],
-  racks: Racks,
-  survivors: [Machine],
-) -> Trio? {
+// Returns none if every allowed trio is a group already. Callers keep one Seating for all the
+// groups that they form, since making it takes a look at every group.
+fn form_group(edit placement: Placement, edit seating: Seating, survivors: [Machine]) -> Trio? {
+  proved require has_same_groups(seating, placement)
+  claim is_seating_of(seating, placement, (old seating).machines, (old seating).racks)
   claim if result is some(group) {
-    group.is_among(members)
-      and racks.allows(group)
+    group.is_among(seating.machines)
+      and seating.racks.allows(group)
       and not (old placement).loads.has(group)
       and placement.loads.size == (old placement).loads.size + 1
       and every each: Trio {
         placement.loads.get(each) == if each == group { 0 } else { (old placement).loads.get(each) }
       }
   } else {
-    identical(placement, old placement) and has_every_trio(placement, members, racks)
+    identical(placement, old placement)
+      and has_every_trio(placement, seating.machines, seating.racks)
   }
 
   // Without this, the search would try every pair of machines before it gave up.
-  if placement.loads.size == racks.allowed_trios(members) { return none }
+  if placement.loads.size == seating.racks.allowed_trios(seating.machines) { return none }
 
-  group = try Seating(members, racks, placement.loads.keys()).new_group(survivors)
+  group = try seating.new_group(survivors)
+  seating.add(group)
   placement.add_group(group)
   group
+}
+
+spec fn has_same_groups(seating: Seating, placement: Placement) -> Bool {
+  every group: Trio { seating.groups.has(group) == placement.loads.has(group) }
+}
+
+spec fn is_seating_of(
+  seating: Seating,
+  placement: Placement,
+  members: [Machine],
+  racks: Racks,
+) -> Bool {
+  has_same_groups(seating, placement)
+    and seating.machines == members
+    and identical(seating.racks, racks)
 }

@@ -76,13 +76,23 @@ pub fn Seating.hand_over(edit self, handover: Handover) {
   }
 
   @groups.swap_remove(before)
-  @groups.add(after)
-  for member in after.members() {
+  @add(after)
+}
+
+// Leaves it just as `new` would, given the groups with this one put last.
+pub fn Seating.add(edit self, added: Trio) {
+  claim @machines == old @machines and identical(@racks, old @racks)
+  claim every group: Trio {
+    @groups.has(group) == (group == added or (old @groups).has(group))
+  }
+
+  @groups.add(added)
+  for member in added.members() {
     invariant every machine, held in @seats {
       every group in held { @groups.has(group) and group.has(machine) }
     }
 
-    @seats[member].push(after)
+    @seats[member].push(added)
   }
 }
 
@@ -244,7 +254,7 @@ fn Seating.candidates(self, survivors: [Machine], chosen: [Machine]) -> List<Mac
     result.has(machine) == (@machines.has(machine) and @is_apart_from(machine, chosen))
   }
 
-  // Every node does this for every group, so each rank is worked out just once.
+  // This is done for every group, so each rank is worked out just once.
   taken = chosen.map(other => @racks.of(other))
   var ranked = List<(Machine, (Bool, Int, Int))>()
   for done, machine in @machines {
