@@ -13,6 +13,8 @@ pub type Seating {
   pub readonly groups: Set<Trio>,
   // The groups that each machine sits in.
   seats: Map<Machine, List<Trio>>,
+  // How many groups each pair of machines shares, with the lower number first.
+  meetings: Map<(Machine, Machine), Int>,
 }
   claim every machine, held in @seats {
     every group in held { @groups.has(group) and group.has(machine) }
@@ -51,7 +53,12 @@ pub fn Seating.new(machines: [Machine], racks: Racks, groups: [Trio]) -> Seating
     }
   }
 
-  Seating { machines, racks, groups: Set.of(groups), seats }
+  var meetings = Map<(Machine, Machine), Int>()
+  for group in groups {
+    for pair in group.pairs() { meetings.increment(pair) }
+  }
+
+  Seating { machines, racks, groups: Set.of(groups), seats, meetings }
 }
 
 // Leaves it just as `new` would, given the groups with `before` taken out and `after` put last.
@@ -75,6 +82,7 @@ pub fn Seating.hand_over(edit self, handover: Handover) {
     @seats[member].retain(group => group != before)
   }
 
+  for pair in before.pairs() { @meetings[pair] -= 1 }
   @groups.swap_remove(before)
   @add(after)
 }
@@ -87,6 +95,7 @@ pub fn Seating.add(edit self, added: Trio) {
   }
 
   @groups.add(added)
+  for pair in added.pairs() { @meetings.increment(pair) }
   for member in added.members() {
     invariant every machine, held in @seats {
       every group in held { @groups.has(group) and group.has(machine) }
@@ -240,7 +249,7 @@ fn Seating.handover(self, giver: Machine, taker: Machine) -> Handover? {
     if not @can_sit_with(taker, staying) { continue }
     after = Trio(staying[0], staying[1], taker)
     if not @groups.has(after) {
-      choices.push((times_met(@seats[taker], staying), Handover { before, after }))
+      choices.push((@times_met(taker, staying), Handover { before, after }))
     }
   }
 
@@ -264,8 +273,8 @@ fn Seating.candidates(self, survivors: [Machine], chosen: [Machine]) -> List<Mac
     }
 
     if taken.has(@racks.of(machine)) { continue }
-    held = @seats[machine]
-    ranked.push((machine, (not survivors.has(machine), times_met(held, chosen), held.size)))
+    rank = (not survivors.has(machine), @times_met(machine, chosen), Int(@seat_count(machine)))
+    ranked.push((machine, rank))
   }
 
   ranked.sort_by(entry => entry.1)
@@ -282,8 +291,6 @@ fn Seating.can_sit_with(self, machine: Machine, others: [Machine]) -> Bool {
   others.all(other => @racks.of(other) != @racks.of(machine))
 }
 
-// `held` are a candidate's groups. Going through those of `others` would be slow, since a small
-// rack's machine may sit in nearly every group.
-fn times_met(held: [Trio], others: [Machine]) -> Int {
-  held.sum(group => others.count(other => group.has(other)))
+fn Seating.times_met(self, machine: Machine, others: [Machine]) -> Int {
+  others.sum(other => @meetings.get((min(machine, other), max(machine, other))) else 0)
 }

@@ -99,3 +99,17 @@ test "in equal racks, a seat that can't be handed straight to an idle machine ta
 
   expect moves == 2 and seating.seats.all((_, held) => held.size == 1)
 }
+
+test "the count of meetings keeps up as groups are formed and seats change hands" {
+  racks = racks_from(each(".........", "aaabbbccc", "aaaaab..c"))
+  var seating = Seating(machines_up_to(9), racks, [Trio(1, 6, 9)])
+  for _ in 0..each(0..20) { seating.add(seating.new_group([1]) else panic("no group")) }
+  while seating.next_handover() is some(handover) { seating.hand_over(handover) }
+
+  for a in 1..=9 {
+    for b in machines_up_to(9).filter(other => other != a) {
+      shared = seating.groups.count(group => group.has(a) and group.has(b))
+      expect seating.times_met(a, [b]) == shared
+    }
+  }
+}

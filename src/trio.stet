@@ -38,6 +38,11 @@ pub fn Trio.members(self) -> [Machine; 3] {
   [@low, @middle, @high]
 }
 
+// Each two of the members, with the lower number first.
+pub fn Trio.pairs(self) -> [(Machine, Machine); 3] {
+  [(@low, @middle), (@low, @high), (@middle, @high)]
+}
+
 // The other two members.
 pub fn Trio.without(self, member: Machine) -> [Machine; 2] {
   require @has(member)
