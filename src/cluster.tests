@@ -219,6 +219,8 @@ type Audit {
   names: List<Text> = [],
   // The blocks that have had copies in three racks.
   spread: Set<Block> = Set(),
+  // For each block that a settle has left in three racks, the holders that have failed since.
+  failed_since: Map<Block, List<Machine>> = Map(),
   peak: Int = 0,
 }
 
@@ -243,7 +245,9 @@ fn Audit.check(edit self) {
   // A drop leaves copies in three racks, counting those that failures have destroyed.
   for block, before in @holders {
     gone = before.filter(machine => not holders[block].has(machine))
-    @died_with.get_or_insert(block, []).extend(gone.filter(machine => @cluster.failed.has(machine)))
+    died = gone.filter(machine => @cluster.failed.has(machine))
+    @died_with.get_or_insert(block, []).extend(died)
+    if edit @failed_since.get(block) is some(failed) { failed.extend(died) }
     if gone.any(machine => not @cluster.failed.has(machine)) {
       expect @rack_count(holders[block] + @died_with[block]) >= 3
     }
@@ -257,6 +261,9 @@ fn Audit.check(edit self) {
       expect not @spread.has(block)
     }
   }
+
+  // Whatever failed before a settle, it takes three racks' failures after it to lose a block.
+  for block, failed in @failed_since { expect @rack_count(holders[block] + failed) >= 3 }
 
   expect @cluster.operator.written_off.all(block => holders[block].is_empty())
   expect @cluster.operator.layout.placement.loads.all(
@@ -317,8 +324,7 @@ fn Audit.tick(edit self) {
   @cluster.end_tick()
 }
 
-// On a healed network, all nodes come to agree, and each surviving block ends up on just its group.
-fn Audit.finish(edit self) {
+fn Audit.settle(edit self) {
   @cluster.heal()
   deadline = @cluster.now + 20_000
   while not @cluster.is_settled() {
@@ -326,6 +332,14 @@ fn Audit.finish(edit self) {
     @tick()
   }
 
+  for block, holders in holders_on_disk(@cluster) {
+    if @rack_count(holders) >= 3 { @failed_since[block] = [] }
+  }
+}
+
+// On a healed network, all nodes come to agree, and each surviving block ends up on just its group.
+fn Audit.finish(edit self) {
+  @settle()
   settled = holders_on_disk(@cluster)
   for _ in 0..50 { @tick() }
   expect holders_on_disk(@cluster) == settled
@@ -355,6 +369,7 @@ type Step =
   | heal
   | rebalance
   | run(u8)
+  | settle  // After a heal.
 
 type Story = List<Step> where it.size <= 30
 
@@ -372,6 +387,7 @@ fn Audit.act(edit self, step: Step) {
     :heal => @cluster.heal()
     :rebalance => @cluster.join(0)
     :run(ticks) => for _ in 0..ticks % 64 { @tick() }
+    :settle => @settle()
   }
 
   @check()
@@ -597,6 +613,29 @@ test "the rules hold while machines move between racks on a slow network" {
     u64(seed),
     story,
   )
+}
+
+// Generated stories seldom repair a failure, and then try moves while a block is between groups.
+test "the rules hold while machines fail, are replaced and move, time after time" {
+  set_time_limit(120s)
+  seed = each(0..40)
+  var rng = random.new(seed), story: List<RackStep> = [:other(:settle)]
+  for _ in 0..8 {
+    story.extend([:other(:destroy(u8(rng.below(256)))), :join(2, RackName.all[rng.below(4)])])
+    story.push(:other(if rng.below(2) == 0 { :settle } else { :run(u8(rng.below(64))) }))
+    for _ in 0..2 {
+      pick = u8(rng.below(256))
+      changes: List<Step> = [:retire(pick), :retire(pick), :destroy(pick), :cut(pick)]
+      story.push(:other(changes[rng.below(changes.size)]))
+      for _ in 0..4 {
+        story.push(:move(u8(rng.below(256)), RackName.all[rng.below(4)]))
+      }
+
+      story.push(:other(:run(u8(rng.below(32)))))
+    }
+  }
+
+  audit_rack_story(Policy { seats: 1, room: 6 }, rough, u64(seed), story)
 }
 
 test "any two racks can fail at any moment of a move, and nothing is lost" {
