@@ -1,14 +1,10 @@
 # Notes
 
 ## Open questions about the spec
-- **Should a `move` that breaks rule 9 be allowed?** The ticket lets a machine move to any rack, but
-  rule 9 outranks it, so such a move is refused. After `join 3` and `move 1 rack a`, `move 2 rack a` is
-  refused because the two share a group, even an empty one. So a rack that's learned late can't always be
-  recorded, and the machine has to be retired and replaced as before. Allowing it would mean breaking up
-  that group, and having its blocks in two racks until they're copied.
-- **Should a copy that failed still count for its rack?** Rule 9 says so. If a block was in racks a, b
-  and c, and c fails, then moving its holder from b to c would let failures in just a and c lose it. That
-  move is refused until the block has been repaired. A rack with a new name is accepted at once.
+- **Should a block that's still in three racks after a failure count as repaired at once?** It can have
+  four holders while it changes groups. If one of them fails, that copy counts until a `run` or a `settle`
+  has ended, as the ticket words it. So a `move` straight after the failure may leave the other three in
+  two racks, though losing the block then still takes three racks, with the one that failed.
 
 ## Rules that must always hold
 1. The number of fatal trios that I'm shown is exactly the number of distinct holder sets among blocks
@@ -25,8 +21,10 @@
 7. A block's version goes up whenever its group changes. Rule 3 rests on that.
 8. A step's peak is the most fatal trios at any moment of it, so it never falls within the step.
 9. No group ever has two machines in one rack. So once a block has had copies in three racks, it's lost
-   only if machines in three different racks fail, even in the middle of a move. A machine that joins
-   without a rack is a rack of its own until it's moved, and a trio is *allowed* if it spans three racks.
+   only if machines in three different racks fail, even in the middle of a move. Once a `settle` ends with
+   it in three racks, that takes failures after the `settle`, whatever failed before and whatever moves
+   follow. A machine that joins without a rack is a rack of its own until it's moved, and a trio is
+   *allowed* if it spans three racks.
 10. A rack's `only here` is exactly how much the lost column would rise if that rack failed now.
 11. After a join or a rebalance, no machine has a seat that it could hand to one with at least two
     fewer, making an allowed trio that isn't a group yet. If every serving rack has equally many serving
@@ -66,10 +64,14 @@
   names. It's refused whole at the first name that has never joined, or has no machine to act on.
 - A `move` is refused if it would put two of a group's machines in one rack, or leave a block that has
   had copies in three racks with copies in two. Copies on retiring machines count, and so do those that
-  machines held when they failed.
+  machines held when they failed, until the block is repaired.
+- A block is *repaired* when a `run` or a `settle` ends with it on running machines in three racks, even
+  if it's waiting or hasn't reached its group. If a node then drops a copy on the word of a machine that
+  has failed, and so takes the block out of three racks, that machine's copy counts again.
 - A `move` is also refused while a machine could drop a copy on old news, which it has or is about to
-  get, if the move would bring together two of that block's holders or two of its group in that news.
-  This errs on the safe side, since the drop might never come. A `heal` and a `settle` always end it.
+  get, if the move would bring together two of that block's holders, two of its group in that news, or two
+  of a later group that it has been dropped for. This errs on the safe side, since the drop might never
+  come. A `heal` and a `settle` always end it.
 - A refused step prints no row, and no heading for one.
 - Members are chosen greedily, so a pair may share two groups, and have fewer partners than two a seat.
 - A machine's packets may arrive after it has failed. So a copy in the mail can bring back a block that

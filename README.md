@@ -121,10 +121,11 @@ A move mustn't let two racks destroy a block, so it's refused with exit 2 in the
 | The move would | What to do |
 |-|-|
 | Put two of a group's machines in one rack | Choose another rack, or retire the machine and join a new one |
-| Leave a block in two racks that has been in three, counting the copies that machines failed with | Choose another rack, or `settle` once the block has a group |
+| Leave a block in two racks that has been in three, counting the copies that machines failed with since it was last repaired | Choose another rack, or `settle` once the block has a group |
 | Bring together machines that a node with old news may count on when it drops a copy | `heal` any cut, and `settle` |
 
-A serving machine can always move to a new rack.
+A block is repaired when a `run` or a `settle` ends with it on running machines in three racks. A serving
+machine can always move to a new rack.
 
 ## How it works
 The operator announces only what happened, such as who joined or left (src/operator.stet). Each node

@@ -1,6 +1,6 @@
 // The simulation: the nodes, the network between them, the operator who announces changes, and a
 // census of what's on their disks.
-part moving, safety
+part moving, repairs, safety
 
 import random
 import ./census { Census, erasing_loses }
@@ -43,10 +43,13 @@ pub type Cluster {
   pub readonly peak: Size = 0,
   // How many copies nodes have saved from each other.
   pub readonly copied: Int = 0,
-  // What each failed machine held when it failed.
-  last_disks: Map<Machine, Map<Block, Replica>> = Map(),
+  // For each block that has yet to be repaired, the machines that failed with a copy of it.
+  failed_copies: Map<Block, List<Machine>> = Map(),
   // For each block that has been dropped, the home with the highest version that allowed a drop.
-  highest_drop: ProofOnly<SpecMap<Block, Home>> = proof_only(SpecMap<Block, Home>()),
+  highest_drop: Map<Block, Home> = Map(),
+  // What each failed machine held when it failed.
+  last_disks: ProofOnly<SpecMap<Machine, Map<Block, Replica>>> =
+    proof_only(SpecMap<Machine, Map<Block, Replica>>()),
 }
   // The census is exactly what's on the disks of the machines that are running.
   claim every machine: Machine, block: Block {
@@ -60,6 +63,9 @@ pub type Cluster {
   claim every method { @records_drops_since(old self) }
   claim every method except [destroy, destroy_racks] {
     identical(@failed, old @failed) and identical(@last_disks, old @last_disks)
+  }
+  claim every machine: Machine, block: Block {
+    if @counts_failed_copy(machine, block) { @died_with(machine, block) }
   }
   claim @can_trust_mail()
   claim @can_trust_receipts()
@@ -339,7 +345,11 @@ pub fn Cluster.destroy(edit self, machines: [Machine]) {
       }
     }
 
-    if @nodes.get(machine) is some(node) { @last_disks[machine] = node.disk }
+    if @nodes.get(machine) is some(node) {
+      add_failed_copies(edit @failed_copies, machine, node.disk.keys())
+      @last_disks = proof_only(@last_disks.with_entry(machine, node.disk))
+    }
+
     @failed.add(machine)
     @nodes.swap_remove(machine)
     @census.erase(machine)
@@ -535,13 +545,10 @@ fn Cluster.deliver_letter(edit self, letter: Letter) {
   edit node = @nodes.get(letter.to) else return
   answer = node.receive(letter, @now)
   is_held = node.disk.has(letter.block)
-  @highest_drop = proof_only(
-    if @census.holds(letter.to, letter.block) and not is_held {
-      after_drop(@highest_drop, letter.block, node.home(letter.block))
-    } else {
-      @highest_drop
-    }
-  )
+  is_dropped = @census.holds(letter.to, letter.block) and not is_held
+  if is_dropped {
+    record_drop(edit @highest_drop, letter.block, node.home(letter.block))
+  }
 
   proof {
     replay_raises_versions(@settings.policy, @operator.changes, node.heard)
@@ -564,7 +571,7 @@ fn Cluster.deliver_letter(edit self, letter: Letter) {
     }
 
     // The drop was a safe one, so those that it overtakes still are.
-    prove if @census.holds(letter.to, letter.block) and not is_held {
+    prove if is_dropped {
       (old self).is_outsider(letter.to, letter.block)
         and (old self).can_drop_for(letter.block, node.home(letter.block))
     }
@@ -581,7 +588,7 @@ fn Cluster.deliver_letter(edit self, letter: Letter) {
     }
 
     // A drop rests on three confirmations.
-    prove if @census.holds(letter.to, letter.block) and not is_held {
+    prove if is_dropped {
       node.home(letter.block).group is some(group)
         and not group.has(letter.to)
         and node.layout.placement.loads.has(group)
@@ -590,27 +597,6 @@ fn Cluster.deliver_letter(edit self, letter: Letter) {
         and (old self).can_trust(group.middle, letter.block, node.home(letter.block).version)
         and (old self).can_trust(group.high, letter.block, node.home(letter.block).version)
     }
-  }
-
-  // Three machines in three racks still have it.
-  proof if @census.holds(letter.to, letter.block) and not is_held {
-    spec home = node.home(letter.block)
-    prove (if (old @highest_drop).get(letter.block) is some(drop) and drop.version > home.version {
-      drop
-    } else {
-      home
-    }).group is some(group)
-      and @operator.layout.racks.allows(group)
-      and @has_kept(group.low, letter.block)
-      and @has_kept(group.middle, letter.block)
-      and @has_kept(group.high, letter.block)
-    prove @has_three_racks(letter.block)
-  }
-
-  prove every machine: Machine, block: Block {
-    @has_kept(machine, block)
-      or not (old self).has_kept(machine, block)
-      or (block == letter.block and @has_three_racks(block))
   }
 
   if is_held and not @census.holds(letter.to, letter.block) { @copied += 1 }
@@ -623,6 +609,13 @@ fn Cluster.deliver_letter(edit self, letter: Letter) {
       @now,
     )
   }
+
+  if is_dropped { @recall_failed_copies(letter.block) }
+}
+
+fn record_drop(edit highest: Map<Block, Home>, block: Block, home: Home) {
+  if highest.get(block) is some(earlier) and earlier.version >= home.version { return }
+  highest[block] = home
 }
 
 // A block's last copy can vanish with no command, in the mail or by a drop on the word of machines

@@ -10,7 +10,13 @@ fn Cluster.settle(edit self) -> ignorable Int {
     @tick()
   }
 
+  @note_repairs()
   @now - start
+}
+
+fn Cluster.run(edit self, ticks: Int) {
+  for _ in 0..ticks { @tick() }
+  @note_repairs()
 }
 
 fn Cluster.spread_news(edit self) {
@@ -211,9 +217,13 @@ test "impossible commands are refused" {
 // Checks the rules after every packet, by looking at the disks and not at the census.
 type Audit {
   cluster: Cluster,
-  // Each block's holders when last checked, and those that held it when they failed.
+  // Each block's holders when last checked, and those that failed with it and still count.
   holders: List<List<Machine>> = [],
   died_with: Map<Block, List<Machine>> = Map(),
+  // All that each failed machine held.
+  failed_with: Map<Machine, Set<Block>> = Map(),
+  // The latest home for which each block has been dropped.
+  dropped_for: Map<Block, Home> = Map(),
   // The rack that each machine was told to join or move to, if any, and all that were ever named.
   racks: Map<Machine, Text> = Map(),
   names: List<Text> = [],
@@ -247,8 +257,24 @@ fn Audit.check(edit self) {
     gone = before.filter(machine => not holders[block].has(machine))
     died = gone.filter(machine => @cluster.failed.has(machine))
     @died_with.get_or_insert(block, []).extend(died)
+    for machine in died { @failed_with.get_or_insert(machine, Set()).add(block) }
     if edit @failed_since.get(block) is some(failed) { failed.extend(died) }
-    if gone.any(machine => not @cluster.failed.has(machine)) {
+    for dropper in gone.filter(machine => not @cluster.failed.has(machine)) {
+      // A retiring machine may have stopped by now, if this isn't checking after every packet.
+      if @cluster.nodes.get(dropper) is some(node)
+          and node.home(block).version > (@dropped_for.get(block)?.version else 0) {
+        @dropped_for[block] = node.home(block)
+      }
+
+      // A drop on the word of machines that have failed can undo a repair.
+      if @rack_count(holders[block] + @died_with[block]) < 3 {
+        group = @dropped_for[block].group else panic("it had one")
+        for member in group.members().filter(machine => @cluster.failed.has(machine)) {
+          expect @failed_with[member].has(block)
+          @died_with[block].push_unique(member)
+        }
+      }
+
       expect @rack_count(holders[block] + @died_with[block]) >= 3
     }
   }
@@ -324,6 +350,14 @@ fn Audit.tick(edit self) {
   @cluster.end_tick()
 }
 
+// As a `run` or a `settle` ends, a block that's in three racks has been repaired.
+fn Audit.note_repairs(edit self) {
+  @cluster.note_repairs()
+  for block, holders in holders_on_disk(@cluster) {
+    if @rack_count(holders) >= 3 { @died_with[block] = [] }
+  }
+}
+
 fn Audit.settle(edit self) {
   @cluster.heal()
   deadline = @cluster.now + 20_000
@@ -332,6 +366,7 @@ fn Audit.settle(edit self) {
     @tick()
   }
 
+  @note_repairs()
   for block, holders in holders_on_disk(@cluster) {
     if @rack_count(holders) >= 3 { @failed_since[block] = [] }
   }
@@ -386,7 +421,10 @@ fn Audit.act(edit self, step: Step) {
     :cut(pick) => @cluster.cut(one_of(running, pick))
     :heal => @cluster.heal()
     :rebalance => @cluster.join(0)
-    :run(ticks) => for _ in 0..ticks % 64 { @tick() }
+    :run(ticks) => {
+      for _ in 0..ticks % 64 { @tick() }
+      @note_repairs()
+    }
     :settle => @settle()
   }
 
@@ -773,4 +811,82 @@ test "old news doesn't hold up a move if no drop could come of it" {
   cluster.join(1, "d")
   for _ in 0..100 { cluster.tick() }
   expect cluster.move(1, "c") succeeds
+}
+
+test "a repair counts though one of the block's holders is cut off, and hasn't heard of it" {
+  var cluster = one_block_in(["a", "b", "c"])
+  cluster.cut([1])
+  cluster.destroy([3])
+  cluster.join(1, "d")
+  cluster.run(100)
+  cluster.destroy([4])
+  expect cluster.move(2, each("a", "d")) fails :crowds_block([1, 2, 4])
+  expect cluster.move(2, "c") succeeds
+}
+
+test "a failure stops counting for a block that's in three racks, even while it waits" {
+  var cluster = one_block_in(["a", "b", "c"])
+  cluster.cut([3])
+  cluster.retire([3])
+  cluster.join(1, "d")
+  cluster.run(100)
+  cluster.destroy([4])
+  cluster.heal()
+  cluster.settle()
+  expect cluster.operator.layout.waiting.size == 1
+  expect cluster.move(1, "b") fails :crowds_block([1, 2, 3])
+}
+
+test "failed copies all count until the repair has reached a third rack" {
+  var cluster = one_block_in(["a", "b", "c"])
+  cluster.destroy([2])
+  cluster.destroy([3])
+  cluster.join(1, "d")
+  cluster.join(1, "e")
+  cluster.cut([5])
+  cluster.run(100)
+  expect cluster.census.holders[0].sorted() == [1, 4]
+  cluster.move(1, "c")
+  expect cluster.move(4, "b") fails :crowds_block([1, 2, 3, 4])
+}
+
+test "a failed copy counts again if an old one is then dropped on its word" {
+  var cluster = one_block_in(["a", "b", "c"])
+  cluster.retire([3])
+  cluster.join(1, "d")
+  var next = copy cluster
+  while next.census.holds(3, 0) {
+    cluster = copy next
+    next.tick()
+  }
+
+  // Machine 3's last confirmation is in the mail. Until it arrives, the block looks repaired.
+  cluster.destroy([4])
+  cluster.note_repairs()
+  expect cluster.keepers(0).sorted() == [1, 2, 3]
+  cluster.settle()
+  expect cluster.census.holders[0].sorted() == [1, 2]
+  expect cluster.move(1, each("b", "d")) fails :crowds_block([1, 2, 4])
+}
+
+test "a move is refused while a failed copy in that rack could come to count again" {
+  var cluster = one_block_in(["a", "b", "c"])
+  cluster.retire([3])
+  cluster.join(1, "d")
+  cluster.spread_news()
+  cluster.cut([3])
+  cluster.run(100)
+
+  // Machine 3 still means to leave the block to 1 2 4, and machine 4 leaves it to 1 2 5.
+  cluster.retire([4])
+  cluster.join(1, "e")
+  cluster.run(100)
+  cluster.destroy([5])
+  cluster.run(100)
+  expect cluster.keepers(0).sorted() == [1, 2, 3]
+  expect cluster.move(1, "e") fails :old_news
+
+  cluster.heal()
+  cluster.settle()
+  expect cluster.move(1, "e") succeeds
 }

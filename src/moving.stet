@@ -161,8 +161,8 @@ fn Cluster.check_mail(self, machine: Machine, rack: Str) {
   }
 }
 
-// A drop for an old home counts on that home's group. If some of those have since dropped their own
-// copies, it counts on whoever else has kept one.
+// A drop for an old home counts on that home's group, or on that of a drop that has overtaken it,
+// even if they've failed. To be on the safe side, the block's other keepers are kept apart too.
 fn Cluster.check_drop(self, block: Block, home: Home, machine: Machine, rack: Str) {
   claim succeeds == @spares_drop(block, home, machine, rack)
 
@@ -174,13 +174,13 @@ fn Cluster.check_drop(self, block: Block, home: Home, machine: Machine, rack: St
       or layout.racks.would_crowd(@keepers(block), machine, rack) {
     fail Refusal.old_news
   }
-}
 
-// The machines that have a copy, or had one when they failed.
-fn Cluster.keepers(self, block: Block) -> List<Machine> {
-  claim every machine: Machine { result.has(machine) == @has_kept(machine, block) }
-
-  @census.holders[block] + @last_disks.keys().filter(machine => @last_disks[machine].has(block))
+  if @highest_drop.get(block) is some(drop)
+      and drop.version > home.version
+      and drop.group is some(later)
+      and layout.racks.would_crowd(later.members(), machine, rack) {
+    fail Refusal.old_news
+  }
 }
 
 // The home is up to date, or else the move brings together no two machines that its drop counts on.
@@ -190,6 +190,11 @@ spec fn Cluster.spares_drop(self, block: Block, home: Home, machine: Machine, ra
       if other != machine and @operator.layout.racks.is_in(other, rack) {
         not (group.has(machine) and group.has(other))
           and not (@has_kept(machine, block) and @has_kept(other, block))
+          and if @highest_drop.get(block) is some(drop)
+              and drop.version > home.version
+              and drop.group is some(later) {
+                not (later.has(machine) and later.has(other))
+              }
       }
     }
   }
@@ -207,8 +212,7 @@ spec fn Cluster.suits(self, racks: Racks) -> Bool {
     }
 }
 
-// An up-to-date home is a group, and no drop has overtaken it. The members of a drop that overtook
-// an old one have all kept their copies.
+// An up-to-date home is a group, and no drop has overtaken it.
 proof fn move_spares_drop(
   cluster: Cluster,
   machine: Machine,
@@ -238,9 +242,7 @@ proof fn move_spares_drop(
     if cluster.highest_drop.get(block) is some(drop)
         and drop.version > home.version
         and drop.group is some(later) {
-      prove cluster.has_kept(later.low, block)
-        and cluster.has_kept(later.middle, block)
-        and cluster.has_kept(later.high, block)
+      move_keeps_apart(racks, moved, machine, rack, later)
     }
   }
 }

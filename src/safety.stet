@@ -15,9 +15,14 @@ spec fn Cluster.died_with(self, machine: Machine, block: Block) -> Bool {
   @last_disks.get(machine) is some(disk) and disk.has(block)
 }
 
-// The machine has a copy, or had one at the moment when it failed.
+spec fn Cluster.counts_failed_copy(self, machine: Machine, block: Block) -> Bool {
+  @failed_copies.get(block) is some(machines) and machines.has(machine)
+}
+
+// The machine has a copy, or failed with one that hasn't been replaced.
 spec fn Cluster.has_kept(self, machine: Machine, block: Block) -> Bool {
-  (@nodes.get(machine) is some(node) and node.disk.has(block)) or @died_with(machine, block)
+  (@nodes.get(machine) is some(node) and node.disk.has(block))
+    or @counts_failed_copy(machine, block)
 }
 
 spec fn Cluster.has_three(self, block: Block) -> Bool {
@@ -65,7 +70,9 @@ spec fn Cluster.records_drops_since(self, earlier: Cluster) -> Bool {
   every block: Block {
     @highest_drop.has(block)
       or (not earlier.highest_drop.has(block) and every machine: Machine {
-        @has_kept(machine, block) or not earlier.has_kept(machine, block)
+        @has_kept(machine, block)
+          or @died_with(machine, block)
+          or not earlier.has_kept(machine, block)
       })
   }
 }
@@ -175,18 +182,6 @@ proof fn latest_news_is_safe(cluster: Cluster, block: Block) {
 
   spec placement = cluster.operator.layout.placement
   prove if placement.home(block).group is some(group) { placement.loads.has(group) }
-}
-
-spec fn after_drop(
-  highest: SpecMap<Block, Home>,
-  block: Block,
-  home: Home,
-) -> SpecMap<Block, Home> {
-  if highest.get(block) is some(earlier) and earlier.version >= home.version {
-    highest
-  } else {
-    highest.with_entry(block, home)
-  }
 }
 
 // The harm, in the numbers that the operator sees: only failures take a block below three copies,

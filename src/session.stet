@@ -62,6 +62,8 @@ fn Session.perform(edit self, command: Command) {
     }
     :show(kind) => Console.print(report.listing(@cluster, kind))
   }
+
+  if command is :run(_) | :settle { @cluster.note_repairs() }
 }
 
 fn Session.tick(edit self) {
