@@ -47,6 +47,8 @@ pub type Cluster {
   failed_copies: Map<Block, List<Machine>> = Map(),
   // For each block that has been dropped, the home with the highest version that allowed a drop.
   highest_drop: Map<Block, Home> = Map(),
+  // The failures that every node had heard of when some `run` or `settle` ended.
+  known_failures: ProofOnly<SpecSet<Machine>> = proof_only(SpecSet<Machine>()),
   // What each failed machine held when it failed.
   last_disks: ProofOnly<SpecMap<Machine, Map<Block, Replica>>> =
     proof_only(SpecMap<Machine, Map<Block, Replica>>()),
@@ -67,6 +69,9 @@ pub type Cluster {
   claim every machine: Machine, block: Block {
     if @counts_failed_copy(machine, block) { @died_with(machine, block) }
   }
+  // A failure that everyone knows of never counts again for a block that's been repaired.
+  claim every method { @leaves_failures_behind(old self) }
+  claim every machine: Machine { not @known_failures.has(machine) or @failed.has(machine) }
   claim @can_trust_mail()
   claim @can_trust_receipts()
   claim @backs_every_drop()
@@ -345,6 +350,14 @@ pub fn Cluster.destroy(edit self, machines: [Machine]) {
       }
     }
 
+    invariant every each: Machine, block: Block {
+      @counts_failed_copy(each, block)
+        == ((old self).counts_failed_copy(each, block)
+          or (machines[..done].has(each)
+            and (old @nodes).get(each) is some(node)
+            and node.disk.has(block)))
+    }
+
     if @nodes.get(machine) is some(node) {
       add_failed_copies(edit @failed_copies, machine, node.disk.keys())
       @last_disks = proof_only(@last_disks.with_entry(machine, node.disk))
@@ -546,12 +559,38 @@ fn Cluster.deliver_letter(edit self, letter: Letter) {
   answer = node.receive(letter, @now)
   is_held = node.disk.has(letter.block)
   is_dropped = @census.holds(letter.to, letter.block) and not is_held
+
+  // A drop rests on three confirmations.
+  proof if is_dropped {
+    spec home = node.home(letter.block)
+    prove every member: Machine {
+      if (old @nodes)[letter.to].has_receipt(letter.block, Receipt {
+        from: member,
+        version: home.version,
+      }) {
+        (old self).can_trust(member, letter.block, home.version)
+      }
+    }
+
+    prove home.group is some(group)
+      and not group.has(letter.to)
+      and (old self).can_trust(group.low, letter.block, home.version)
+      and (old self).can_trust(group.middle, letter.block, home.version)
+      and (old self).can_trust(group.high, letter.block, home.version)
+  }
+
   if is_dropped {
     record_drop(edit @highest_drop, letter.block, node.home(letter.block))
   }
 
   proof {
     replay_raises_versions(@settings.policy, @operator.changes, node.heard)
+    prove node.home(letter.block).version <= @operator.layout.placement.home(letter.block).version
+    prove every block: Block {
+      if @highest_drop.get(block) is some(home) {
+        home.version <= @operator.layout.placement.home(block).version
+      }
+    }
 
     // The only promises that a drop breaks are for lower versions of that block.
     prove every machine: Machine, block: Block, version: Int {
@@ -587,15 +626,13 @@ fn Cluster.deliver_letter(edit self, letter: Letter) {
       }
     }
 
-    // A drop rests on three confirmations.
+    // So the highest drop, which is this one or has overtaken it, was for a group in three racks.
     prove if is_dropped {
-      node.home(letter.block).group is some(group)
-        and not group.has(letter.to)
-        and node.layout.placement.loads.has(group)
-        and @operator.layout.racks.allows(group)
-        and (old self).can_trust(group.low, letter.block, node.home(letter.block).version)
-        and (old self).can_trust(group.middle, letter.block, node.home(letter.block).version)
-        and (old self).can_trust(group.high, letter.block, node.home(letter.block).version)
+      @highest_drop.get(letter.block) is some(drop)
+        and drop.group is some(group)
+        and can_count_on(group, @operator.layout.racks, @known_failures)
+    } by {
+      highest_drop_is_safe(old self, letter.block, node.home(letter.block))
     }
   }
 
@@ -610,11 +647,33 @@ fn Cluster.deliver_letter(edit self, letter: Letter) {
     )
   }
 
+  prove every machine: Machine, block: Block {
+    @has_kept(machine, block)
+      or not (old self).has_kept(machine, block)
+      or (is_dropped and block == letter.block)
+  }
+
   if is_dropped { @recall_failed_copies(letter.block) }
+
+  prove every machine: Machine, block: Block {
+    @has_kept(machine, block)
+      or not (old self).has_kept(machine, block)
+      or (block == letter.block and @has_three_racks(block))
+  }
 }
 
 fn record_drop(edit highest: Map<Block, Home>, block: Block, home: Home) {
-  if highest.get(block) is some(earlier) and earlier.version >= home.version { return }
+  claim every each: Block {
+    highest.get(each)
+      == if each != block
+          or ((old highest).get(each) is some(earlier) and earlier.version > home.version) {
+            (old highest).get(each)
+          } else {
+            home
+          }
+  }
+
+  if highest.get(block) is some(earlier) and earlier.version > home.version { return }
   highest[block] = home
 }
 

@@ -225,7 +225,7 @@ proof fn move_spares_drop(
       and cluster.operator.layout.group_in_the_way(machine, rack) is none
       and cluster.can_drop_for(block, home)
       and cluster.spares_drop(block, home, machine, rack) {
-    is_safe_drop(home, cluster.highest_drop.get(block), moved)
+    is_safe_drop(home, cluster.highest_drop.get(block), moved, cluster.known_failures)
   }
 
   spec racks = cluster.operator.layout.racks

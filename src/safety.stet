@@ -65,6 +65,37 @@ spec fn Cluster.keeps_three_racks_since(self, earlier: Cluster) -> Bool {
   }
 }
 
+// The machine has failed, and will never again count among the block's racks.
+spec fn Cluster.is_past(self, machine: Machine, block: Block) -> Bool {
+  @known_failures.has(machine) and not @counts_failed_copy(machine, block)
+}
+
+spec fn Cluster.leaves_failures_behind(self, earlier: Cluster) -> Bool {
+  every machine: Machine, block: Block {
+    @is_past(machine, block) or not earlier.is_past(machine, block)
+  }
+}
+
+// The block is on running machines in three racks.
+spec fn Cluster.is_whole(self, block: Block) -> Bool {
+  any trio: Trio {
+    @operator.layout.racks.allows(trio)
+      and @census.holds(trio.low, block)
+      and @census.holds(trio.middle, block)
+      and @census.holds(trio.high, block)
+  }
+}
+
+// No failed copy counts for a block that's whole, and if all have heard the news, none ever will.
+pub spec fn Cluster.has_noted_repairs(self) -> Bool {
+  (every machine: Machine, block: Block {
+    not (@is_whole(block) and @counts_failed_copy(machine, block))
+  })
+    and if @has_no_news() {
+      every machine in @failed { @known_failures.has(machine) }
+    }
+}
+
 // Every drop since `earlier` is on record.
 spec fn Cluster.records_drops_since(self, earlier: Cluster) -> Bool {
   every block: Block {
@@ -118,18 +149,24 @@ spec fn Cluster.backs_every_drop(self) -> Bool {
 
 // A drop for this home would leave the block in three racks: those of its group, or else those of
 // the highest drop, if that has overtaken it.
-spec fn is_safe_drop(home: Home, highest: Home?, racks: Racks) -> Bool {
+spec fn is_safe_drop(home: Home, highest: Home?, racks: Racks, known: SpecSet<Machine>) -> Bool {
   opaque
   if home.group is some(group) {
-    racks.allows(group)
+    can_count_on(group, racks, known)
       and if highest is some(drop) and drop.version > home.version {
-        drop.group is some(later) and racks.allows(later)
+        drop.group is some(later) and can_count_on(later, racks, known)
       }
   }
 }
 
+// The group is in three racks, and none of it is among the failures that everyone knows of.
+spec fn can_count_on(group: Trio, racks: Racks, known: SpecSet<Machine>) -> Bool {
+  racks.allows(group)
+    and not (known.has(group.low) or known.has(group.middle) or known.has(group.high))
+}
+
 spec fn Cluster.can_drop_for(self, block: Block, home: Home) -> Bool {
-  is_safe_drop(home, @highest_drop.get(block), @operator.layout.racks)
+  is_safe_drop(home, @highest_drop.get(block), @operator.layout.racks, @known_failures)
 }
 
 // The machine holds a block that, as far as it has heard, doesn't belong there.
@@ -184,6 +221,16 @@ proof fn latest_news_is_safe(cluster: Cluster, block: Block) {
   prove if placement.home(block).group is some(group) { placement.loads.has(group) }
 }
 
+proof fn highest_drop_is_safe(cluster: Cluster, block: Block, home: Home) {
+  claim if cluster.can_drop_for(block, home) and home.group is some(group) {
+    can_count_on(group, cluster.operator.layout.racks, cluster.known_failures)
+      and if cluster.highest_drop.get(block) is some(drop) and drop.version > home.version {
+        drop.group is some(later)
+          and can_count_on(later, cluster.operator.layout.racks, cluster.known_failures)
+      }
+  }
+}
+
 // The harm, in the numbers that the operator sees: only failures take a block below three copies,
 // and each failure takes one at most.
 pub proof fn only_failures_cost_copies(cluster: Cluster, block: Block) {
@@ -216,6 +263,38 @@ pub proof fn only_three_racks_lose_a_block(cluster: Cluster, block: Block) {
         and cluster.failed.has(trio.high)
     }
   }
+}
+
+// And once a `settle` ends with a block in three racks, those three have to fail after that. Every
+// method keeps both relations between `later` and `settled`, and so does any series of them.
+pub proof fn only_later_failures_lose_a_block(settled: Cluster, later: Cluster, block: Block) {
+  claim if settled.is_settled()
+      and settled.has_noted_repairs()
+      and settled.is_whole(block)
+      and later.keeps_three_racks_since(settled)
+      and later.leaves_failures_behind(settled)
+      and later.census.unheld.has(block) {
+    any trio: Trio {
+      later.operator.layout.racks.allows(trio)
+        and later.has_failed_since(trio.low, settled)
+        and later.has_failed_since(trio.middle, settled)
+        and later.has_failed_since(trio.high, settled)
+    }
+  }
+
+  if settled.is_settled() and settled.has_noted_repairs() and settled.is_whole(block) {
+    prove settled.has_three_racks(block)
+    prove every machine in settled.failed { settled.is_past(machine, block) }
+    if later.leaves_failures_behind(settled) and later.census.unheld.has(block) {
+      prove every machine: Machine {
+        if later.has_kept(machine, block) { later.has_failed_since(machine, settled) }
+      }
+    }
+  }
+}
+
+spec fn Cluster.has_failed_since(self, machine: Machine, earlier: Cluster) -> Bool {
+  @failed.has(machine) and not earlier.failed.has(machine)
 }
 
 pub proof fn holders_in_three_racks_count(cluster: Cluster, block: Block, trio: Trio) {

@@ -239,6 +239,7 @@ fn Seating.handover_to_rack(self, giver: Machine, takers: [Machine]) -> Handover
 
 // Of the giver's seats that the taker could have, returns the one that brings it most partners.
 fn Seating.handover(self, giver: Machine, taker: Machine) -> Handover? {
+  require @seats.has(taker)
   claim if result is some(handover) { @allows(handover) }
 
   var choices = List<(Int, Handover)>()

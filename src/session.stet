@@ -43,6 +43,8 @@ pub fn run(settings: Settings, patience: u32, is_watching: Bool, steps: [Step]) 
 }
 
 fn Session.perform(edit self, command: Command) {
+  claim if succeeds and command is :run(_) | :settle { @cluster.has_noted_repairs() }
+
   match command {
     :join(count, rack) => @cluster.join(count, rack)
     :write(count) => @cluster.write(count)
