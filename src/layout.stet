@@ -198,7 +198,6 @@ fn Layout.even_seats(edit self) {
     }
 
     invariant @placement.loads.size == old @placement.loads.size
-    invariant @placement.places_same_blocks(old @placement) and @placement.follows(old @placement)
 
     seating.hand_over(handover)
     @placement.transfer(handover.before, handover.after)
@@ -209,9 +208,6 @@ fn Layout.even_seats(edit self) {
     invariant every group, _ in @placement.loads {
       group.is_among(@members) and @racks.allows(group)
     }
-
-    invariant @placement.loads.size == old @placement.loads.size
-    invariant @placement.places_same_blocks(old @placement) and @placement.follows(old @placement)
 
     seating.hand_over(handover)
     @placement.transfer(handover.before, handover.after)

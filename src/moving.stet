@@ -156,8 +156,6 @@ fn Cluster.check_mail(self, machine: Machine, rack: Str) {
 
       @check_drop(block, home, machine, rack)
     }
-
-    prove every block: Block { @spares_drop(block, stand_in.home(block), machine, rack) }
   }
 }
 
@@ -239,10 +237,5 @@ proof fn move_spares_drop(
     }
 
     move_keeps_apart(racks, moved, machine, rack, group)
-    if cluster.highest_drop.get(block) is some(drop)
-        and drop.version > home.version
-        and drop.group is some(later) {
-      move_keeps_apart(racks, moved, machine, rack, later)
-    }
   }
 }

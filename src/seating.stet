@@ -46,11 +46,7 @@ pub fn Seating.new(machines: [Machine], racks: Racks, groups: [Trio]) -> Seating
   for group in groups {
     invariant are_from(seats, groups)
 
-    for member in group.members() {
-      invariant are_from(seats, groups)
-
-      seats[member].push(group)
-    }
+    for member in group.members() { seats[member].push(group) }
   }
 
   var meetings = Map<(Machine, Machine), Int>()
