@@ -148,7 +148,12 @@ fn Cluster.check_mail(self, machine: Machine, rack: Str) {
     }
 
     if end == stand_in.heard { continue }
-    stand_in.hear(0, @operator.changes[..end], @now)
+    shortcut = @furthest_replay(end)
+    proof if shortcut is some(ahead) and ahead.heard > stand_in.heard {
+      replay_raises_versions(@settings.policy, @operator.changes[..ahead.heard], stand_in.heard)
+    }
+
+    stand_in.hear(0, @operator.changes[..end], @now, shortcut)
     prove stand_in.heard == end
     prove every block: Block { @home_after(end, block) == stand_in.home(block) }
     for block, home in stand_in.layout.placement.homes {
