@@ -80,5 +80,5 @@
 - A block with no copy on a disk or in the mail is written off by the end of that command or tick. It
   stays in the lost column, and takes up no room. `settle` waits until every node has heard so.
 - There's one cut at a time, so a second `cut` adds machines to the same far side.
-- Hundreds of machines are supported, and thousands aren't practical. Counts in a script go up to
+- A few thousand machines are practical, and tens of thousands aren't. Counts in a script go up to
   4,294,967,295 and none is refused for its size, so a mistyped `join` can use up the memory.

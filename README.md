@@ -134,11 +134,10 @@ offers each block that it holds to the block's group, and drops a copy that it s
 all three members have confirmed theirs (src/node.stet). An observer counts what's on the disks
 (src/census.stet).
 
-Since every node keeps the whole layout, memory grows with machines times blocks. A run with a failure
-and a join took 9 s and 0.9 GB for 300 machines and 60,000 blocks, and 72 s and 3.3 GB for twice each.
-Even with no blocks, time grows with the cube of the machines: `join 500` took 8 s to settle, and
-`join 1000` took 64 s. So it's meant for hundreds of machines. Racks make little difference, though
-very uneven ones can double the time, as more seats change hands.
+Nodes that have heard the same news reach the same layout, so the simulation lets them share one, and
+seldom works it out twice. A run with a failure and a join took 1 s and 60 MB for 300 machines and 60,000
+blocks, and 30 s and 0.5 GB for ten times each. Placing a block looks at every group, so with `--room 1`
+time grows with the square of the blocks: on 300 machines, 20,000 took 2 s and 100,000 took 43 s.
 
 ## What's proved
 These hold for any number of machines and blocks, and whatever the network loses, repeats or delays.
@@ -160,6 +159,10 @@ These hold for any number of machines and blocks, and whatever the network loses
   racks that it has heard of. A machine stays in the rack that it joined until a `move` names it. Once a
   block has had copies in three racks, it's lost only if its holders in three different racks have
   failed, even if it changes groups or machines are moved.
+- **Repaired failures.** When a `run` or a `settle` ends, no failed copy counts among the racks of a block
+  that's on running machines in three. Once a `settle` ends with a block in three racks, it's lost only if
+  machines in three different racks fail after that, whatever failed before and whatever moves follow.
+- **Writes.** A new block starts on a member of its group, which is cut off only if all three are.
 - **Moves.** A `move` changes one serving machine's rack, and touches no disk, no mail and no cut. One
   that's refused, or is to the machine's own rack, changes nothing. If no block is waiting, a move
   changes no group and gives no block a new one. Once every node has heard all the news, a serving
@@ -178,11 +181,8 @@ These hold for any number of machines and blocks, and whatever the network loses
   refused command on racks changes nothing either, and `fail rack` is refused just when one of its racks
   has no running machine.
 
-**Three copies, Racks and Moves count a failed machine's copy for the rest of the run,** even after it
-has been replaced. So it isn't proved that a repaired block can again survive two failures, or two
-racks' failures. Those rules allow two ways to lose data, and REVIEWS.md has an example of each:
-- After a repair, a `move` may be allowed that leaves a block's remaining copies in two racks, or in one.
-- A node may drop a copy, even the last one, on the word of machines that have since failed.
+These rules still let a node drop a copy, even the last one, on the word of machines that have since
+failed. NOTES.md has an example, in which three racks fail.
 
 What Repairs and Moves say about groups is proved of each step in src/layout.stet. That a command takes
 the right step, and no other, is only tested.
@@ -203,12 +203,14 @@ with uneven seats have a seat to move, and that a move which a node hears of cro
 - The choice of members and of a block's group, the evening out of seats and blocks, and the number of
   groups after a join when blocks were waiting. Also that a departure leaves the blocks of other groups
   where they are, and makes no more new groups than its blocks need.
+- Which member a new block starts on, and that a cut doesn't change its group.
 - How much room is left for a write, and the count of allowed trios. A repair gives up on forming a
   group when there are that many already.
 - That a command on racks does what naming their machines would, which refusal or advice it gives, and
   the other columns of `show racks`.
 - Which message a refused `move` gives, which moves are allowed while some node is behind on the news,
   and the order in which racks are listed.
-- That `--watch` stays quick with many blocks, and that a run stays quick with few racks or many moves.
+- That `--watch` stays quick with many blocks, and that a run stays quick with few racks, or with many
+  groups, joins or moves.
 - That the peak is reset between steps, the peak of the whole run, the fewest and most partners, the
-  other columns, the network's faults, reading the script, and printing the numbers.
+  other columns, the network's faults, reading the script, and printing the numbers and the summary.

@@ -10,6 +10,9 @@ part of cluster
 //
 // Those three were a group, so they were in three racks. A move may since have brought two of them
 // together, but not while anyone could still drop that block at a lower version.
+//
+// A failed copy stops counting only when the block is in three racks without it, and counts again
+// only if a drop needs it. Once everyone has heard of a failure, no drop can.
 
 spec fn Cluster.died_with(self, machine: Machine, block: Block) -> Bool {
   @last_disks.get(machine) is some(disk) and disk.has(block)
@@ -31,8 +34,8 @@ spec fn Cluster.has_three(self, block: Block) -> Bool {
   }
 }
 
-// Counting the copies that failures destroyed, any block that has lost a copy still has three, and
-// so does any block that had three.
+// Counting the failed copies that haven't been replaced, any block that has lost a copy still has
+// three, and so does any block that had three.
 spec fn Cluster.is_safe_since(self, earlier: Cluster) -> Bool {
   every block: Block {
     @has_three(block)
