@@ -121,11 +121,12 @@ A move mustn't let two racks destroy a block, so it's refused with exit 2 in the
 | The move would | What to do |
 |-|-|
 | Put two of a group's machines in one rack | Choose another rack, or retire the machine and join a new one |
-| Leave a block in two racks that has been in three, counting the copies that machines failed with since it was last repaired | Choose another rack, or `settle` once the block has a group |
+| Leave a block in two racks that has been in three, counting the copies that machines failed with since it was last restored | Choose another rack, or `settle` once the block has a group |
 | Bring together machines that a node with old news may count on when it drops a copy | `heal` any cut, and `settle` |
 
-A block is repaired when a `run` or a `settle` ends with it on running machines in three racks. A serving
-machine can always move to a new rack.
+A block is *restored* when a `run` or a `settle` ends with it on running machines in three racks. Until
+then a failed copy counts, even if the block never left three racks. A serving machine can always move to
+a new rack.
 
 ## How it works
 The operator announces only what happened, such as who joined or left (src/operator.stet). Each node
@@ -159,7 +160,7 @@ These hold for any number of machines and blocks, and whatever the network loses
   racks that it has heard of. A machine stays in the rack that it joined until a `move` names it. Once a
   block has had copies in three racks, it's lost only if its holders in three different racks have
   failed, even if it changes groups or machines are moved.
-- **Repaired failures.** When a `run` or a `settle` ends, no failed copy counts among the racks of a block
+- **Restored blocks.** When a `run` or a `settle` ends, no failed copy counts among the racks of a block
   that's on running machines in three. Once a `settle` ends with a block in three racks, it's lost only if
   machines in three different racks fail after that, whatever failed before and whatever moves follow.
 - **Writes.** A new block starts on a member of its group, which is cut off only if all three are.
