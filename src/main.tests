@@ -5,62 +5,101 @@ const tour: [u8] = embed "../examples/tour.txt"
 const tour_output: [u8] = embed "../examples/tour.out"
 const six_racks: [u8] = embed "../examples/racks.txt"
 
-fn with_tool(scene: fn()) {
-  scenarios.run(main, autostart: false, files: [("tour", tour)], scene)
+const quiet_network = "--loss 0 --repeats 0 --delay 1"
+
+// Runs the command once, on a machine whose file `tour` has the tour.
+fn run_tool(arguments: Str, input: [u8] = []) -> CommandResult {
+  var outcome = CommandResult {}
+  scenarios.run(main, autostart: false, files: [("tour", tour)], () => {
+    outcome = run_command(arguments, input)
+  })
+
+  outcome
+}
+
+// A run that printed `stdout`, and then stopped at a mistake.
+fn refused(stdout: Str, message: Str) -> CommandResult {
+  CommandResult { exit_code: 2, stdout, stderr: "copysets: {message}\n" }
+}
+
+// A row of the table, by the names in its heading.
+data Row {
+  tick: Int,
+  machines: Int,
+  groups: Int,
+  fatal: Int,
+  temporary: Int,
+  peak: Int,
+  partners: Text,
+  fragile: Int,
+  lost: Int,
+  copied: Int,
+  step: Text,
+}
+
+// Returns none for a line that isn't a row of the table.
+fn parse_row(line: Str) -> Row? {
+  words = line.words().list()
+  [tick, machines, groups, fatal, temporary, peak, partners, fragile, lost, copied, _, ..] =
+    words else return none
+  Row {
+    tick: try tick.to_int(),
+    machines: try machines.to_int(),
+    groups: try groups.to_int(),
+    fatal: try fatal.to_int(),
+    temporary: try temporary.to_int(),
+    peak: try peak.to_int(),
+    partners,
+    fragile: try fragile.to_int(),
+    lost: try lost.to_int(),
+    copied: try copied.to_int(),
+    step: words[10..].join(" "),
+  }
+}
+
+fn rows_of(stdout: Str) -> List<Row> { stdout.lines().filter_map(parse_row) }
+
+fn row_for(step: Str, stdout: Str) -> Row? {
+  copy rows_of(stdout).first_where(row => row.step == step)
 }
 
 test "the tour prints the same from a file or a pipe, until the seed changes" with scenarios {
-  with_tool(() => {
-    expected = CommandResult { stdout: tour_output.utf8_lossy() }
-    expect run_command("tour") == expected
-    expect run_command("", input: tour) == expected
-    expect run_command("tour --seed 2").stdout != expected.stdout
-  })
+  expected = CommandResult { stdout: tour_output.utf8_lossy() }
+  expect run_tool("tour") == expected
+  expect run_tool("", tour) == expected
+  expect run_tool("tour --seed 2").stdout != expected.stdout
 }
 
 test "the summary tells of blocks that are fragile, lost, or have nowhere to go" with scenarios {
-  with_tool(() => {
-    result = run_command("--seats 1 --room 5", input: "join 6\nwrite 10\nsettle\nfail 1 2 3 4\n")
-    expect result.exit_code == 0
-    expect result.stdout.lines().last_items(4).join("\n") == """
-      Fatal trios: 0 of 0 possible, and 2 at the peak.
-      Fragile blocks, with one or two copies: 5 of 10.
-      Blocks waiting for a group with room: 5. Join more machines.
-      Blocks lost: 5 of 10.
-      """
-  })
+  result = run_tool("--seats 1 --room 5", "join 6\nwrite 10\nsettle\nfail 1 2 3 4\n")
+  expect result.exit_code == 0
+  expect result.stdout.lines().last_items(4).join("\n") == """
+    Fatal trios: 0 of 0 possible, and 2 at the peak.
+    Fragile blocks, with one or two copies: 5 of 10.
+    Blocks waiting for a group with room: 5. Join more machines.
+    Blocks lost: 5 of 10.
+    """
 }
 
 test "the summary tells of blocks that have just one copy" with scenarios {
-  with_tool(() => {
-    expect run_command("", input: "join 3\nwrite 100\n").stdout.lines().last_items(2).join("\n")
-      == """
-        Fatal trios: 0 of 1 possible, and 0 at the peak.
-        Fragile blocks, with one or two copies: 100 of 100.
-        """
-  })
+  expect run_tool("", "join 3\nwrite 100\n").stdout.lines().last_items(2).join("\n") == """
+    Fatal trios: 0 of 1 possible, and 0 at the peak.
+    Fragile blocks, with one or two copies: 100 of 100.
+    """
 }
 
 test "an empty script reports an empty cluster" with scenarios {
-  with_tool(() => {
-    expect run_command("")
-      == CommandResult { stdout: "Fatal trios: 0 of 0 possible, and 0 at the peak.\n" }
-  })
+  expect run_tool("")
+    == CommandResult { stdout: "Fatal trios: 0 of 0 possible, and 0 at the peak.\n" }
 }
 
 test "a mistake anywhere in the script stops it before it starts" with scenarios {
-  with_tool(() => {
-    expect run_command("", input: "join 3\n\nwrite many\n") == CommandResult {
-      exit_code: 2,
-      stderr: "copysets: line 3: expected one number, from 1 to 4294967295\n",
-    }
+  expect run_tool("", "join 3\n\nwrite many\n")
+    == refused("", "line 3: expected one number, from 1 to 4294967295")
 
-    expect run_command("absent")
-      == CommandResult { exit_code: 2, stderr: "copysets: \"absent\": no such file or folder\n" }
-    expect run_command(
-      each("--loss 101", "--seats 0", "--room 0", "--delay 0", "--rate 0")
-    ).exit_code == 2
-  })
+  expect run_tool("absent") == refused("", "\"absent\": no such file or folder")
+  expect run_tool(each("--loss 101", "--seats 0", "--room 0", "--delay 0", "--rate 0")).exit_code
+    == 2
 }
 
 test "a step that can't be done says why" with scenarios {
@@ -75,90 +114,68 @@ test "a step that can't be done says why" with scenarios {
     ("retire 1\nretire 1", 2, "line 3: machine 1 has already been told to retire"),
     ("cut 1\nsettle", 1, "line 3: not settled after 50 ticks; heal any cut, or raise --patience"),
   )
-  with_tool(() => {
-    result = run_command("--patience 50", input: "join 3\n{steps}\n")
-    expect Int(result.exit_code) == exit_code and result.stderr == "copysets: {message}\n"
-  })
+  result = run_tool("--patience 50", "join 3\n{steps}\n")
+  expect Int(result.exit_code) == exit_code and result.stderr == "copysets: {message}\n"
 }
-
-const quiet_network = "--loss 0 --repeats 0 --delay 1"
 
 test "the listings show a move that's stuck halfway" with scenarios {
   // Machines 4 and 5 have to move their block to the group 1 2 3, but can only reach machine 1.
   steps =
     "join 6\nwrite 2\nsettle\ncut 2 3\nfail 6\nrun 50\nshow trios\nshow groups\nshow machines\n"
-  with_tool(() => {
-    expect run_command("--seats 1 --room 4 {quiet_network}", input: steps).stdout.contains("""
-      run 50
+  expect run_tool("--seats 1 --room 4 {quiet_network}", steps).stdout.contains("""
+    run 50
 
-      fatal trio  blocks  kind
-      1 2 3       1       group
-      1 4 5       1       temporary
+    fatal trio  blocks  kind
+    1 2 3       1       group
+    1 4 5       1       temporary
 
-      group  blocks  in place  room left
-      1 2 3  2       1         2
+    group  blocks  in place  room left
+    1 2 3  2       1         2
 
-      machine  state    seats  copies  partners
-      1        serving  1      2       4
-      2        serving  1      1       2
-      3        serving  1      1       2
-      4        serving  0      1       2
-      5        serving  0      1       2
-      6        failed   0      0       0
+    machine  state    seats  copies  partners
+    1        serving  1      2       4
+    2        serving  1      1       2
+    3        serving  1      1       2
+    4        serving  0      1       2
+    5        serving  0      1       2
+    6        failed   0      0       0
 
-      Fatal trios: 2 of 10 possible, and 2 at the peak.
-      """)
-  })
+    Fatal trios: 2 of 10 possible, and 2 at the peak.
+    """)
 }
 
 test "a machine is retiring until it has handed over its copies" with scenarios {
-  with_tool(() => {
-    steps = "join 4\nwrite 9\nsettle\nretire 1\nshow machines\nsettle\nshow machines\n"
-    lines = run_command("", input: steps).stdout
-      .lines()
-      .filter(line => line.starts_with("1 "))
-      .map(line => copy line)
-    expect lines.map(line => line.words().list()[1]) == ["retiring", "retired"]
-  })
+  steps = "join 4\nwrite 9\nsettle\nretire 1\nshow machines\nsettle\nshow machines\n"
+  stdout = run_tool("", steps).stdout
+  states = stdout.lines()
+    .filter(line => line.starts_with("1 "))
+    .filter_map(line => if line.words().list() is [_, state, ..] { copy state } else { none })
+  expect states == ["retiring", "retired"]
 }
 
 test "watching adds rows, and changes no others" with scenarios {
-  with_tool(() => {
-    watched = run_command("tour --watch").stdout
-    expect watched.lines().count(line => line.ends_with("...")) > 100
-    expect watched.lines().filter(line => not line.ends_with("..."))
-      == tour_output.utf8_lossy().lines()
-  })
+  watched = run_tool("tour --watch").stdout
+  expect watched.lines().count(line => line.ends_with("...")) > 100
+  expect watched.lines().filter(line => not line.ends_with("..."))
+    == tour_output.utf8_lossy().lines()
 }
-
-// The words of each row of figures. A row's step begins at index 10.
-fn rows_of(stdout: Str) -> List<List<Text>> {
-  stdout.lines()
-    .map(line => line.words().map(word => copy word))
-    .filter(words => words.size > 10 and words[0].to_int() is not none)
-}
-
-fn number_at(row: [Text], column: Int) -> Int { row[column].to_int() else panic("it's a number") }
 
 test "the peak starts afresh at each step, never falls within one, and ends in the summary"
     with scenarios {
   steps = "join 9\nwrite 60\nsettle\nfail 3\nsettle\nretire 1 2\nsettle\njoin 3\nsettle\n"
   seed = each(1..=20)
-  with_tool(() => {
-    stdout = run_command("--watch --seats 1 --delay 1 --seed {seed}", input: steps).stdout
-    var so_far = 0, highest = 0
-    for row in rows_of(stdout) {
-      (fatal, peak) = (number_at(row, 3), number_at(row, 5))
-      expect peak >= max(so_far, fatal)
+  stdout = run_tool("--watch --seats 1 --delay 1 --seed {seed}", steps).stdout
+  var so_far = 0, highest = 0
+  for row in rows_of(stdout) {
+    expect row.peak >= max(so_far, row.fatal)
 
-      // Watching shows every tick that raises it, so a step's own row has nothing to add.
-      if row[10] != "..." { expect peak == max(so_far, fatal) }
-      so_far = if row[10] == "..." { peak } else { fatal }
-      highest = max(highest, peak)
-    }
+    // Watching shows every tick that raises it, so a step's own row has nothing to add.
+    if row.step != "..." { expect row.peak == max(so_far, row.fatal) }
+    so_far = if row.step == "..." { row.peak } else { row.fatal }
+    highest = max(highest, row.peak)
+  }
 
-    expect highest > 3 and stdout.contains("and {highest} at the peak.")
-  })
+  expect highest > 3 and stdout.contains("and {highest} at the peak.")
 }
 
 test "watching shows a tick that changes only the peak" with scenarios {
@@ -182,89 +199,75 @@ test "watching shows a tick that changes only the peak" with scenarios {
     heal
     run 70
     """
-  with_tool(() => {
-    options = "--watch --room 3 --seats 1 --loss 50 --delay 1 --seed 62"
-    rows = rows_of(run_command(options, input: steps).stdout)
-    expect rows.filter(row => 122 <= number_at(row, 0) <= 123).map(row => row[..9].join(" "))
-      == ["122 9 45 30 4 30 8 81 6", "123 9 45 30 4 31 8 81 6"]
-  })
+  options = "--watch --room 3 --seats 1 --loss 50 --delay 1 --seed 62"
+  rows = rows_of(run_tool(options, steps).stdout).filter(row => 122 <= row.tick <= 123)
+  expect rows.map(row => (row.tick, row.peak)) == [(122, 30), (123, 31)]
+  for row in rows {
+    expect row is Row { machines: 9, groups: 45, fatal: 30, temporary: 4, .. }
+    expect row is Row { partners: "8", fragile: 81, lost: 6, .. }
+  }
 }
 
 test "a rebalance wins back the partners that a repair cost" with scenarios {
-  with_tool(() => {
-    steps = "join 10\nwrite 70\nsettle\nfail 1\nsettle\nrebalance\nsettle\n"
-    rows = rows_of(run_command("", input: steps).stdout)
-    expect number_at(rows[4], 2) < 6
-    expect rows[6][1..=4].join(" ") == "9 6 6 0"
-  })
+  steps = "join 10\nwrite 70\nsettle\nfail 1\nsettle\nrebalance\nsettle\n"
+  settles = rows_of(run_tool("", steps).stdout).filter(row => row.step == "settle")
+  expect settles is [_, after_repair, after_rebalance]
+    and after_repair.groups < 6
+    and after_rebalance is Row { machines: 9, groups: 6, fatal: 6, temporary: 0, .. }
 }
 
 test "a settle gives up after just as many ticks as it's allowed" with scenarios {
-  with_tool(() => {
-    result = run_command("--patience 7 --loss 100", input: "join 3\nsettle\nrun 1\n")
-    expect result.exit_code == 1 and rows_of(result.stdout).map(row => row[0]) == ["0", "7"]
-  })
+  result = run_tool("--patience 7 --loss 100", "join 3\nsettle\nrun 1\n")
+  expect result.exit_code == 1 and rows_of(result.stdout).map(row => row.tick) == [0, 7]
 }
 
 test "one lost block shows in its column and in the summary" with scenarios {
-  with_tool(() => {
-    stdout = run_command("", input: "join 3\nwrite 1\nsettle\nfail 1 2 3\n").stdout
-    expect rows_of(stdout)[3][8] == "1" and stdout.ends_with("Blocks lost: 1 of 1.\n")
-  })
+  stdout = run_tool("", "join 3\nwrite 1\nsettle\nfail 1 2 3\n").stdout
+  expect row_for("fail 1 2 3", stdout)?.lost == 1 and stdout.ends_with("Blocks lost: 1 of 1.\n")
 }
 
 test "a survivor takes the room of a block that's lost in the mail" with scenarios {
   // One group is left, with room for two of the three blocks. Two of them are only in the mail at
   // the failure, and one of those is never saved.
   steps = "join 5\nwrite 3\nrun 7\nfail 2 3\nsettle\nshow groups\n"
-  with_tool(() => {
-    stdout = run_command("--room 2 {quiet_network}", input: steps).stdout
-    expect rows_of(stdout).last_items(2).map(row => row[7..=8].join(" ")) == ["1 2", "0 1"]
-    expect stdout.contains("1 4 5  2       2         0") and not stdout.contains("waiting")
-  })
+  stdout = run_tool("--room 2 {quiet_network}", steps).stdout
+  expect rows_of(stdout).last_items(2).map(row => (row.fragile, row.lost)) == [(1, 2), (0, 1)]
+  expect stdout.contains("1 4 5  2       2         0") and not stdout.contains("waiting")
 }
 
 test "a block that's lost to a late confirmation isn't said to be waiting" with scenarios {
   // The last confirmation is in the mail when the whole new group fails, and the last old copy
   // goes.
   steps = "join 6\nwrite 1\nsettle\nretire 1 2 3\nrun 16\nfail 4 5 6\nsettle\n"
-  with_tool(() => {
-    stdout = run_command("--seats 1 {quiet_network}", input: steps).stdout
-    expect rows_of(stdout).last_items(2).map(row => row[7..=8].join(" ")) == ["1 0", "0 1"]
-    expect stdout.ends_with("at the peak.\nBlocks lost: 1 of 1.\n")
-  })
+  stdout = run_tool("--seats 1 {quiet_network}", steps).stdout
+  expect rows_of(stdout).last_items(2).map(row => (row.fragile, row.lost)) == [(1, 0), (0, 1)]
+  expect stdout.ends_with("at the peak.\nBlocks lost: 1 of 1.\n")
 }
 
 test "each option reaches the simulation" with scenarios {
   option = each("--seats 3", "--room 90", "--rate 3", "--loss 11", "--repeats 6", "--delay 4")
-  with_tool(() => {
-    result = run_command("tour {option}")
-    expect result.exit_code == 0 and result.stdout != tour_output.utf8_lossy()
-  })
+  result = run_tool("tour {option}")
+  expect result.exit_code == 0 and result.stdout != tour_output.utf8_lossy()
 }
 
 test "the machines' racks are listed once a named rack has joined, even if it's empty"
     with scenarios {
-  with_tool(() => {
-    steps = "join 1\nshow machines\njoin 1 rack a\nfail 2\nshow machines\n"
-    stdout = run_command("", input: steps).stdout
-    expect stdout.contains("partners\n1        serving  0      0       0\n")
-    expect stdout.contains("""
-      machine  state    seats  copies  partners  rack
-      1        serving  0      0       0         -
-      2        failed   0      0       0         a
-      """)
-  })
+  steps = "join 1\nshow machines\njoin 1 rack a\nfail 2\nshow machines\n"
+  stdout = run_tool("", steps).stdout
+  expect stdout.contains("partners\n1        serving  0      0       0\n")
+  expect stdout.contains("""
+    machine  state    seats  copies  partners  rack
+    1        serving  0      0       0         -
+    2        failed   0      0       0         a
+    """)
 }
 
 test "six racks of ten lose nothing when the first one fails, and 840 blocks if they're unnamed"
     with scenarios {
   unnamed = "join 60\nwrite 8400\nsettle\nfail 1 2 3 4 5 6 7 8 9 10\n"
-  with_tool(() => {
-    rows = rows_of(run_command("--room 300", input: six_racks).stdout)
-    expect rows.last_items(2).map(row => row[7..=8].join(" ")) == ["4200 0", "0 0"]
-    expect run_command("--room 300", input: unnamed).stdout.ends_with("Blocks lost: 840 of 8400.\n")
-  })
+  rows = rows_of(run_tool("--room 300", six_racks).stdout)
+  expect rows.last_items(2).map(row => (row.fragile, row.lost)) == [(4200, 0), (0, 0)]
+  expect run_tool("--room 300", unnamed).stdout.ends_with("Blocks lost: 840 of 8400.\n")
 }
 
 test "another rack is advised just when three or more machines serve in fewer than three racks"
@@ -280,17 +283,15 @@ test "another rack is advised just when three or more machines serve in fewer th
     ("retire 1 2 3 4 5", 4, false),
   )
   script = "join 2 rack a\njoin 2 rack b\njoin 1\nwrite 4\nsettle\n{steps}\n"
-  with_tool(() => {
-    summary = run_command("--room 1", input: script).stdout
-    refusal = run_command("--room 1", input: "{script}write 1\n").stderr
-    if lacks_racks {
-      expect summary.ends_with("room: {waiting}. Join machines in another rack.\n")
-      expect refusal.ends_with("room for 0 more blocks; join machines in another rack\n")
-    } else {
-      expect summary.ends_with("room: {waiting}. Join more machines.\n")
-      expect refusal.ends_with("room for 0 more blocks; join more machines or raise --room\n")
-    }
-  })
+  summary = run_tool("--room 1", script).stdout
+  refusal = run_tool("--room 1", "{script}write 1\n").stderr
+  if lacks_racks {
+    expect summary.ends_with("room: {waiting}. Join machines in another rack.\n")
+    expect refusal.ends_with("room for 0 more blocks; join machines in another rack\n")
+  } else {
+    expect summary.ends_with("room: {waiting}. Join more machines.\n")
+    expect refusal.ends_with("room for 0 more blocks; join more machines or raise --room\n")
+  }
 }
 
 // Rack a has machines 1, 2, 7 and 8, and rack b has 3, 4 and 9. Then 2 fails, 4 retires, and 7 is
@@ -320,12 +321,10 @@ test "a command on racks does what naming their machines in rising order does" w
     ("cut rack a", "cut 1 7 8"),
   )
   rest = "run 90\nshow machines\nheal\nsettle\nshow groups\n"
-  with_tool(() => {
-    expected = run_command("--watch", input: "{mixed_racks}\n{by_number}\n{rest}")
-    expect expected.exit_code == 0
-    expect run_command("--watch", input: "{mixed_racks}\n{by_rack}\n{rest}")
-      == CommandResult { stdout: expected.stdout.replace(by_number, by_rack) }
-  })
+  expected = run_tool("--watch", "{mixed_racks}\n{by_number}\n{rest}")
+  expect expected.exit_code == 0
+  expect run_tool("--watch", "{mixed_racks}\n{by_rack}\n{rest}")
+    == CommandResult { stdout: expected.stdout.replace(by_number, by_rack) }
 }
 
 test "a command on racks is refused at the first one that it can't act on" with scenarios {
@@ -337,27 +336,20 @@ test "a command on racks is refused at the first one that it can't act on" with 
     ("retire 12\nsettle\ncut rack d", "rack d has no running machines"),
     ("retire 12\nretire rack a d", "rack d has no serving machines"),
   )
-  with_tool(() => {
-    result = run_command("", input: "{mixed_racks}\n{steps}\n")
-    expect result.exit_code == 2
-    expect result.stderr == "copysets: line {14 + steps.lines().size}: {message}\n"
-  })
+  result = run_tool("", "{mixed_racks}\n{steps}\n")
+  expect result.exit_code == 2
+  expect result.stderr == "copysets: line {14 + steps.lines().size}: {message}\n"
 }
 
 test "a refused step gets no heading, with racks or without" with scenarios {
-  with_tool(() => {
-    expect run_command("", input: "join 3\nshow groups\nfail 4\n").stdout.ends_with(" 100\n\n")
-    expect run_command("", input: "join 3 rack a\nshow trios\nfail 4\n").stdout
-      .ends_with("kind\n\n")
-    expect run_command("", input: each("cut rack a\n", "cut 1\n")).stdout == ""
-  })
+  expect run_tool("", "join 3\nshow groups\nfail 4\n").stdout.ends_with(" 100\n\n")
+  expect run_tool("", "join 3 rack a\nshow trios\nfail 4\n").stdout.ends_with("kind\n\n")
+  expect run_tool("", each("cut rack a\n", "cut 1\n")).stdout == ""
 }
 
 test "the heading still comes before the rows that watching adds" with scenarios {
   steps = "join 2\njoin 1 rack a\nwrite 1\nshow trios\n{each("settle", "run 99")}\n"
-  with_tool(() => {
-    expect run_command("--watch", input: steps).stdout.contains("kind\n\n  tick  machines")
-  })
+  expect run_tool("--watch", steps).stdout.contains("kind\n\n  tick  machines")
 }
 
 test "machines with no rack are racks of their own, and only allowed trios have room"
@@ -397,13 +389,8 @@ test "machines with no rack are racks of their own, and only allowed trios have 
 
 
     """
-  with_tool(() => {
-    expect run_command("--room 3", input: steps) == CommandResult {
-      exit_code: 2,
-      stdout,
-      stderr: "copysets: line 9: there's room for 0 more blocks; join more machines or raise --room\n",
-    }
-  })
+  expect run_tool("--room 3", steps)
+    == refused(stdout, "line 9: there's room for 0 more blocks; join more machines or raise --room")
 }
 
 test "blocks outlive two racks, and wait for a third" with scenarios {
@@ -445,9 +432,7 @@ test "blocks outlive two racks, and wait for a third" with scenarios {
     Blocks waiting for a group with room: 40. Join machines in another rack.
 
     """
-  with_tool(() => {
-    expect run_command("--seats 1", input: steps) == CommandResult { stdout }
-  })
+  expect run_tool("--seats 1", steps) == CommandResult { stdout }
 }
 
 test "a repair takes its new member from the rack that lost one" with scenarios {
@@ -480,9 +465,7 @@ test "a repair takes its new member from the rack that lost one" with scenarios 
     With the same blocks scattered at random: about 6.
 
     """
-  with_tool(() => {
-    expect run_command("--seats 1 --room 4", input: steps) == CommandResult { stdout }
-  })
+  expect run_tool("--seats 1 --room 4", steps) == CommandResult { stdout }
 }
 
 test "a waiting block gets a group when an emptied rack is filled again" with scenarios {
@@ -528,9 +511,7 @@ test "a waiting block gets a group when an emptied rack is filled again" with sc
     With the same blocks scattered at random: about 1.
 
     """
-  with_tool(() => {
-    expect run_command("", input: steps) == CommandResult { stdout }
-  })
+  expect run_tool("", steps) == CommandResult { stdout }
 }
 
 test "a retiring rack keeps its copies while another is cut off" with scenarios {
@@ -574,13 +555,7 @@ test "a retiring rack keeps its copies while another is cut off" with scenarios 
 
 
     """
-  with_tool(() => {
-    expect run_command("--seats 3", input: steps) == CommandResult {
-      exit_code: 2,
-      stdout,
-      stderr: "copysets: line 13: rack a has no serving machines\n",
-    }
-  })
+  expect run_tool("--seats 3", steps) == refused(stdout, "line 13: rack a has no serving machines")
 }
 
 test "what's only in one rack is lost with it" with scenarios {
@@ -609,10 +584,7 @@ test "what's only in one rack is lost with it" with scenarios {
          0         2       0      0          0     0         0        2      4        0  fail rack 2
 
     """
-  with_tool(() => {
-    expect run_command("", input: steps)
-      == CommandResult { exit_code: 2, stdout, stderr: "copysets: line 7: there's no rack 4\n" }
-  })
+  expect run_tool("", steps) == refused(stdout, "line 7: there's no rack 4")
 }
 
 test "a write to two racks is refused" with scenarios {
@@ -623,23 +595,14 @@ test "a write to two racks is refused" with scenarios {
          0        10       0      0          0     0         0        0      0        0  join 5 rack b
 
     """
-  with_tool(() => {
-    expect run_command("", input: steps) == CommandResult {
-      exit_code: 2,
-      stdout,
-      stderr: "copysets: line 3: there's room for 0 more blocks; join machines in another rack\n",
-    }
-  })
+  expect run_tool("", steps)
+    == refused(stdout, "line 3: there's room for 0 more blocks; join machines in another rack")
 }
 
 test "a rack that's named twice stops the script before it starts" with scenarios {
   steps = "join 3 rack a\nfail rack a a\n"
-  with_tool(() => {
-    expect run_command("", input: steps) == CommandResult {
-      exit_code: 2,
-      stderr: "copysets: line 2: expected the names of one or more different racks\n",
-    }
-  })
+  expect run_tool("", steps)
+    == refused("", "line 2: expected the names of one or more different racks")
 }
 
 test "a join evens the groups that it forms for waiting blocks, with no racks too" with scenarios {
@@ -673,10 +636,7 @@ test "a join evens the groups that it forms for waiting blocks, with no racks to
 
 
     """
-  with_tool(() => {
-    expect run_command("--seats 1 --room 1", input: steps)
-      == CommandResult { exit_code: 2, stdout, stderr: "copysets: line 6: there's no machine 12\n" }
-  })
+  expect run_tool("--seats 1 --room 1", steps) == refused(stdout, "line 6: there's no machine 12")
 }
 
 test "a moved machine keeps its copies, and the rack that it left is still listed" with scenarios {
@@ -715,13 +675,7 @@ test "a moved machine keeps its copies, and the rack that it left is still liste
 
 
     """
-  with_tool(() => {
-    expect run_command("", input: steps) == CommandResult {
-      exit_code: 2,
-      stdout,
-      stderr: "copysets: line 10: rack a has no running machines\n",
-    }
-  })
+  expect run_tool("", steps) == refused(stdout, "line 10: rack a has no running machines")
 }
 
 test "a machine can move to its own rack, a new one or one that's in use" with scenarios {
@@ -766,9 +720,7 @@ test "a machine can move to its own rack, a new one or one that's in use" with s
     Blocks waiting for a group with room: 4. Join more machines.
 
     """
-  with_tool(() => {
-    expect run_command("", input: steps) == CommandResult { stdout }
-  })
+  expect run_tool("", steps) == CommandResult { stdout }
 }
 
 test "a write forms the groups that a move has allowed" with scenarios {
@@ -805,10 +757,7 @@ test "a write forms the groups that a move has allowed" with scenarios {
 
 
     """
-  with_tool(() => {
-    expect run_command("--room 1", input: steps)
-      == CommandResult { exit_code: 2, stdout, stderr: "copysets: line 11: there's no machine 5\n" }
-  })
+  expect run_tool("--room 1", steps) == refused(stdout, "line 11: there's no machine 5")
 }
 
 test "waiting blocks are repaired as soon as a move makes room" with scenarios {
@@ -845,9 +794,7 @@ test "waiting blocks are repaired as soon as a move makes room" with scenarios {
     With the same blocks scattered at random: about 1.
 
     """
-  with_tool(() => {
-    expect run_command("", input: steps) == CommandResult { stdout }
-  })
+  expect run_tool("", steps) == CommandResult { stdout }
 }
 
 test "a machine with no rack can be given one, and stays on its side of a cut" with scenarios {
@@ -886,9 +833,7 @@ test "a machine with no rack can be given one, and stays on its side of a cut" w
     With the same blocks scattered at random: about 1.
 
     """
-  with_tool(() => {
-    expect run_command("", input: steps) == CommandResult { stdout }
-  })
+  expect run_tool("", steps) == CommandResult { stdout }
 }
 
 test "a move leaves new groups to a rebalance, and a retiring machine can't move" with scenarios {
@@ -913,38 +858,27 @@ test "a move leaves new groups to a rebalance, and a retiring machine can't move
          0         4       1      0          0     0         0        0      0        0  retire rack d
 
     """
-  with_tool(() => {
-    expect run_command("--seats 3", input: steps) == CommandResult {
-      exit_code: 2,
-      stdout,
-      stderr: "copysets: line 8: machine 4 has already been told to retire\n",
-    }
-  })
+  expect run_tool("--seats 3", steps)
+    == refused(stdout, "line 8: machine 4 has already been told to retire")
 }
 
 test "a malformed move stops the script before it starts" with scenarios {
-  with_tool(() => {
-    expect run_command("", input: "join 3\nmove 1 2 rack a\n") == CommandResult {
-      exit_code: 2,
-      stderr: "copysets: line 2: expected the number of one machine, the word rack, and the name of one rack\n",
-    }
-  })
+  expect run_tool("", "join 3\nmove 1 2 rack a\n") == refused(
+    "",
+    "line 2: expected the number of one machine, the word rack, and the name of one rack",
+  )
 }
 
 test "the help and the list of commands have move" with scenarios {
-  with_tool(() => {
-    expect run_command("--help").stdout.contains("move M rack NAME")
-    expect run_command("", input: "carry 1\n").stderr.contains("retire, move, rebalance")
-  })
+  expect run_tool("--help").stdout.contains("move M rack NAME")
+  expect run_tool("", "carry 1\n").stderr.contains("retire, move, rebalance")
 }
 
 test "moving one of sixty machines to a seventh rack makes no copies" with scenarios {
   steps = six_racks.utf8_lossy().replace("fail rack a", "move 1 rack g")
-  with_tool(() => {
-    rows = rows_of(run_command("--room 300", input: steps).stdout)
-    expect rows.last_items(3).map(row => row[9..=10].join(" "))
-      == ["16800 settle", "16800 move", "16800 settle"]
-  })
+  rows = rows_of(run_tool("--room 300", steps).stdout)
+  expect rows.last_items(3).map(row => "{row.copied} {row.step}")
+    == ["16800 settle", "16800 move 1 rack g", "16800 settle"]
 }
 
 test "a move that can't be made says why, and prints no row" with scenarios {
@@ -958,11 +892,9 @@ test "a move that can't be made says why, and prints no row" with scenarios {
     ),
   )
   script = "join 1 rack a\njoin 1 rack b\njoin 1 rack c\nwrite 1\nsettle\n{steps}\n"
-  with_tool(() => {
-    result = run_command("", input: script)
-    expect result.exit_code == 2 and result.stderr == "copysets: line 7: {message}\n"
-    expect rows_of(result.stdout).size == 6
-  })
+  result = run_tool("", script)
+  expect result.exit_code == 2 and result.stderr == "copysets: line 7: {message}\n"
+  expect rows_of(result.stdout).size == 6
 }
 
 test "a move that old news makes unsafe can be made after a heal and a settle" with scenarios {
@@ -978,15 +910,10 @@ test "a move that old news makes unsafe can be made after a heal and a settle" w
     cut 1 2 3 4
     retire 2
     """
-  with_tool(() => {
-    expect run_command(quiet_network, input: "{steps}\nmove 4 rack b\n").stderr
-      == "copysets: line 11: a machine acting on old news could leave a block in two racks; "
-        + "heal any cut, and settle first\n"
-    expect run_command(
-      quiet_network,
-      input: "{steps}\nheal\njoin 1\nsettle\nmove 4 rack b\n",
-    ).exit_code == 0
-  })
+  expect run_tool(quiet_network, "{steps}\nmove 4 rack b\n").stderr
+    == "copysets: line 11: a machine acting on old news could leave a block in two racks; "
+      + "heal any cut, and settle first\n"
+  expect run_tool(quiet_network, "{steps}\nheal\njoin 1\nsettle\nmove 4 rack b\n").exit_code == 0
 }
 
 test "fragile blocks are counted out of all that were written, after the line on scattering"
@@ -1009,9 +936,7 @@ test "fragile blocks are counted out of all that were written, after the line on
     Fragile blocks, with one or two copies: 3 of 7.
 
     """
-  with_tool(() => {
-    expect run_command("", input: steps) == CommandResult { stdout }
-  })
+  expect run_tool("", steps) == CommandResult { stdout }
 }
 
 test "a rack that was cut off before a write takes none of it when it fails" with scenarios {
@@ -1024,10 +949,8 @@ test "a rack that was cut off before a write takes none of it when it fails" wit
     run 10000
     fail rack a
     """
-  with_tool(() => {
-    rows = rows_of(run_command("", input: steps).stdout)
-    expect rows[6][7..=8].join(" ") == "100 0"
-  })
+  expect row_for("fail rack a", run_tool("", steps).stdout)
+    is some(Row { fragile: 100, lost: 0, .. })
 }
 
 test "a block that would start on a cut-off machine starts on its group's lowest other one"
@@ -1064,9 +987,7 @@ test "a block that would start on a cut-off machine starts on its group's lowest
     Blocks waiting for a group with room: 6. Join more machines.
 
     """
-  with_tool(() => {
-    expect run_command("", input: steps) == CommandResult { stdout }
-  })
+  expect run_tool("", steps) == CommandResult { stdout }
 }
 
 test "a block whose whole group is cut off starts where it would have" with scenarios {
@@ -1089,9 +1010,7 @@ test "a block whose whole group is cut off starts where it would have" with scen
     Blocks lost: 4 of 6.
 
     """
-  with_tool(() => {
-    expect run_command("", input: steps) == CommandResult { stdout }
-  })
+  expect run_tool("", steps) == CommandResult { stdout }
 }
 
 // Machine 3 fails, and its blocks are repaired on machine 4.
@@ -1128,14 +1047,9 @@ test "a failure that has been repaired lets no unsafe move through" with scenari
     ("retire 4\njoin 1 rack d\nmove 1 rack c", retired + joined),
     ("fail 4\nmove 1 rack c", failed),
   )
-  with_tool(() => {
-    expect run_command("", input: "{repaired}\n{steps}\n") == CommandResult {
-      exit_code: 2,
-      stdout: "{repaired_rows}\n{rows}",
-      stderr: "copysets: line {8 + steps.lines().size}: "
-        + "a block that machines 1 2 4 hold or failed with would be in only two racks\n",
-    }
-  })
+  reason = "a block that machines 1 2 4 hold or failed with would be in only two racks"
+  expect run_tool("", "{repaired}\n{steps}\n")
+    == refused("{repaired_rows}\n{rows}", "line {8 + steps.lines().size}: {reason}")
 }
 
 test "a machine can move into the rack of a failure that has been repaired" with scenarios {
@@ -1149,28 +1063,22 @@ test "a machine can move into the rack of a failure that has been repaired" with
     Blocks waiting for a group with room: 4. Join more machines.
 
     """
-  with_tool(() => {
-    expect run_command("", input: "{repaired}\nretire 4\nmove 1 rack x\nfail rack x b\n")
-      == CommandResult { stdout: "{repaired_rows}\n{rows}" }
-  })
+  expect run_tool("", "{repaired}\nretire 4\nmove 1 rack x\nfail rack x b\n")
+    == CommandResult { stdout: "{repaired_rows}\n{rows}" }
 }
 
 test "a repair in a settle counts just as one in a run does" with scenarios {
   steps = repaired.replace("write 4", "write 100").replace("run 500", "settle")
-  with_tool(() => {
-    result = run_command("", input: "{steps}\nretire 4\nmove 1 rack b\nfail rack b c\n")
-    expect result.exit_code == 2 and result.stderr.starts_with("copysets: line 10: a block that")
-  })
+  result = run_tool("", "{steps}\nretire 4\nmove 1 rack b\nfail rack b c\n")
+  expect result.exit_code == 2 and result.stderr.starts_with("copysets: line 10: a block that")
 }
 
 test "a rack that has been repaired lets no unsafe move through, with no block waiting"
     with scenarios {
   steps = six_racks.utf8_lossy() + "retire 46\nmove 58 rack e\nfail rack e b\nsettle\n"
-  with_tool(() => {
-    result = run_command("--room 300", input: steps)
-    expect result.exit_code == 2 and rows_of(result.stdout).last()?.last() == "46"
-    expect result.stderr.ends_with(
-      "machines 11 46 58 hold or failed with would be in only two racks\n"
-    )
-  })
+  result = run_tool("--room 300", steps)
+  expect result.exit_code == 2 and rows_of(result.stdout).last()?.step == "retire 46"
+  expect result.stderr.ends_with(
+    "machines 11 46 58 hold or failed with would be in only two racks\n"
+  )
 }
