@@ -8,10 +8,14 @@ pub const six_racks: [u8] = embed "../examples/racks.txt"
 
 pub const quiet_network = "--loss 0 --repeats 0 --delay 1"
 
-// Runs the command once, on a machine whose file `tour` has the tour.
-pub fn run_tool(arguments: Str, input: [u8] = []) -> CommandResult {
+// Runs the command once, on a machine that has these files.
+pub fn run_tool(
+  arguments: Str,
+  input: [u8] = [],
+  files: [(Str, [u8])] = [("tour", tour)],
+) -> CommandResult {
   var outcome = CommandResult {}
-  scenarios.run(main, autostart: false, files: [("tour", tour)], () => {
+  scenarios.run(main, autostart: false, files: files, () => {
     outcome = run_command(arguments, input)
   })
 
@@ -103,4 +107,37 @@ test "a malformed move stops the script before it starts" with scenarios {
     "",
     "line 2: expected the number of one machine, the word rack, and the name of one rack",
   )
+}
+
+test "a script in a file may have comments, tabs, blank lines, CR LF and no last line break"
+    with scenarios {
+  steps = "# Swap a machine.\r\njoin 3\r\n\r\n  write\t5   # five blocks\r\nrun 500\r\n"
+    + "retire 3\r\njoin 1\r\nshow trios\r\nrun 500\r\nshow trios"
+  stdout = """
+      tick  machines  groups  fatal  temporary  peak  partners  fragile   lost   copied  step
+         0         3       1      0          0     0         0        0      0        0  join 3
+         0         3       1      0          0     0         0        5      0        0  write 5
+       500         3       1      1          0     1         2        0      0       10  run 500
+       500         3       0      1          1     1         2        0      0       10  retire 3
+       500         4       1      1          1     1       0-2        0      0       10  join 1
+
+    fatal trio  blocks  kind
+    1 2 3       5       temporary
+
+      tick  machines  groups  fatal  temporary  peak  partners  fragile   lost   copied  step
+      1000         3       1      1          0     2         2        0      0       15  run 500
+
+    fatal trio  blocks  kind
+    1 2 4       5       group
+
+    Fatal trios: 1 of 1 possible, and 2 at the peak.
+    With the same blocks scattered at random: about 1.
+
+    """
+  expect run_tool("plans/swap.txt", files: [("plans/swap.txt", steps)]) == CommandResult { stdout }
+}
+
+test "an option that's out of range is named, and nothing is printed" with scenarios {
+  result = run_tool("--loss 101", "join 3\n")
+  expect result.exit_code == 2 and result.stdout == "" and result.stderr.contains("loss")
 }

@@ -72,3 +72,56 @@ test "a failed rack lets no unsafe move through once it's restored, with no bloc
     "machines 11 46 58 hold or failed with would be in only two racks\n"
   )
 }
+
+// The blocks have four holders when machine 4 fails, so they never leave three racks.
+const fourth_fails = """
+  join 1 rack a
+  join 1 rack b
+  join 1 rack c
+  write 4
+  run 500
+  cut 3
+  retire 3
+  join 1 rack d
+  run 500
+  fail 4
+  """
+
+const fourth_fails_rows = """
+    tick  machines  groups  fatal  temporary  peak  partners  fragile   lost   copied  step
+       0         1       0      0          0     0         0        0      0        0  join 1 rack a
+       0         2       0      0          0     0         0        0      0        0  join 1 rack b
+       0         3       1      0          0     0         0        0      0        0  join 1 rack c
+       0         3       1      0          0     0         0        4      0        0  write 4
+     500         3       1      1          0     1         2        0      0        8  run 500
+     500         3       1      1          0     1         2        0      0        8  cut 3
+     500         3       0      1          1     1         2        0      0        8  retire 3
+     500         4       1      1          1     1       0-2        0      0        8  join 1 rack d
+    1000         4       1      0          0     1         3        0      0       12  run 500
+    1000         3       0      1          1     1         2        0      0       12  fail 4
+  """
+
+test "a failed copy counts until a run ends, even if its block never left three racks"
+    with scenarios {
+  rows = """
+      1000         3       0      1          1     1         2        0      0       12  move 1 rack b
+      1000         1       0      0          0     1         0        4      0       12  fail rack b
+
+    Fatal trios: 0 of 0 possible, and 1 at the peak.
+    Fragile blocks, with one or two copies: 4 of 4.
+    Blocks waiting for a group with room: 4. Join more machines.
+
+    """
+  expect run_tool("", "{fourth_fails}\nmove 1 rack b\nfail rack b\n")
+    == CommandResult { stdout: "{fourth_fails_rows}\n{rows}" }
+}
+
+test "one tick ends a failed copy's count if its block never left three racks, and a move is refused"
+    with scenarios {
+  row =
+    "  1001         3       0      1          1     1         2        0      0       12  run 1\n"
+  expect run_tool("", "{fourth_fails}\nrun 1\nmove 1 rack b\n") == refused(
+    "{fourth_fails_rows}\n{row}",
+    "line 12: a block that machines 1 2 3 hold or failed with would be in only two racks",
+  )
+}

@@ -268,3 +268,60 @@ test "a move that old news makes unsafe can be made after a heal and a settle" w
       + "heal any cut, and settle first\n"
   expect run_tool(quiet_network, "{steps}\nheal\njoin 1\nsettle\nmove 4 rack b\n").exit_code == 0
 }
+
+test "a move is refused while cut-off machines could act on old news" with scenarios {
+  steps = """
+    join 1 rack a
+    join 1 rack b
+    join 1 rack c
+    write 1
+    run 500
+    retire 3
+    join 1 rack d
+    run 6
+    cut 1 2 3 4
+    retire 2
+    move 4 rack b
+    """
+  stdout = """
+      tick  machines  groups  fatal  temporary  peak  partners  fragile   lost   copied  step
+         0         1       0      0          0     0         0        0      0        0  join 1 rack a
+         0         2       0      0          0     0         0        0      0        0  join 1 rack b
+         0         3       1      0          0     0         0        0      0        0  join 1 rack c
+         0         3       1      0          0     0         0        1      0        0  write 1
+       500         3       1      1          0     1         2        0      0        2  run 500
+       500         3       0      1          1     1         2        0      0        2  retire 3
+       500         4       1      1          1     1       0-2        0      0        2  join 1 rack d
+       506         4       1      1          1     1       0-2        0      0        2  run 6
+       506         4       1      1          1     1       0-2        0      0        2  cut 1 2 3 4
+       506         4       0      1          1     1       0-2        0      0        2  retire 2
+
+    """
+  reason =
+    "a machine acting on old news could leave a block in two racks; heal any cut, and settle first"
+  expect run_tool(quiet_network, steps) == refused(stdout, "line 11: {reason}")
+}
+
+test "a move that would crowd even an empty group is refused, with no heading after a listing"
+    with scenarios {
+  steps = """
+    join 1 rack a
+    join 1 rack b
+    join 1 rack c
+    show groups
+    move 1 rack c
+    """
+  stdout = """
+      tick  machines  groups  fatal  temporary  peak  partners  fragile   lost   copied  step
+         0         1       0      0          0     0         0        0      0        0  join 1 rack a
+         0         2       0      0          0     0         0        0      0        0  join 1 rack b
+         0         3       1      0          0     0         0        0      0        0  join 1 rack c
+
+    group  blocks  in place  room left
+    1 2 3  0       0         100
+
+
+    """
+  expect run_tool("", steps)
+    == refused(stdout, "line 5: group 1 2 3 would have two machines in rack c")
+}

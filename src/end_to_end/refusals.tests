@@ -1,5 +1,5 @@
 // Steps that can't be carried out. Those about a move's rules are in moves.tests.
-import server/scenarios
+import server/scenarios { CommandResult }
 import ../main { refused, rows_of, run_tool }
 
 test "a step that can't be done says why" with scenarios {
@@ -39,4 +39,31 @@ test "a write to two racks is refused" with scenarios {
 test "a settle gives up after just as many ticks as it's allowed" with scenarios {
   result = run_tool("--patience 7 --loss 100", "join 3\nsettle\nrun 1\n")
   expect result.exit_code == 1 and rows_of(result.stdout).map(row => row.tick) == [0, 7]
+}
+
+test "a settle gives up with nothing to copy, if a cut keeps a machine from the news"
+    with scenarios {
+  steps = """
+    join 3
+    write 2
+    run 500
+    cut 1
+    settle
+    move 1 rack a
+    settle
+    heal
+    """
+  stdout = """
+      tick  machines  groups  fatal  temporary  peak  partners  fragile   lost   copied  step
+         0         3       1      0          0     0         0        0      0        0  join 3
+         0         3       1      0          0     0         0        2      0        0  write 2
+       500         3       1      1          0     1         2        0      0        4  run 500
+       500         3       1      1          0     1         2        0      0        4  cut 1
+       500         3       1      1          0     1         2        0      0        4  settle
+       500         3       1      1          0     1         2        0      0        4  move 1 rack a
+       540         3       1      1          0     1         2        0      0        4  settle
+
+    """
+  stderr = "copysets: line 7: not settled after 40 ticks; heal any cut, or raise --patience\n"
+  expect run_tool("--patience 40", steps) == CommandResult { exit_code: 1, stdout, stderr }
 }

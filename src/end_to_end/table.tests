@@ -1,5 +1,5 @@
 // The table of steps, with its heading and its peak, and the listings between its rows.
-import server/scenarios
+import server/scenarios { CommandResult }
 import ../main { Row, quiet_network, rows_of, run_tool, tour_output }
 
 test "watching adds rows, and changes no others" with scenarios {
@@ -107,4 +107,31 @@ test "the machines' racks are listed once a named rack has joined, even if it's 
     1        serving  0      0       0         -
     2        failed   0      0       0         a
     """)
+}
+
+test "watching adds a row as each copy arrives, under the heading that follows a listing"
+    with scenarios {
+  steps = """
+    join 3
+    write 1
+    show trios
+    run 20
+    """
+  stdout = """
+      tick  machines  groups  fatal  temporary  peak  partners  fragile   lost   copied  step
+         0         3       1      0          0     0         0        0      0        0  join 3
+         0         3       1      0          0     0         0        1      0        0  write 1
+
+    fatal trio  blocks  kind
+
+      tick  machines  groups  fatal  temporary  peak  partners  fragile   lost   copied  step
+         8         3       1      0          0     0       0-1        1      0        1  ...
+        12         3       1      1          0     1         2        0      0        2  ...
+        20         3       1      1          0     1         2        0      0        2  run 20
+
+    Fatal trios: 1 of 1 possible, and 1 at the peak.
+    With the same blocks scattered at random: about 1.
+
+    """
+  expect run_tool("--watch {quiet_network}", steps) == CommandResult { stdout }
 }
