@@ -1,12 +1,10 @@
 #!/bin/sh
 # Runs the built program, $PROGRAM, with thousands of groups, which takes a few seconds at most.
 set -eu
-
-# The tick, and the numbers of machines, groups and copies, at the end.
-ending() { awk '$NF == "settle" { print $1, $2, $3, $10 }' out; }
+. "$(dirname "$0")/figures.sh"
 
 printf 'join 60\nwrite 8400\nsettle\n' | timeout 20 "$PROGRAM" --room 1 > out
-test "$(ending)" = "426 60 8400 16800"
+test "$(last_settle tick machines groups copied)" = "426 60 8400 16800"
 
 printf 'join 300\nwrite 20000\nsettle\n' | timeout 20 "$PROGRAM" --seats 20 > out
-test "$(ending)" = "248 300 2000 40000"
+test "$(last_settle tick machines groups copied)" = "248 300 2000 40000"

@@ -2,6 +2,7 @@
 # Has the built program, $PROGRAM, add machines one at a time to a cluster with many blocks. That
 # takes a few seconds, whether or not the blocks divide evenly among the groups.
 set -eu
+. "$(dirname "$0")/figures.sh"
 
 # The arguments are the numbers of machines, blocks and later joins.
 script() {
@@ -10,16 +11,13 @@ script() {
   echo settle
 }
 
-# The tick, and the numbers of machines, groups and copies, at the end.
-ending() { awk '$NF == "settle" { row = $1 " " $2 " " $3 " " $10 } END { print row }' out; }
-
 started=$(date +%s)
 script 280 60000 20 | "$PROGRAM" > out
-test "$(ending)" = "1141 300 600 132000"
+test "$(last_settle tick machines groups copied)" = "1141 300 600 132000"
 limit=$((2 * ($(date +%s) - started + 4)))
 
 script 280 59999 20 | timeout "$limit" "$PROGRAM" > out
-test "$(ending)" = "1151 300 600 131998"
+test "$(last_settle tick machines groups copied)" = "1151 300 600 131998"
 
 script 30 60000 270 | timeout 30 "$PROGRAM" --room 3000 > out
-test "$(ending)" = "10155 300 200 284149"
+test "$(last_settle tick machines groups copied)" = "10155 300 200 284149"

@@ -3,6 +3,7 @@
 # a slow network, and gives it a few times as long as the same run took with no moves. Working out
 # each piece of news in the mail afresh for each move would take far longer.
 set -eu
+. "$(dirname "$0")/figures.sh"
 
 started=$(date +%s)
 printf 'join 300\nwrite 20000\nsettle\n' | "$PROGRAM" --delay 40 > out
@@ -15,4 +16,4 @@ limit=$((4 * ($(date +%s) - started + 2)))
 } | timeout "$limit" "$PROGRAM" --delay 40 > out
 
 # The groups are as they were, and the only copies are the two that each new block needs.
-test "$(awk '$NF == "settle" { print $3, $4, $10 }' out)" = "200 200 40000"
+test "$(last_settle groups fatal copied)" = "200 200 40000"

@@ -3,6 +3,7 @@
 # long as one without racks took. A search that tried the trios or seats that racks rule out would
 # take far longer.
 set -eu
+. "$(dirname "$0")/figures.sh"
 
 started=$(date +%s)
 printf 'join 300\nsettle\n' | "$PROGRAM" > out
@@ -14,7 +15,7 @@ check() {
   shift
   printf '%s\n' "$@" settle | timeout "$limit" "$PROGRAM" > out
   cat out
-  test "$(awk '$NF == "settle" { row = $2 " " $3 } END { print row }' out)" = "$expected"
+  test "$(last_settle machines groups)" = "$expected"
 }
 
 check '300 0' 'join 150 rack a' 'join 150 rack b' rebalance

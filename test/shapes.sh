@@ -3,6 +3,7 @@
 # time that a run takes should follow the copies that it makes, whatever the number of groups or of
 # commands, and however the blocks divide. Each of these takes a few seconds at most.
 set -eu
+. "$(dirname "$0")/figures.sh"
 
 # The arguments are the numbers of machines and blocks, --seats and --room.
 check() {
@@ -15,8 +16,7 @@ check() {
     exit 1
   }
 
-  # At the end there's no temporary trio, and no fragile or lost block.
-  test "$(awk '$NF == "settle" { row = $5 " " $8 " " $9 } END { print row }' out)" = "0 0 0"
+  test "$(last_settle temporary fragile lost)" = "0 0 0"
 }
 
 check 300 30011 2 100
