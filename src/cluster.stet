@@ -6,11 +6,12 @@ import random
 import ./census { Census, erasing_loses }
 import ./layout { Change, Policy, is_excerpt, replay, replay_raises_versions }
 import ./network { Faults, Network, Packet }
-import ./node { Letter, Node, Pace, Positive, Receipt, Replayed, Replica }
+import ./node { Letter, Node, Pace, Positive, Receipt, Replica }
 import ./operator { Operator, is_lost }
 import ./placement { Home }
 import ./racks { Racks, move_keeps_apart }
 import ./trio { Block, Machine, Trio }
+import ./view { View }
 
 pub data Settings { policy: Policy, faults: Faults, rate: Positive, seed: u64 }
 
@@ -109,7 +110,7 @@ pub type Cluster {
   }
   // Each node has the layout that the operator had after as many changes as the node has heard.
   claim @operator.policy == @settings.policy
-  claim every _, node in @nodes { node.has_replayed(@settings.policy, @operator.changes) }
+  claim every _, node in @nodes { node.view.is_from(@settings.policy, @operator.changes) }
   claim every packet: Packet {
     if @network.carries(packet) and packet is :news(_, first, changes) {
       is_excerpt(first, changes, @operator.changes)
@@ -258,7 +259,7 @@ pub fn Cluster.write(edit self, count: u32) {
     invariant @can_trust_receipts()
     invariant @nodes_drop_safely()
     invariant every _, node in @nodes {
-      node.has_replayed(@settings.policy, (old @operator).changes)
+      node.view.is_from(@settings.policy, (old @operator).changes)
     }
 
     invariant every machine: Machine, each: Block {
@@ -273,7 +274,7 @@ pub fn Cluster.write(edit self, count: u32) {
 
     // No node has heard of the new block, so none could drop it.
     proof if @nodes.get(first_holder) is some(node) {
-      replay_raises_versions(@settings.policy, (old @operator).changes, node.heard)
+      replay_raises_versions(@settings.policy, (old @operator).changes, node.view.heard)
       prove node.home(block).group is none
     }
 
@@ -481,7 +482,7 @@ pub fn Cluster.is_settled(self) -> Bool {
     }
   }
 
-  @nodes.all((_, node) => node.heard == @operator.changes.size and node.is_idle())
+  @nodes.all((_, node) => node.view.heard == @operator.changes.size and node.is_idle())
     and @network.copies_in_flight().is_empty()
 }
 
@@ -501,7 +502,7 @@ pub fn Cluster.tick(edit self) {
 fn Cluster.begin_tick(edit self) {
   @now += 1
   for id in @nodes.keys() {
-    if (@now + id) % @timeout() == 0 { @network.send(:poll(id, @nodes[id].heard), @now) }
+    if (@now + id) % @timeout() == 0 { @network.send(:poll(id, @nodes[id].view.heard), @now) }
     for offer in @nodes[id].tick(@now) { @network.send(:letter(offer), @now) }
   }
 }
@@ -520,35 +521,47 @@ fn Cluster.deliver_next(edit self) -> Bool {
     :poll(from, heard) => if heard < @operator.changes.size {
       @network.send(:news(from, heard, @operator.changes[heard..]), @now)
     }
-    :news(to, first, changes) => if @nodes.has(to) {
+    :news(to, first, changes) => {
       prove (old @network).carries_news(to, first + changes.size)
-      shortcut = @furthest_replay(first + changes.size)
-      proof if shortcut is some(ahead) and ahead.heard > @nodes[to].heard {
-        replay_raises_versions(@settings.policy, @operator.changes[..ahead.heard], @nodes[to].heard)
-      }
-
-      @nodes[to].hear(first, changes, @now, shortcut)
-      prove every block: Block {
-        @nodes[to].home(block) == @home_after(@nodes[to].heard, block)
-      }
+      @deliver_news(to, first, changes)
     }
   }
 
   true
 }
 
-// Of the layouts that nodes have worked out, the latest that's from no more than `end` changes.
-fn Cluster.furthest_replay(self, end: Int) -> Replayed? {
-  claim if result is some(best) { best.is_from(@settings.policy, @operator.changes) }
-
-  var best: Replayed? = none
-  for _, node in @nodes {
-    if (best?.heard else 0) < node.heard <= end {
-      best = Replayed { heard: node.heard, layout: node.layout }
-    }
+fn Cluster.deliver_news(edit self, to: Machine, first: Size, changes: [Change]) {
+  spec end = first + changes.size
+  proved require is_excerpt(first, changes, @operator.changes)
+  proved require if @nodes.get(to) is some(node) and node.view.heard < end {
+    every block: Block { @can_drop_for(block, @home_after(end, block)) }
   }
 
-  best
+  if not (@nodes.get(to) is some(node) and node.view.needs(first, first + changes.size)) { return }
+  view = @view_after(@nodes[to].view, first, changes)
+  @nodes[to].adopt(view, @now)
+  prove every block: Block { @nodes[to].home(block) == @home_after(end, block) }
+}
+
+// The view that `start` comes to when it hears this news. Every node would work out the same
+// layouts, and the simulation has just one processor for them all. So this goes on from the latest
+// view that any node has reached on the way, which changes nothing but the time taken.
+fn Cluster.view_after(self, take start: View, first: Size, changes: [Change]) -> View {
+  proved require start.is_from(@settings.policy, @operator.changes)
+  proved require is_excerpt(first, changes, @operator.changes)
+  proved require first <= start.heard < first + changes.size
+  claim result.heard == first + changes.size and result.is_from(@settings.policy, @operator.changes)
+  claim result.layout.placement.follows(start.layout.placement)
+
+  spec heard = start.heard
+  var view = start
+  for _, node in @nodes {
+    if view.heard < node.view.heard <= first + changes.size { view = node.view }
+  }
+
+  proof replay_raises_versions(@settings.policy, @operator.changes[..view.heard], heard)
+  view.hear(first, changes)
+  view
 }
 
 fn Cluster.deliver_letter(edit self, letter: Letter) {
@@ -584,7 +597,7 @@ fn Cluster.deliver_letter(edit self, letter: Letter) {
   }
 
   proof {
-    replay_raises_versions(@settings.policy, @operator.changes, node.heard)
+    replay_raises_versions(@settings.policy, @operator.changes, node.view.heard)
     prove node.home(letter.block).version <= @operator.layout.placement.home(letter.block).version
     prove every block: Block {
       if @highest_drop.get(block) is some(home) {
@@ -689,7 +702,7 @@ fn Cluster.end_tick(edit self) {
 fn Cluster.stop_retired(edit self) {
   @nodes.retain((id, node) => {
     not (node.disk.is_empty()
-      and node.heard == @operator.changes.size
+      and node.view.heard == @operator.changes.size
       and not @operator.layout.members.has(id))
   })
 }

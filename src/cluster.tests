@@ -20,7 +20,7 @@ fn Cluster.run(edit self, ticks: Int) {
 }
 
 fn Cluster.spread_news(edit self) {
-  for id in @nodes.keys() { @nodes[id].hear(0, @operator.changes, @now) }
+  for id in @nodes.keys() { @deliver_news(id, 0, @operator.changes) }
 }
 
 fn loaded(machines: u32, blocks: u32, policy: Policy, seed: u64 = 1) -> Cluster {
@@ -380,7 +380,7 @@ fn Audit.finish(edit self) {
   expect holders_on_disk(@cluster) == settled
 
   layout = @cluster.operator.layout
-  expect @cluster.nodes.all((_, node) => node.layout.placement.homes == layout.placement.homes)
+  expect @cluster.nodes.all((_, node) => node.view.layout.placement.homes == layout.placement.homes)
   for block, machines in settled {
     expect @cluster.operator.written_off.has(block) == machines.is_empty()
     if machines.is_empty() { continue }
@@ -554,7 +554,7 @@ fn Audit.move(edit self, machine: Machine, rack: Str) {
   moved.cluster.move(machine, rack) catch refusal {
     expect breaks_rule == (refusal is not :old_news)
     expect breaks_rule
-      or @cluster.nodes.any((_, node) => node.heard < @cluster.operator.changes.size)
+      or @cluster.nodes.any((_, node) => node.view.heard < @cluster.operator.changes.size)
     return
   }
 
@@ -889,4 +889,30 @@ test "a move is refused while a failed copy in that rack could come to count aga
   cluster.heal()
   cluster.settle()
   expect cluster.move(1, "e") succeeds
+}
+
+test "a view that's shared is the one that a node would work out, and other nodes keep theirs" {
+  // Block 0 starts in the group 1 2 3, moves to 4 5 6, and then moves to 1 2 4.
+  policy = Policy { seats: 1, room: 5 }
+  var cluster = Cluster(Settings { policy, faults: rough, rate: 2, seed: 1 })
+  cluster.join(6)
+  cluster.write(1)
+  cluster.retire([3])
+  cluster.retire([5, 6])
+  history = copy cluster.operator.changes
+  holder = cluster.census.holders[0][0]
+
+  (heard, ahead, end) = (each(0..=4), each(0..=4), each(0..=4))
+  cluster.deliver_news(holder, 0, history[..heard])
+  var alone = copy cluster.nodes[holder], own = View(policy), other = View(policy)
+  own.hear(0, history[..max(heard, end)])
+  alone.adopt(own, 0)
+  other.hear(0, history[..ahead])
+
+  cluster.deliver_news(4, 0, history[..ahead])
+  cluster.deliver_news(holder, 0, history[..end])
+  var helped = copy cluster.nodes[holder]
+  expect helped.view.heard == alone.view.heard and helped.home(0) == alone.home(0)
+  expect helped.tick(0) == alone.tick(0)
+  expect cluster.nodes[4].home(0) == other.home(0)
 }

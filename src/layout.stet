@@ -1,6 +1,6 @@
-// The rules for forming and mending groups. Every node has a Layout, and applies the same numbered
-// changes to it in the same order. So nodes that have heard the same changes agree on every group
-// without a vote, and nothing here may depend on chance or on the time.
+// The rules for forming and mending groups. A layout depends only on the operator's numbered
+// changes, applied in order. So nodes that have heard the same changes agree on every group without
+// a vote, and can share one layout (view.stet). Nothing here may depend on chance or on the time.
 import ./placement { Placement, Room }
 import ./racks { Racks }
 import ./seating { Seating }
@@ -24,12 +24,12 @@ pub type Layout {
   // The machines that may sit in groups.
   pub readonly members: List<Machine> = [],
   pub readonly racks: Racks = Racks(),
-  // How many groups the members could form. It's kept because every node needs it for every write.
+  // How many groups the members could form. It's kept so that a write needn't count them again.
   allowed_trios: i128 = 0,
   pub readonly placement: Placement,
   // Blocks that lost their group when there was no room anywhere. They keep the copies they have.
   pub readonly waiting: List<Orphan> = [],
-  // Only the operator needs this as the program runs, so nodes spend no memory on it.
+  // This is only for proofs. As the program runs, `Operator.written_off` has these blocks.
   pub readonly written_off: ProofOnly<SpecSet<Block>> = proof_only(SpecSet<Block>()),
 }
   claim accounts_for_all(@placement, @waiting, @written_off)
@@ -101,7 +101,7 @@ pub fn Layout.apply(edit self, change: Change) {
     :join(machines, rack) => @join(machines, rack)
     :write(count) => @write(count)
     :depart(machines) => @depart(machines)
-    // allow(slow-guard): each node looks through the groups just once for a move.
+    // allow(slow-guard): the guard looks through the groups just once for each move that's applied.
     :move(machine, rack) => @move(machine, rack)
     :write_off(blocks) => @write_off(blocks)
   }

@@ -31,7 +31,7 @@ pub fn Cluster.move(edit self, machine: Machine, rack: Text) {
   }
 
   prove if @has_no_news() {
-    every _, node in @nodes { identical(node.layout.value, @operator.layout) }
+    every _, node in @nodes { identical(node.view.layout.value, @operator.layout) }
   }
 
   @check_copies(machine, moved)
@@ -126,15 +126,15 @@ fn Cluster.check_mail(self, machine: Machine, rack: Str) {
   }
 
   unheard = @network.news_in_flight()
-    .filter(((to, end)) => @nodes.get(to) is some(node) and node.heard < end)
+    .filter(((to, end)) => @nodes.get(to) is some(node) and node.view.heard < end)
     .sorted_by(((_, end)) => end)
   prove every to: Machine, end: Int { unheard.has((to, end)) == @awaits(to, end) }
   prove every news in unheard { @awaits(news.0, news.1) and news.1 <= @operator.changes.size }
   (first, _) = unheard.first() else return
 
-  var stand_in = copy @nodes[first]
+  var stand_in = @nodes[first].view
   for done, (_, end) in unheard {
-    invariant stand_in.has_replayed(@settings.policy, @operator.changes)
+    invariant stand_in.is_from(@settings.policy, @operator.changes)
     invariant if done == 0 {
       stand_in.heard < unheard[0].1
     } else {
@@ -148,13 +148,7 @@ fn Cluster.check_mail(self, machine: Machine, rack: Str) {
     }
 
     if end == stand_in.heard { continue }
-    shortcut = @furthest_replay(end)
-    proof if shortcut is some(ahead) and ahead.heard > stand_in.heard {
-      replay_raises_versions(@settings.policy, @operator.changes[..ahead.heard], stand_in.heard)
-    }
-
-    stand_in.hear(0, @operator.changes[..end], @now, shortcut)
-    prove stand_in.heard == end
+    stand_in = @view_after(stand_in, 0, @operator.changes[..end])
     prove every block: Block { @home_after(end, block) == stand_in.home(block) }
     for block, home in stand_in.layout.placement.homes {
       invariant every each in 0..block { @spares_drop(each, stand_in.home(each), machine, rack) }
@@ -204,7 +198,7 @@ spec fn Cluster.spares_drop(self, block: Block, home: Home, machine: Machine, ra
 }
 
 spec fn Cluster.has_no_news(self) -> Bool {
-  every _, node in @nodes { node.heard == @operator.changes.size }
+  every _, node in @nodes { node.view.heard == @operator.changes.size }
 }
 
 // With these racks, every group would still be in three, and so would every block that has been.

@@ -8,9 +8,10 @@
 // a drop safe. Take the latest version at which anyone dropped the block: its three members each
 // had a copy at that version, and could only have dropped theirs at a later one.
 import ./chores { Chores }
-import ./layout { Change, Layout, Policy, is_excerpt, replay }
+import ./layout { Policy }
 import ./placement { Home }
 import ./trio { Block, Machine }
+import ./view { View }
 
 pub type Message =
   | offer    // "I have this block, and you're in its group."
@@ -28,28 +29,17 @@ pub data Pace { rate: Positive, timeout: Size }
 pub data Receipt { from: Machine, version: Int }
 pub data Replica { contents: u64, receipts: List<Receipt> = [] }
 
-// The layout that the operator's first `heard` changes lead to.
-pub data Replayed { heard: Size, layout: Frozen<Layout> }
-
-pub spec fn Replayed.is_from(self, policy: Policy, history: [Change]) -> Bool {
-  @heard <= history.size
-    and replay(policy, history[..@heard]) is some(layout)
-    and identical(layout, @layout.value)
-}
-
 pub type Node {
   pub readonly id: Machine,
   pace: Pace,
-  // How many of the operator's changes `layout` reflects.
-  pub readonly heard: Size = 0,
-  pub readonly layout: Frozen<Layout>,
+  pub readonly view: View,
   pub readonly disk: Map<Block, Replica> = Map(),
   chores: Chores = Chores(),
   // When each missing block was last requested, so that two offers don't bring two copies.
   requested: Map<Block, Int> = Map(),
 }
-  claim every method { @layout.placement.follows(old @layout.placement) }
-  claim every method except [hear] { @heard == old @heard and identical(@layout, old @layout) }
+  claim every method { @view.layout.placement.follows(old @view.layout.placement) }
+  claim every method except [adopt] { identical(@view, old @view) }
   claim every block: Block, receipt: Receipt {
     if @has_receipt(block, receipt) { receipt.version <= @home(block).version }
   }
@@ -97,13 +87,8 @@ pub spec fn Node.tends_every_block(self) -> Bool {
   every block: Block { @tends(block) }
 }
 
-// Its layout is the one that the first `heard` changes of this history lead to.
-pub spec fn Node.has_replayed(self, policy: Policy, history: [Change]) -> Bool {
-  Replayed { heard: @heard, layout: @layout }.is_from(policy, history)
-}
-
 pub fn Node.new(id: Machine, policy: Policy, pace: Pace) -> Node {
-  Node { id, pace, layout: Frozen.of(Layout(policy)) }
+  Node { id, pace, view: View(policy) }
 }
 
 // Whether every block that it holds is confirmed, as far as it has heard.
@@ -119,51 +104,12 @@ pub fn Node.is_idle(self) -> Bool {
   @chores.is_empty()
 }
 
-// Applies the operator's changes from number `first` on, skipping any that it has heard before.
-//
-// Every node would work out the same layouts, and the simulation has just one processor for them
-// all. So it may pass one that's been worked out already, which changes nothing but the time taken.
-pub fn Node.hear(edit self, first: Size, changes: [Change], now: Int, shortcut: Replayed? = none) {
-  proved require if shortcut is some(ahead) and ahead.heard > @heard {
-    ahead.layout.placement.follows(@layout.placement)
-  }
+// Takes up the view that news has led to, and looks again at each block that it holds.
+pub fn Node.adopt(edit self, view: View, now: Int) {
+  proved require view.layout.placement.follows(@view.layout.placement)
+  claim identical(@view, view) and identical(@disk, old @disk)
 
-  claim identical(@disk, old @disk)
-  claim if first <= old @heard < first + changes.size {
-    @heard == first + changes.size
-  } else {
-    identical(self, old self)
-  }
-
-  claim every policy: Policy, history: List<Change> {
-    if (old self).has_replayed(policy, history)
-        and is_excerpt(first, changes, history)
-        and if shortcut is some(ahead) { ahead.is_from(policy, history) } {
-      @has_replayed(policy, history)
-    }
-  }
-
-  if not first <= @heard < first + changes.size { return }
-  if shortcut is some(ahead) and @heard < ahead.heard <= first + changes.size {
-    @heard = ahead.heard
-    @layout = ahead.layout
-  }
-
-  spec start = @heard
-  for done, change in changes[@heard - first..] {
-    invariant @heard == start + done
-    invariant every policy: Policy, history: List<Change> {
-      if (old self).has_replayed(policy, history)
-          and is_excerpt(first, changes, history)
-          and if shortcut is some(ahead) { ahead.is_from(policy, history) } {
-        @has_replayed(policy, history)
-      }
-    }
-
-    @layout.edit_value(layout => layout.apply(change))
-    @heard += 1
-  }
-
+  @view = view
   blocks = @disk.keys()
   for done, block in blocks {
     invariant every each: Block {
@@ -307,4 +253,4 @@ pub fn Node.belongs_here(self, block: Block) -> Bool {
 }
 
 // A block that the node hasn't heard of has no group yet, so it's neither offered nor dropped.
-pub fn Node.home(self, block: Block) -> Home { @layout.placement.home(block) }
+pub fn Node.home(self, block: Block) -> Home { @view.home(block) }

@@ -1,4 +1,5 @@
 import random
+import ./layout { Change }
 import ./trio { Trio }
 
 // Block 0 starts in the group 1 2 3, moves to 4 5 6 when machine 3 leaves, and then moves to 1 2 4
@@ -9,6 +10,13 @@ const history: List<Change> = [
   :depart([3]),
   :depart([5, 6]),
 ]
+
+// Works out the view alone, where the cluster would share another node's.
+fn Node.hear(edit self, first: Size, changes: [Change], now: Int) {
+  var view = copy @view
+  view.hear(first, changes)
+  if view.heard > @view.heard { @adopt(view, now) }
+}
 
 fn node_after(id: Machine, changes: Size) -> Node {
   var node = Node(id, Policy { seats: 1, room: 5 }, Pace { rate: 2, timeout: 10 })
@@ -86,9 +94,9 @@ test "news that's repeated or has a gap is ignored" {
   var node = node_after(1, 2)
   node.hear(0, history[..1], 0)
   node.hear(3, history[3..], 0)
-  expect node.heard == 2
+  expect node.view.heard == 2
   node.hear(1, history[1..], 0)
-  expect node.heard == 4 and node.layout.members == [1, 2, 4]
+  expect node.view.heard == 4 and node.view.layout.members == [1, 2, 4]
 }
 
 test "a block that's written before its news arrives is kept, and offered then" {
@@ -122,8 +130,8 @@ test "a block never falls below three copies, whatever the mail does" {
 
   for now in 0..3000 {
     edit node = nodes[rng.below(4)]
-    if node.heard < changes.size and rng.below(40) == 0 {
-      node.hear(0, changes[..node.heard + 1], now)
+    if node.view.heard < changes.size and rng.below(40) == 0 {
+      node.hear(0, changes[..node.view.heard + 1], now)
     }
 
     mail.append(node.tick(now))
@@ -134,16 +142,4 @@ test "a block never falls below three copies, whatever the mail does" {
 
     expect nodes.count(each => each.disk.has(0)) >= 3
   }
-}
-
-test "a shortcut changes nothing that a node hears, and leaves the other node as it was" {
-  (heard, ahead, end) = (each(0..=4), each(0..=4), each(0..=4))
-  other = node_after(2, ahead)
-  var alone = holder_after(1, heard), helped = copy alone
-  alone.hear(0, history[..end], 0)
-  helped.hear(0, history[..end], 0, Replayed { heard: other.heard, layout: other.layout })
-
-  expect helped.heard == alone.heard and helped.home(0) == alone.home(0)
-  expect helped.tick(0) == alone.tick(0)
-  expect other.home(0) == node_after(2, ahead).home(0)
 }

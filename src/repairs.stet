@@ -47,7 +47,7 @@ pub fn Cluster.note_repairs(edit self) {
       }
     }
 
-    prove every _, node in @nodes { identical(node.layout.value, @operator.layout) }
+    prove every _, node in @nodes { identical(node.view.layout.value, @operator.layout) }
     prove every machine: Machine, end: Int { not @awaits(machine, end) }
   }
 }

@@ -208,7 +208,9 @@ spec fn Cluster.home_after(self, heard: Int, block: Block) -> Home {
 
 // News in the mail would bring this machine up to `end` changes, which is more than it has heard.
 spec fn Cluster.awaits(self, machine: Machine, end: Int) -> Bool {
-  @network.carries_news(machine, end) and @nodes.get(machine) is some(node) and node.heard < end
+  @network.carries_news(machine, end)
+    and @nodes.get(machine) is some(node)
+    and node.view.heard < end
 }
 
 spec fn Cluster.mail_drops_safely(self) -> Bool {
@@ -308,7 +310,7 @@ pub proof fn holders_in_three_racks_count(cluster: Cluster, block: Block, trio: 
 }
 
 spec fn Cluster.is_quiet(self) -> Bool {
-  every _, node in @nodes { node.heard == @operator.changes.size and node.is_idle() }
+  every _, node in @nodes { node.view.heard == @operator.changes.size and node.is_idle() }
 }
 
 // An idle holder is a member, with confirmations from the other two. Those are still true, since
@@ -320,7 +322,10 @@ proof fn quiet_means_in_place(cluster: Cluster, holder: Machine, block: Block) {
   }
 
   spec home = cluster.operator.layout.placement.home(block)
-  prove every _, node in cluster.nodes { identical(node.layout.value, cluster.operator.layout) }
+  prove every _, node in cluster.nodes {
+    identical(node.view.layout.value, cluster.operator.layout)
+  }
+
   if cluster.census.holds(holder, block) {
     if home.group is some(group) {
       prove every machine: Machine {
