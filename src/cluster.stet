@@ -1,6 +1,6 @@
 // The simulation: the nodes, the network between them, the operator who announces changes, and a
 // census of what's on their disks.
-part moving, repairs, safety
+part failed_copies, moving, safety
 
 import random
 import ./census { Census, erasing_loses }
@@ -44,7 +44,7 @@ pub type Cluster {
   pub readonly peak: Size = 0,
   // How many copies nodes have saved from each other.
   pub readonly copied: Int = 0,
-  // For each block that has yet to be repaired, the machines that failed with a copy of it.
+  // For each block that has yet to be restored, the machines that failed with a copy of it.
   failed_copies: Map<Block, List<Machine>> = Map(),
   // For each block that has been dropped, the home with the highest version that allowed a drop.
   highest_drop: Map<Block, Home> = Map(),
@@ -68,9 +68,9 @@ pub type Cluster {
     identical(@failed, old @failed) and identical(@last_disks, old @last_disks)
   }
   claim every machine: Machine, block: Block {
-    if @counts_failed_copy(machine, block) { @died_with(machine, block) }
+    if @counts_failed_copy(machine, block) { @failed_with(machine, block) }
   }
-  // A failure that everyone knows of never counts again for a block that's been repaired.
+  // A failure that everyone knows of never counts again for a block that's been restored.
   claim every method { @leaves_failures_behind(old self) }
   claim every machine: Machine { not @known_failures.has(machine) or @failed.has(machine) }
   claim @can_trust_mail()
@@ -671,7 +671,7 @@ fn Cluster.deliver_letter(edit self, letter: Letter) {
   prove every machine: Machine, block: Block {
     @has_kept(machine, block)
       or not (old self).has_kept(machine, block)
-      or (block == letter.block and @has_three_racks(block))
+      or (block == letter.block and @has_three_racks_with_failed(block))
   }
 }
 

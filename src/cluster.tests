@@ -10,13 +10,13 @@ fn Cluster.settle(edit self) -> ignorable Int {
     @tick()
   }
 
-  @note_repairs()
+  @note_restored_blocks()
   @now - start
 }
 
 fn Cluster.run(edit self, ticks: Int) {
   for _ in 0..ticks { @tick() }
-  @note_repairs()
+  @note_restored_blocks()
 }
 
 fn Cluster.spread_news(edit self) {
@@ -71,7 +71,7 @@ test "a retiring machine keeps its copies while their replacement is cut off" {
   expect cluster.nodes.keys() == [1, 2, 4]
 }
 
-test "a lone survivor restores its blocks once there are machines for a group" {
+test "a lone survivor's blocks are restored once there are machines for a group" {
   var cluster = loaded(3, 5, Policy { seats: 1, room: 10 })
   cluster.destroy([1, 3])
   cluster.settle()
@@ -219,7 +219,7 @@ type Audit {
   cluster: Cluster,
   // Each block's holders when last checked, and those that failed with it and still count.
   holders: List<List<Machine>> = [],
-  died_with: Map<Block, List<Machine>> = Map(),
+  failed_copies: Map<Block, List<Machine>> = Map(),
   // All that each failed machine held.
   failed_with: Map<Machine, Set<Block>> = Map(),
   // The latest home for which each block has been dropped.
@@ -228,7 +228,7 @@ type Audit {
   racks: Map<Machine, Text> = Map(),
   names: List<Text> = [],
   // The blocks that have had copies in three racks.
-  spread: Set<Block> = Set(),
+  had_three_racks: Set<Block> = Set(),
   // For each block that a settle has left in three racks, the holders that have failed since.
   failed_since: Map<Block, List<Machine>> = Map(),
   peak: Int = 0,
@@ -256,7 +256,7 @@ fn Audit.check(edit self) {
   for block, before in @holders {
     gone = before.filter(machine => not holders[block].has(machine))
     died = gone.filter(machine => @cluster.failed.has(machine))
-    @died_with.get_or_insert(block, []).extend(died)
+    @failed_copies.get_or_insert(block, []).extend(died)
     for machine in died { @failed_with.get_or_insert(machine, Set()).add(block) }
     if edit @failed_since.get(block) is some(failed) { failed.extend(died) }
     for dropper in gone.filter(machine => not @cluster.failed.has(machine)) {
@@ -266,25 +266,25 @@ fn Audit.check(edit self) {
         @dropped_for[block] = node.home(block)
       }
 
-      // A drop on the word of machines that have failed can undo a repair.
-      if @rack_count(holders[block] + @died_with[block]) < 3 {
+      // A drop on the word of machines that have failed can make their copies count again.
+      if @rack_count(holders[block] + @failed_copies[block]) < 3 {
         group = @dropped_for[block].group else panic("it had one")
         for member in group.members().filter(machine => @cluster.failed.has(machine)) {
           expect @failed_with[member].has(block)
-          @died_with[block].push_unique(member)
+          @failed_copies[block].push_unique(member)
         }
       }
 
-      expect @rack_count(holders[block] + @died_with[block]) >= 3
+      expect @rack_count(holders[block] + @failed_copies[block]) >= 3
     }
   }
 
   // Nor does anything else take a block out of three racks.
   for block, machines in holders {
-    if @rack_count(machines + (@died_with.get(block) else [])) >= 3 {
-      @spread.add(block)
+    if @rack_count(machines + (@failed_copies.get(block) else [])) >= 3 {
+      @had_three_racks.add(block)
     } else {
-      expect not @spread.has(block)
+      expect not @had_three_racks.has(block)
     }
   }
 
@@ -350,11 +350,11 @@ fn Audit.tick(edit self) {
   @cluster.end_tick()
 }
 
-// As a `run` or a `settle` ends, a block that's in three racks has been repaired.
-fn Audit.note_repairs(edit self) {
-  @cluster.note_repairs()
+// As a `run` or a `settle` ends, a block that's in three racks has been restored.
+fn Audit.note_restored_blocks(edit self) {
+  @cluster.note_restored_blocks()
   for block, holders in holders_on_disk(@cluster) {
-    if @rack_count(holders) >= 3 { @died_with[block] = [] }
+    if @rack_count(holders) >= 3 { @failed_copies[block] = [] }
   }
 }
 
@@ -366,7 +366,7 @@ fn Audit.settle(edit self) {
     @tick()
   }
 
-  @note_repairs()
+  @note_restored_blocks()
   for block, holders in holders_on_disk(@cluster) {
     if @rack_count(holders) >= 3 { @failed_since[block] = [] }
   }
@@ -423,7 +423,7 @@ fn Audit.act(edit self, step: Step) {
     :rebalance => @cluster.join(0)
     :run(ticks) => {
       for _ in 0..ticks % 64 { @tick() }
-      @note_repairs()
+      @note_restored_blocks()
     }
     :settle => @settle()
   }
@@ -549,7 +549,10 @@ fn Audit.move(edit self, machine: Machine, rack: Str) {
   moved.names.push_unique(rack)
   breaks_rule = @cluster.operator.layout.placement.loads.any(
     (group, _) => moved.rack_count(group.members()) < 3
-  ) or @spread.any(block => moved.rack_count(@holders[block] + (@died_with.get(block) else [])) < 3)
+  )
+    or @had_three_racks.any(
+      block => moved.rack_count(@holders[block] + (@failed_copies.get(block) else [])) < 3
+    )
 
   moved.cluster.move(machine, rack) catch refusal {
     expect breaks_rule == (refusal is not :old_news)
@@ -653,7 +656,8 @@ test "the rules hold while machines move between racks on a slow network" {
   )
 }
 
-// Generated stories seldom repair a failure, and then try moves while a block is between groups.
+// Generated stories seldom recover from a failure, and then try moves while a block is between
+// groups.
 test "the rules hold while machines fail, are replaced and move, time after time" {
   set_time_limit(120s)
   seed = each(0..40)
@@ -732,7 +736,7 @@ test "two holders of a block can't be brought together, though they're no longer
   expect cluster.move(a, rack) succeeds
 }
 
-test "a copy that failed counts for its rack until the block has been repaired" {
+test "a copy that failed counts for its rack until the block has been restored" {
   var cluster = one_block_in(["a", "b", "c"])
   cluster.destroy([3])
   cluster.settle()
@@ -813,7 +817,7 @@ test "old news doesn't hold up a move if no drop could come of it" {
   expect cluster.move(1, "c") succeeds
 }
 
-test "a repair counts though one of the block's holders is cut off, and hasn't heard of it" {
+test "a block is restored though one of its holders is cut off, and hasn't heard of the failure" {
   var cluster = one_block_in(["a", "b", "c"])
   cluster.cut([1])
   cluster.destroy([3])
@@ -837,7 +841,7 @@ test "a failure stops counting for a block that's in three racks, even while it 
   expect cluster.move(1, "b") fails :crowds_block([1, 2, 3])
 }
 
-test "failed copies all count until the repair has reached a third rack" {
+test "failed copies all count until the block's live copies have reached a third rack" {
   var cluster = one_block_in(["a", "b", "c"])
   cluster.destroy([2])
   cluster.destroy([3])
@@ -860,9 +864,9 @@ test "a failed copy counts again if an old one is then dropped on its word" {
     next.tick()
   }
 
-  // Machine 3's last confirmation is in the mail. Until it arrives, the block looks repaired.
+  // Machine 3's last confirmation is in the mail. Until it arrives, the block looks restored.
   cluster.destroy([4])
-  cluster.note_repairs()
+  cluster.note_restored_blocks()
   expect cluster.keepers(0).sorted() == [1, 2, 3]
   cluster.settle()
   expect cluster.census.holders[0].sorted() == [1, 2]

@@ -383,8 +383,9 @@ fn Layout.repair_waiting(edit self) {
   }
 }
 
-// Puts the block in an existing group with room. Only if there's none does it mend the block's old
-// group, by replacing the members who left. Returns false if every allowed trio is full.
+// A repair gives a block a group, and leaves the copying to the nodes. It picks an existing group
+// with room. Only if there's none does it mend the block's old group, by replacing the members who
+// left. Returns false if every allowed trio is full.
 fn repair(edit placement: Placement, edit seating: Seating, orphan: Orphan) -> Bool {
   proved require has_same_groups(seating, placement)
   claim is_seating_of(seating, placement, (old seating).machines, (old seating).racks)

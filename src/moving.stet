@@ -47,7 +47,7 @@ pub fn Cluster.move(edit self, machine: Machine, rack: Text) {
     }
 
     prove every block: Block {
-      if (old self).has_three_racks(block) { @has_three_racks(block) }
+      if (old self).has_three_racks_with_failed(block) { @has_three_racks_with_failed(block) }
     } by {
       cases @census.holds(machine, block)
     }
@@ -74,7 +74,9 @@ pub fn Cluster.move(edit self, machine: Machine, rack: Text) {
 // The groups don't say where every copy is, since a block may be waiting or on its way to another.
 fn Cluster.check_copies(self, machine: Machine, moved: Racks) {
   claim succeeds == every block: Block {
-    if @census.holds(machine, block) and @has_three_racks(block) { @is_spread(block, moved) }
+    if @census.holds(machine, block) and @has_three_racks_with_failed(block) {
+      @would_have_three_racks_with_failed(block, moved)
+    }
   }
 
   for block, _ in @nodes[machine].disk {
@@ -205,7 +207,7 @@ spec fn Cluster.has_no_news(self) -> Bool {
 spec fn Cluster.suits(self, racks: Racks) -> Bool {
   (every group, _ in @operator.layout.placement.loads { racks.allows(group) })
     and every block: Block {
-      if @has_three_racks(block) { @is_spread(block, racks) }
+      if @has_three_racks_with_failed(block) { @would_have_three_racks_with_failed(block, racks) }
     }
 }
 

@@ -13,8 +13,12 @@ part of cluster
 //
 // A failed copy stops counting only when the block is in three racks without it, and counts again
 // only if a drop needs it. Once everyone has heard of a failure, no drop can.
+//
+// A name that ends in `with_failed` counts those failed copies. One that says `live` counts only
+// the copies on running machines.
 
-spec fn Cluster.died_with(self, machine: Machine, block: Block) -> Bool {
+// The machine had a copy when it failed, whether or not that still counts.
+spec fn Cluster.failed_with(self, machine: Machine, block: Block) -> Bool {
   @last_disks.get(machine) is some(disk) and disk.has(block)
 }
 
@@ -22,13 +26,13 @@ spec fn Cluster.counts_failed_copy(self, machine: Machine, block: Block) -> Bool
   @failed_copies.get(block) is some(machines) and machines.has(machine)
 }
 
-// The machine has a copy, or failed with one that hasn't been replaced.
+// The machine has a live copy, or a failed one that still counts.
 spec fn Cluster.has_kept(self, machine: Machine, block: Block) -> Bool {
   (@nodes.get(machine) is some(node) and node.disk.has(block))
     or @counts_failed_copy(machine, block)
 }
 
-spec fn Cluster.has_three(self, block: Block) -> Bool {
+spec fn Cluster.has_three_copies_with_failed(self, block: Block) -> Bool {
   any trio: Trio {
     @has_kept(trio.low, block) and @has_kept(trio.middle, block) and @has_kept(trio.high, block)
   }
@@ -38,18 +42,18 @@ spec fn Cluster.has_three(self, block: Block) -> Bool {
 // three, and so does any block that had three.
 spec fn Cluster.is_safe_since(self, earlier: Cluster) -> Bool {
   every block: Block {
-    @has_three(block)
-      or (not earlier.has_three(block) and every machine: Machine {
+    @has_three_copies_with_failed(block)
+      or (not earlier.has_three_copies_with_failed(block) and every machine: Machine {
         @has_kept(machine, block) or not earlier.has_kept(machine, block)
       })
   }
 }
 
-spec fn Cluster.has_three_racks(self, block: Block) -> Bool {
-  @is_spread(block, @operator.layout.racks)
+spec fn Cluster.has_three_racks_with_failed(self, block: Block) -> Bool {
+  @would_have_three_racks_with_failed(block, @operator.layout.racks)
 }
 
-spec fn Cluster.is_spread(self, block: Block, racks: Racks) -> Bool {
+spec fn Cluster.would_have_three_racks_with_failed(self, block: Block, racks: Racks) -> Bool {
   any trio: Trio {
     racks.allows(trio)
       and @has_kept(trio.low, block)
@@ -61,8 +65,8 @@ spec fn Cluster.is_spread(self, block: Block, racks: Racks) -> Bool {
 // The same goes for copies in three different racks.
 spec fn Cluster.keeps_three_racks_since(self, earlier: Cluster) -> Bool {
   every block: Block {
-    @has_three_racks(block)
-      or (not earlier.has_three_racks(block) and every machine: Machine {
+    @has_three_racks_with_failed(block)
+      or (not earlier.has_three_racks_with_failed(block) and every machine: Machine {
         @has_kept(machine, block) or not earlier.has_kept(machine, block)
       })
   }
@@ -80,7 +84,7 @@ spec fn Cluster.leaves_failures_behind(self, earlier: Cluster) -> Bool {
 }
 
 // The block is on running machines in three racks.
-spec fn Cluster.is_whole(self, block: Block) -> Bool {
+spec fn Cluster.has_three_live_racks(self, block: Block) -> Bool {
   any trio: Trio {
     @operator.layout.racks.allows(trio)
       and @census.holds(trio.low, block)
@@ -89,10 +93,11 @@ spec fn Cluster.is_whole(self, block: Block) -> Bool {
   }
 }
 
-// No failed copy counts for a block that's whole, and if all have heard the news, none ever will.
-pub spec fn Cluster.has_noted_repairs(self) -> Bool {
+// No failed copy counts for a block with live copies in three racks, and if all have heard the
+// news, none ever will.
+pub spec fn Cluster.has_noted_restored_blocks(self) -> Bool {
   (every machine: Machine, block: Block {
-    not (@is_whole(block) and @counts_failed_copy(machine, block))
+    not (@has_three_live_racks(block) and @counts_failed_copy(machine, block))
   })
     and if @has_no_news() {
       every machine in @failed { @known_failures.has(machine) }
@@ -105,14 +110,14 @@ spec fn Cluster.records_drops_since(self, earlier: Cluster) -> Bool {
     @highest_drop.has(block)
       or (not earlier.highest_drop.has(block) and every machine: Machine {
         @has_kept(machine, block)
-          or @died_with(machine, block)
+          or @failed_with(machine, block)
           or not earlier.has_kept(machine, block)
       })
   }
 }
 
 spec fn Cluster.keeps_promise(self, machine: Machine, block: Block, version: Int) -> Bool {
-  (@nodes.get(machine) is some(node) and node.keeps(block, version)) or @died_with(machine, block)
+  (@nodes.get(machine) is some(node) and node.keeps(block, version)) or @failed_with(machine, block)
 }
 
 // A confirmation is still true, unless the block has been dropped at a higher version.
@@ -239,14 +244,14 @@ proof fn highest_drop_is_safe(cluster: Cluster, block: Block, home: Home) {
 // The harm, in the numbers that the operator sees: only failures take a block below three copies,
 // and each failure takes one at most.
 pub proof fn only_failures_cost_copies(cluster: Cluster, block: Block) {
-  claim if cluster.has_three(block) {
+  claim if cluster.has_three_copies_with_failed(block) {
     (cluster.census.holders.get(block)?.size else 0) + cluster.failed.size >= 3
   }
 }
 
 pub proof fn three_holders_are_three_copies(cluster: Cluster, block: Block) {
   claim if cluster.census.holders.get(block) is some(machines) and machines.size >= 3 {
-    cluster.has_three(block)
+    cluster.has_three_copies_with_failed(block)
   }
 
   if cluster.census.holders.get(block) is some(machines) and machines.size >= 3 {
@@ -260,7 +265,7 @@ pub proof fn three_holders_are_three_copies(cluster: Cluster, block: Block) {
 // The harm again: a block that has had copies in three racks is on some disk, unless machines in
 // three different racks have failed.
 pub proof fn only_three_racks_lose_a_block(cluster: Cluster, block: Block) {
-  claim if cluster.has_three_racks(block) and cluster.census.unheld.has(block) {
+  claim if cluster.has_three_racks_with_failed(block) and cluster.census.unheld.has(block) {
     any trio: Trio {
       cluster.operator.layout.racks.allows(trio)
         and cluster.failed.has(trio.low)
@@ -274,8 +279,8 @@ pub proof fn only_three_racks_lose_a_block(cluster: Cluster, block: Block) {
 // method keeps both relations between `later` and `settled`, and so does any series of them.
 pub proof fn only_later_failures_lose_a_block(settled: Cluster, later: Cluster, block: Block) {
   claim if settled.is_settled()
-      and settled.has_noted_repairs()
-      and settled.is_whole(block)
+      and settled.has_noted_restored_blocks()
+      and settled.has_three_live_racks(block)
       and later.keeps_three_racks_since(settled)
       and later.leaves_failures_behind(settled)
       and later.census.unheld.has(block) {
@@ -287,8 +292,10 @@ pub proof fn only_later_failures_lose_a_block(settled: Cluster, later: Cluster, 
     }
   }
 
-  if settled.is_settled() and settled.has_noted_repairs() and settled.is_whole(block) {
-    prove settled.has_three_racks(block)
+  if settled.is_settled()
+      and settled.has_noted_restored_blocks()
+      and settled.has_three_live_racks(block) {
+    prove settled.has_three_racks_with_failed(block)
     prove every machine in settled.failed { settled.is_past(machine, block) }
     if later.leaves_failures_behind(settled) and later.census.unheld.has(block) {
       prove every machine: Machine {
@@ -305,7 +312,7 @@ spec fn Cluster.has_failed_since(self, machine: Machine, earlier: Cluster) -> Bo
 pub proof fn holders_in_three_racks_count(cluster: Cluster, block: Block, trio: Trio) {
   claim if cluster.operator.layout.racks.allows(trio)
       and every machine in trio.members() { cluster.census.holds(machine, block) } {
-    cluster.has_three_racks(block)
+    cluster.has_three_racks_with_failed(block)
   }
 }
 

@@ -43,7 +43,7 @@ pub fn run(settings: Settings, patience: u32, is_watching: Bool, steps: [Step]) 
 }
 
 fn Session.perform(edit self, command: Command) {
-  claim if succeeds and command is :run(_) | :settle { @cluster.has_noted_repairs() }
+  claim if succeeds and command is :run(_) | :settle { @cluster.has_noted_restored_blocks() }
 
   match command {
     :join(count, rack) => @cluster.join(count, rack)
@@ -65,7 +65,7 @@ fn Session.perform(edit self, command: Command) {
     :show(kind) => Console.print(report.listing(@cluster, kind))
   }
 
-  if command is :run(_) | :settle { @cluster.note_repairs() }
+  if command is :run(_) | :settle { @cluster.note_restored_blocks() }
 }
 
 fn Session.tick(edit self) {

@@ -1,7 +1,8 @@
 part of cluster
 
-// Which failed copies count among a block's racks. Each counts until its block has been repaired,
-// which is when a `run` or a `settle` ends with the block on running machines in three racks.
+// Which failed copies count among a block's racks. Each counts until its block has been restored,
+// which is when a `run` or a `settle` ends with the block on running machines in three racks. That
+// isn't the same as a repair in layout.stet, which only gives the block a group.
 
 fn add_failed_copies(edit copies: Map<Block, List<Machine>>, machine: Machine, blocks: [Block]) {
   claim every other: Machine, block: Block {
@@ -14,13 +15,13 @@ fn add_failed_copies(edit copies: Map<Block, List<Machine>>, machine: Machine, b
 }
 
 // Forgets the failed copies of every block that's in three racks again.
-pub fn Cluster.note_repairs(edit self) {
-  claim @has_noted_repairs()
+pub fn Cluster.note_restored_blocks(edit self) {
+  claim @has_noted_restored_blocks()
 
   // A failed copy goes on counting for any block that isn't.
   claim every machine: Machine, block: Block {
     @counts_failed_copy(machine, block)
-      == ((old self).counts_failed_copy(machine, block) and not @is_whole(block))
+      == ((old self).counts_failed_copy(machine, block) and not @has_three_live_racks(block))
   }
 
   damaged = @failed_copies.keys()
@@ -28,10 +29,10 @@ pub fn Cluster.note_repairs(edit self) {
     invariant every machine: Machine, each: Block {
       @counts_failed_copy(machine, each)
         == ((old self).counts_failed_copy(machine, each)
-          and not (damaged[..done].has(each) and @is_whole(each)))
+          and not (damaged[..done].has(each) and @has_three_live_racks(each)))
     }
 
-    if is_in_three_racks(block, @census, @operator.layout.racks) {
+    if live_copies_span_three_racks(block, @census, @operator.layout.racks) {
       @failed_copies.swap_remove(block)
     }
   }
@@ -52,8 +53,9 @@ pub fn Cluster.note_repairs(edit self) {
   }
 }
 
-// This is asked of every block that awaits repair, and most of those have fewer than three copies.
-fn is_in_three_racks(block: Block, census: Census, racks: Racks) -> Bool {
+// This is asked of every block that has yet to be restored, and most of those have fewer than three
+// copies.
+fn live_copies_span_three_racks(block: Block, census: Census, racks: Racks) -> Bool {
   claim result == any trio: Trio {
     racks.allows(trio)
       and census.holds(trio.low, block)
@@ -66,13 +68,13 @@ fn is_in_three_racks(block: Block, census: Census, racks: Racks) -> Bool {
 }
 
 // A node that hasn't heard of a failure may drop its copy on that machine's word. If the block then
-// isn't in three racks, it was never truly repaired, and the copies that the drop counted on count
+// isn't in three racks, it was never truly restored, and the copies that the drop counted on count
 // again.
 fn Cluster.recall_failed_copies(edit self, block: Block) {
   proved require @highest_drop.get(block) is some(drop)
     and drop.group is some(trio)
     and can_count_on(trio, @operator.layout.racks, @known_failures)
-  claim @has_three_racks(block) and @has_three(block)
+  claim @has_three_racks_with_failed(block) and @has_three_copies_with_failed(block)
   claim every machine: Machine, each: Block {
     @has_kept(machine, each) or not (old self).has_kept(machine, each)
   }
