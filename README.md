@@ -155,7 +155,7 @@ These hold for any number of machines and blocks, and whatever the network loses
   three members have confirmed that same version of the block's placement. The version goes up whenever
   the group changes.
 - **Three copies.** A block that once had three copies is lost only if three of its holders fail. After
-  any drop, three machines have the block or had it when they failed. src/safety.stet has the argument.
+  any drop, three machines have the block or had it when they failed. src/cluster/safety.stet has the argument.
 - **Racks.** No group has two machines in one rack, in the operator's layout, or in any node's by the
   racks that it has heard of. A machine stays in the rack that it joined until a `move` names it. Once a
   block has had copies in three racks, it's lost only if its holders in three different racks have

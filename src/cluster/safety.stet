@@ -104,18 +104,6 @@ pub spec fn Cluster.has_noted_restored_blocks(self) -> Bool {
     }
 }
 
-// Every drop since `earlier` is on record.
-spec fn Cluster.records_drops_since(self, earlier: Cluster) -> Bool {
-  every block: Block {
-    @highest_drop.has(block)
-      or (not earlier.highest_drop.has(block) and every machine: Machine {
-        @has_kept(machine, block)
-          or @failed_with(machine, block)
-          or not earlier.has_kept(machine, block)
-      })
-  }
-}
-
 spec fn Cluster.keeps_promise(self, machine: Machine, block: Block, version: Int) -> Bool {
   (@nodes.get(machine) is some(node) and node.keeps(block, version)) or @failed_with(machine, block)
 }
@@ -141,103 +129,6 @@ spec fn Cluster.can_trust_receipts(self) -> Bool {
     if @nodes.get(holder) is some(node) and node.has_receipt(block, receipt) {
       @can_trust(receipt.from, block, receipt.version)
     }
-  }
-}
-
-spec fn Cluster.backs_every_drop(self) -> Bool {
-  every block: Block {
-    if @highest_drop.get(block) is some(home) {
-      home.group is some(group)
-        and @keeps_promise(group.low, block, home.version)
-        and @keeps_promise(group.middle, block, home.version)
-        and @keeps_promise(group.high, block, home.version)
-    }
-  }
-}
-
-// A drop for this home would leave the block in three racks: those of its group, or else those of
-// the highest drop, if that has overtaken it.
-spec fn is_safe_drop(home: Home, highest: Home?, racks: Racks, known: SpecSet<Machine>) -> Bool {
-  opaque
-  if home.group is some(group) {
-    can_count_on(group, racks, known)
-      and if highest is some(drop) and drop.version > home.version {
-        drop.group is some(later) and can_count_on(later, racks, known)
-      }
-  }
-}
-
-// The group is in three racks, and none of it is among the failures that everyone knows of.
-spec fn can_count_on(group: Trio, racks: Racks, known: SpecSet<Machine>) -> Bool {
-  racks.allows(group)
-    and not (known.has(group.low) or known.has(group.middle) or known.has(group.high))
-}
-
-spec fn Cluster.can_drop_for(self, block: Block, home: Home) -> Bool {
-  is_safe_drop(home, @highest_drop.get(block), @operator.layout.racks, @known_failures)
-}
-
-// The machine holds a block that, as far as it has heard, doesn't belong there.
-spec fn Cluster.is_outsider(self, machine: Machine, block: Block) -> Bool {
-  @nodes.get(machine) is some(node) and node.disk.has(block) and not node.belongs_here(block)
-}
-
-spec fn Cluster.nodes_drop_safely(self) -> Bool {
-  every holder: Machine, block: Block {
-    if @is_outsider(holder, block) { @can_drop_for(block, @nodes[holder].home(block)) }
-  }
-}
-
-// The block's home for a node that has heard this many changes.
-spec fn home_after(policy: Policy, changes: [Change], heard: Int, block: Block) -> Home {
-  opaque
-  if 0 <= heard <= changes.size and replay(policy, changes[..heard]) is some(layout) {
-    layout.placement.home(block)
-  } else {
-    Home {}
-  }
-}
-
-proof fn history_stands(policy: Policy, earlier: [Change], later: [Change]) {
-  require earlier.size <= later.size and identical(later[..earlier.size], earlier)
-  claim every heard: Int, block: Block {
-    if heard <= earlier.size {
-      home_after(policy, later, heard, block) == home_after(policy, earlier, heard, block)
-    }
-  }
-}
-
-spec fn Cluster.home_after(self, heard: Int, block: Block) -> Home {
-  home_after(@settings.policy, @operator.changes, heard, block)
-}
-
-// News in the mail would bring this machine up to `end` changes, which is more than it has heard.
-spec fn Cluster.awaits(self, machine: Machine, end: Int) -> Bool {
-  @network.carries_news(machine, end)
-    and @nodes.get(machine) is some(node)
-    and node.view.heard < end
-}
-
-spec fn Cluster.mail_drops_safely(self) -> Bool {
-  every machine: Machine, end: Int, block: Block {
-    if @awaits(machine, end) { @can_drop_for(block, @home_after(end, block)) }
-  }
-}
-
-proof fn latest_news_is_safe(cluster: Cluster, block: Block) {
-  claim cluster.can_drop_for(block, cluster.home_after(cluster.operator.changes.size, block))
-
-  spec placement = cluster.operator.layout.placement
-  prove if placement.home(block).group is some(group) { placement.loads.has(group) }
-}
-
-proof fn highest_drop_is_safe(cluster: Cluster, block: Block, home: Home) {
-  claim if cluster.can_drop_for(block, home) and home.group is some(group) {
-    can_count_on(group, cluster.operator.layout.racks, cluster.known_failures)
-      and if cluster.highest_drop.get(block) is some(drop) and drop.version > home.version {
-        drop.group is some(later)
-          and can_count_on(later, cluster.operator.layout.racks, cluster.known_failures)
-      }
   }
 }
 
@@ -313,49 +204,5 @@ pub proof fn holders_in_three_racks_count(cluster: Cluster, block: Block, trio: 
   claim if cluster.operator.layout.racks.allows(trio)
       and every machine in trio.members() { cluster.census.holds(machine, block) } {
     cluster.has_three_racks_with_failed(block)
-  }
-}
-
-spec fn Cluster.is_quiet(self) -> Bool {
-  every _, node in @nodes { node.view.heard == @operator.changes.size and node.is_idle() }
-}
-
-// An idle holder is a member, with confirmations from the other two. Those are still true, since
-// there's no higher version, and members haven't failed.
-proof fn quiet_means_in_place(cluster: Cluster, holder: Machine, block: Block) {
-  require cluster.is_quiet()
-  claim if cluster.census.holds(holder, block) {
-    cluster.is_in_place(block) or cluster.operator.layout.is_waiting(block)
-  }
-
-  spec home = cluster.operator.layout.placement.home(block)
-  prove every _, node in cluster.nodes {
-    identical(node.view.layout.value, cluster.operator.layout)
-  }
-
-  if cluster.census.holds(holder, block) {
-    if home.group is some(group) {
-      prove every machine: Machine {
-        not cluster.census.holds(machine, block) or group.has(machine)
-      }
-
-      prove cluster.operator.layout.placement.loads.has(group)
-      prove cluster.nodes.has(group.low)
-        and cluster.nodes.has(group.middle)
-        and cluster.nodes.has(group.high)
-      prove cluster.nodes[holder].is_confirmed(block)
-
-      // Each of the others has confirmed, and no drop can have overtaken that.
-      prove every member in group.members() {
-        member == holder or cluster.can_trust(member, block, home.version)
-      }
-
-      prove cluster.census.holds(group.low, block)
-      prove cluster.census.holds(group.middle, block)
-      prove cluster.census.holds(group.high, block)
-    } else {
-      prove not cluster.operator.written_off.has(block)
-      prove cluster.operator.layout.is_waiting(block)
-    }
   }
 }
