@@ -47,10 +47,7 @@ pub type Cluster {
   last_disks: ProofOnly<SpecMap<Machine, Map<Block, Replica>>> =
     proof_only(SpecMap<Machine, Map<Block, Replica>>()),
 }
-  // The census is exactly what's on the disks of the machines that are running.
-  claim every machine: Machine, block: Block {
-    @census.holds(machine, block) == (@nodes.get(machine) is some(node) and node.disk.has(block))
-  }
+  claim @census_matches_disks()
   claim every machine, node in @nodes { 1 <= machine <= @joined and node.id == machine }
   claim every machine in @failed { machine <= @joined and not @nodes.has(machine) }
   // No drop takes a block below three copies, or three racks. cluster/safety.stet says why.
@@ -103,7 +100,7 @@ pub type Cluster {
   }
   // Each node has the layout that the operator had after as many changes as the node has heard.
   claim @operator.policy == @settings.policy
-  claim every _, node in @nodes { node.view.is_from(@settings.policy, @operator.changes) }
+  claim @has_views_from(@operator.changes)
   claim every packet: Packet {
     if @network.carries(packet) and packet is :news(_, first, changes) {
       is_excerpt(first, changes, @operator.changes)
@@ -121,6 +118,17 @@ pub type Cluster {
   claim @peak >= @census.at_stake.size
   claim every method except [reset_peak] { @peak >= old @peak }
   claim every method except [reset_peak, tick] { @peak == max(old @peak, @census.at_stake.size) }
+
+// The census is exactly what's on the disks of the machines that are running.
+spec fn Cluster.census_matches_disks(self) -> Bool {
+  every machine: Machine, block: Block {
+    @census.holds(machine, block) == (@nodes.get(machine) is some(node) and node.disk.has(block))
+  }
+}
+
+spec fn Cluster.has_views_from(self, history: [Change]) -> Bool {
+  every _, node in @nodes { node.view.is_from(@settings.policy, history) }
+}
 
 // No block that's lost for good takes up room in a group, or waits for it.
 pub spec fn Cluster.keeps_room_for_survivors(self) -> Bool {

@@ -54,24 +54,8 @@ pub fn Cluster.join(edit self, count: u32, rack: Text? = none) {
       @operator.layout.racks.allows(trio) or not (old @operator).layout.racks.allows(trio)
     }
 
-    prove every block: Block, home: Home {
-      @can_drop_for(block, home) or not (old self).can_drop_for(block, home)
-    }
-
-    prove every holder: Machine, block: Block {
-      if @is_outsider(holder, block) {
-        (old self).is_outsider(holder, block)
-          and @nodes[holder].home(block) == (old @nodes)[holder].home(block)
-      }
-    }
-
-    prove every machine: Machine, end: Int {
-      if @awaits(machine, end) {
-        (old self).awaits(machine, end) and end <= (old @operator).changes.size
-      }
-    }
-
-    history_stands(@settings.policy, (old @operator).changes, @operator.changes)
+    prove @risks_no_drop_since(old self)
+    sent_news_stands(old self, @operator.changes)
   }
 }
 
@@ -101,39 +85,13 @@ pub fn Cluster.write(edit self, count: u32) {
 
   @operator.announce(:write(count), @census, @network)
   for done in 0..count {
-    invariant @census.at_stake.size == (old @census).at_stake.size
     invariant @census.holders.size == (old @census).holders.size + done
-
-    invariant every each in (old @census).holders.size..@census.holders.size {
-      not @census.holders[each].is_empty()
-    }
-
-    invariant every each in (old @census).holders.size..@census.holders.size {
-      @starts_within_reach(each)
-    }
-
-    // A write takes no copy away, and so breaks no promise.
-    invariant every machine: Machine, each: Block, version: Int {
-      @keeps_promise(machine, each, version) or not (old self).keeps_promise(machine, each, version)
-    }
-
-    invariant every machine: Machine, each: Block {
-      @has_kept(machine, each) or not (old self).has_kept(machine, each)
-    }
-
-    invariant every machine: Machine, each: Block {
-      @census.holds(machine, each) == (@nodes.get(machine) is some(node) and node.disk.has(each))
-    }
-
+    invariant @has_started_blocks_since(old self)
+    invariant @takes_nothing_from(old self)
+    invariant @census_matches_disks()
     invariant @can_trust_receipts()
     invariant @nodes_drop_safely()
-    invariant every _, node in @nodes {
-      node.view.is_from(@settings.policy, (old @operator).changes)
-    }
-
-    invariant every machine: Machine, each: Block {
-      @census.holds(machine, each) or not (old @census).holds(machine, each)
-    }
+    invariant @has_views_from((old @operator).changes)
 
     block = @census.add_block()
     group =
@@ -141,25 +99,12 @@ pub fn Cluster.write(edit self, count: u32) {
     contents = contents_of(block)
     first_holder = first_holder_of(group, contents, @network.cut_off)
 
-    // No node has heard of the new block, so none could drop it.
-    proof if @nodes.get(first_holder) is some(node) {
-      replay_raises_versions(@settings.policy, (old @operator).changes, node.view.heard)
-      prove node.home(block).group is none
-    }
-
+    proof nobody_has_heard_of(old self, first_holder, block)
     @nodes[first_holder].store(block, contents, @now)
     @census.record(first_holder, block, true)
   }
 
-  proof {
-    prove every machine: Machine, end: Int {
-      if @awaits(machine, end) {
-        (old self).awaits(machine, end) and end <= (old @operator).changes.size
-      }
-    }
-
-    history_stands(@settings.policy, (old @operator).changes, @operator.changes)
-  }
+  proof sent_news_stands(old self, @operator.changes)
 }
 
 // The client picks a member by the block's contents. If that one is cut off, it takes the
@@ -184,6 +129,36 @@ spec fn Cluster.starts_within_reach(self, block: Block) -> Bool {
           every member in group.members() { @network.cut_off.has(member) }
         }
     }
+  }
+}
+
+// Each new block has a copy within reach, and none has made a trio fatal.
+spec fn Cluster.has_started_blocks_since(self, earlier: Cluster) -> Bool {
+  @census.at_stake.size == earlier.census.at_stake.size
+    and every block in earlier.census.holders.size..@census.holders.size {
+      not @census.holders[block].is_empty() and @starts_within_reach(block)
+    }
+}
+
+// No copy has been taken away, and so no promise has been broken.
+spec fn Cluster.takes_nothing_from(self, earlier: Cluster) -> Bool {
+  @keeps_copies_since(earlier, none)
+    and (every machine: Machine, block: Block {
+      @census.holds(machine, block) or not earlier.census.holds(machine, block)
+    })
+    and every machine: Machine, block: Block, version: Int {
+      @keeps_promise(machine, block, version) or not earlier.keeps_promise(machine, block, version)
+    }
+}
+
+// No node has a group for a block that has yet to be written, so none could drop it.
+proof fn nobody_has_heard_of(before: Cluster, machine: Machine, block: Block) {
+  claim if block >= before.census.holders.size and before.nodes.get(machine) is some(node) {
+    node.home(block).group is none
+  }
+
+  if before.nodes.get(machine) is some(node) {
+    replay_raises_versions(before.settings.policy, before.operator.changes, node.view.heard)
   }
 }
 

@@ -75,6 +75,19 @@ spec fn Cluster.nodes_drop_safely(self) -> Bool {
   }
 }
 
+// Any drop that was safe still is, and no node has come to want another.
+spec fn Cluster.risks_no_drop_since(self, earlier: Cluster) -> Bool {
+  (every block: Block, home: Home {
+    @can_drop_for(block, home) or not earlier.can_drop_for(block, home)
+  })
+    and every holder: Machine, block: Block {
+      if @is_outsider(holder, block) {
+        earlier.is_outsider(holder, block)
+          and @nodes[holder].home(block) == earlier.nodes[holder].home(block)
+      }
+    }
+}
+
 // The block's home for a node that has heard this many changes.
 spec fn home_after(policy: Policy, changes: [Change], heard: Int, block: Block) -> Home {
   opaque
@@ -82,15 +95,6 @@ spec fn home_after(policy: Policy, changes: [Change], heard: Int, block: Block) 
     layout.placement.home(block)
   } else {
     Home {}
-  }
-}
-
-proof fn history_stands(policy: Policy, earlier: [Change], later: [Change]) {
-  require earlier.size <= later.size and identical(later[..earlier.size], earlier)
-  claim every heard: Int, block: Block {
-    if heard <= earlier.size {
-      home_after(policy, later, heard, block) == home_after(policy, earlier, heard, block)
-    }
   }
 }
 
@@ -111,6 +115,26 @@ spec fn Cluster.mail_drops_safely(self) -> Bool {
   }
 }
 
+// Every announcement cites this. It only adds to the history, so the news that's already in the
+// mail leads where it did.
+proof fn sent_news_stands(before: Cluster, changes: [Change]) {
+  spec earlier = before.operator.changes
+
+  require earlier.size <= changes.size and identical(changes[..earlier.size], earlier)
+
+  claim every machine: Machine, end: Int {
+    if before.network.carries_news(machine, end) {
+      machine <= before.joined and end <= earlier.size
+    }
+  }
+
+  claim every end: Int, block: Block {
+    if end <= earlier.size {
+      home_after(before.settings.policy, changes, end, block) == before.home_after(end, block)
+    }
+  }
+}
+
 proof fn latest_news_is_safe(cluster: Cluster, block: Block) {
   claim cluster.can_drop_for(block, cluster.home_after(cluster.operator.changes.size, block))
 
@@ -118,12 +142,43 @@ proof fn latest_news_is_safe(cluster: Cluster, block: Block) {
   prove if placement.home(block).group is some(group) { placement.loads.has(group) }
 }
 
-proof fn highest_drop_is_safe(cluster: Cluster, block: Block, home: Home) {
-  claim if cluster.can_drop_for(block, home) and home.group is some(group) {
-    can_count_on(group, cluster.operator.layout.racks, cluster.known_failures)
-      and if cluster.highest_drop.get(block) is some(drop) and drop.version > home.version {
-        drop.group is some(later)
-          and can_count_on(later, cluster.operator.layout.racks, cluster.known_failures)
-      }
+// What a drop rests on, when the letter brings an outsider the last of its three confirmations.
+proof fn drop_is_backed(before: Cluster, letter: Letter, home: Home) {
+  require before.can_trust_letter(letter)
+  require before.nodes.get(letter.to) is some(node)
+    and node.disk.has(letter.block)
+    and node.home(letter.block) == home
+    and home.group is some(group)
+    and not group.has(letter.to)
+    and every member in group.members() {
+      node.has_receipt(letter.block, Receipt { from: member, version: home.version })
+        or (letter.from == member and letter.message == :confirm(home.version))
+    }
+
+  // Each member's confirmation is still true, unless a later drop has overtaken it.
+  claim home.group is some(group)
+    and before.can_trust(group.low, letter.block, home.version)
+    and before.can_trust(group.middle, letter.block, home.version)
+    and before.can_trust(group.high, letter.block, home.version)
+
+  // The node's news is no later than the operator's.
+  claim home.version <= before.operator.layout.placement.home(letter.block).version
+
+  // Both this drop and any that has overtaken it are for a group in three racks.
+  claim home.group is some(group)
+    and can_count_on(group, before.operator.layout.racks, before.known_failures)
+  claim if before.highest_drop.get(letter.block) is some(drop) and drop.version > home.version {
+    drop.group is some(later)
+      and can_count_on(later, before.operator.layout.racks, before.known_failures)
   }
+
+  claim before.can_drop_for(letter.block, home)
+
+  replay_raises_versions(
+    before.settings.policy,
+    before.operator.changes,
+    before.nodes[letter.to].view.heard,
+  )
+  prove before.is_outsider(letter.to, letter.block)
+  prove before.can_drop_for(letter.block, home)
 }

@@ -25,115 +25,41 @@ fn Cluster.deliver_next(edit self) -> Bool {
   true
 }
 
+// Hands the letter to its node, notes any copy that was saved or dropped, and sends the answer.
 fn Cluster.deliver_letter(edit self, letter: Letter) {
   proved require not (letter.message is :contents(_) and @operator.written_off.has(letter.block))
   proved require @can_trust_letter(letter)
 
-  edit node = @nodes.get(letter.to) else return
+  Letter { from, to, block, .. } = letter
+  edit node = @nodes.get(to) else return
   answer = node.receive(letter, @now)
-  is_held = node.disk.has(letter.block)
-  is_dropped = @census.holds(letter.to, letter.block) and not is_held
+  (was_held, is_held) = (@census.holds(to, block), node.disk.has(block))
+  is_dropped = was_held and not is_held
 
-  // A drop rests on three confirmations.
-  proof if is_dropped {
-    spec home = node.home(letter.block)
-    prove every member: Machine {
-      if (old @nodes)[letter.to].has_receipt(letter.block, Receipt {
-        from: member,
-        version: home.version,
-      }) {
-        (old self).can_trust(member, letter.block, home.version)
-      }
-    }
-
-    prove home.group is some(group)
-      and not group.has(letter.to)
-      and (old self).can_trust(group.low, letter.block, home.version)
-      and (old self).can_trust(group.middle, letter.block, home.version)
-      and (old self).can_trust(group.high, letter.block, home.version)
-  }
-
-  if is_dropped {
-    record_drop(edit @highest_drop, letter.block, node.home(letter.block))
-  }
-
-  proof {
-    replay_raises_versions(@settings.policy, @operator.changes, node.view.heard)
-    prove node.home(letter.block).version <= @operator.layout.placement.home(letter.block).version
-    prove every block: Block {
-      if @highest_drop.get(block) is some(home) {
-        home.version <= @operator.layout.placement.home(block).version
-      }
-    }
-
-    // The only promises that a drop breaks are for lower versions of that block.
-    prove every machine: Machine, block: Block, version: Int {
-      if (old self).keeps_promise(machine, block, version)
-          and not @keeps_promise(machine, block, version) {
-        machine == letter.to
-          and block == letter.block
-          and not is_held
-          and @census.holds(machine, block)
-          and node.home(block).version > version
-      }
-    }
-
-    // That drop is on record, so whatever could be trusted still can be.
-    prove every machine: Machine, block: Block, version: Int {
-      @can_trust(machine, block, version) or not (old self).can_trust(machine, block, version)
-    }
-
-    // The drop was a safe one, so those that it overtakes still are.
-    prove if is_dropped {
-      (old self).is_outsider(letter.to, letter.block)
-        and (old self).can_drop_for(letter.block, node.home(letter.block))
-    }
-
-    prove every block: Block, home: Home {
-      @can_drop_for(block, home) or not (old self).can_drop_for(block, home)
-    }
-
-    prove every holder: Machine, block: Block {
-      if @is_outsider(holder, block) {
-        (old self).is_outsider(holder, block)
-          and @nodes[holder].home(block) == (old @nodes)[holder].home(block)
-      }
-    }
-
-    // So the highest drop, which is this one or has overtaken it, was for a group in three racks.
-    prove if is_dropped {
-      @highest_drop.get(letter.block) is some(drop)
-        and drop.group is some(group)
-        and can_count_on(group, @operator.layout.racks, @known_failures)
-    } by {
-      highest_drop_is_safe(old self, letter.block, node.home(letter.block))
-    }
-  }
-
-  if is_held and not @census.holds(letter.to, letter.block) { @copied += 1 }
-  @census.record(letter.to, letter.block, is_held)
+  if is_dropped { record_drop(edit @highest_drop, block, node.home(block)) }
+  if is_held and not was_held { @copied += 1 }
+  @census.record(to, block, is_held)
   @peak = max(@peak, @census.fatal_count())
-
   if answer is some(message) {
-    @network.send(
-      :letter(Letter { from: letter.to, to: letter.from, block: letter.block, message }),
-      @now,
-    )
+    @network.send(:letter(Letter { from: to, to: from, block, message }), @now)
   }
 
-  prove every machine: Machine, block: Block {
-    @has_kept(machine, block)
-      or not (old self).has_kept(machine, block)
-      or (is_dropped and block == letter.block)
+  // A drop rests on three confirmations. It's on record, so whatever could be trusted still can be.
+  proof {
+    spec dropped: Block? = if is_dropped { block } else { none }
+    if is_dropped { drop_is_backed(old self, letter, @nodes[to].home(block)) }
+    prove @breaks_only(old self, to, dropped)
+    prove @keeps_trust_since(old self)
+    prove @risks_no_drop_since(old self)
+    prove @keeps_copies_since(old self, dropped)
   }
 
-  if is_dropped { @recall_failed_copies(letter.block) }
+  if is_dropped { @recall_failed_copies(block) }
 
-  prove every machine: Machine, block: Block {
-    @has_kept(machine, block)
-      or not (old self).has_kept(machine, block)
-      or (block == letter.block and @has_three_racks_with_failed(block))
-  }
+  prove @keeps_copies_since(
+    old self,
+    if @has_three_racks_with_failed(block) { block } else { none },
+  )
 }
 
 fn Cluster.deliver_news(edit self, to: Machine, first: Size, changes: [Change]) {

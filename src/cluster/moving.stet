@@ -61,13 +61,7 @@ pub fn Cluster.move(edit self, machine: Machine, rack: Text) {
       move_spares_drop(old self, machine, rack, racks, block, home)
     }
 
-    prove every end: Int, block: Block {
-      if end <= (old @operator).changes.size {
-        @home_after(end, block) == (old self).home_after(end, block)
-      }
-    } by {
-      history_stands(@settings.policy, (old @operator).changes, @operator.changes)
-    }
+    sent_news_stands(old self, @operator.changes)
   }
 }
 

@@ -114,6 +114,29 @@ spec fn Cluster.can_trust(self, machine: Machine, block: Block, version: Int) ->
     or (@highest_drop.get(block) is some(home) and home.version > version)
 }
 
+spec fn Cluster.keeps_trust_since(self, earlier: Cluster) -> Bool {
+  every machine: Machine, block: Block, version: Int {
+    @can_trust(machine, block, version) or not earlier.can_trust(machine, block, version)
+  }
+}
+
+// The only promises that have been broken are this machine's, for lower versions of this block.
+spec fn Cluster.breaks_only(self, earlier: Cluster, dropper: Machine, dropped: Block?) -> Bool {
+  every machine: Machine, block: Block, version: Int {
+    if earlier.keeps_promise(machine, block, version)
+        and not @keeps_promise(machine, block, version) {
+      machine == dropper and block == dropped and @nodes[dropper].home(block).version > version
+    }
+  }
+}
+
+// Every copy that counted still does, apart from those of the block that was dropped, if any.
+spec fn Cluster.keeps_copies_since(self, earlier: Cluster, dropped: Block?) -> Bool {
+  every machine: Machine, block: Block {
+    @has_kept(machine, block) or not earlier.has_kept(machine, block) or block == dropped
+  }
+}
+
 spec fn Cluster.can_trust_letter(self, letter: Letter) -> Bool {
   if letter.message is :confirm(version) { @can_trust(letter.from, letter.block, version) }
 }
