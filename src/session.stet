@@ -6,7 +6,13 @@ import ./script { Command, Step }
 pub data Refused { line: Int, refusal: Refusal }
 pub data Unsettled { line: Int }
 
-type Session { cluster: Cluster, patience: u32, is_watching: Bool }
+type Session {
+  cluster: Cluster,
+  patience: u32,
+  is_watching: Bool,
+  // Whether the last line printed was a row, so that the next needs no heading.
+  is_in_table: Bool = false,
+}
   // The peak never falls within a step.
   claim every method { @cluster.peak >= old @cluster.peak }
   claim @cluster.keeps_room_for_survivors()
@@ -16,29 +22,17 @@ type Session { cluster: Cluster, patience: u32, is_watching: Bool }
 pub fn run(settings: Settings, patience: u32, is_watching: Bool, steps: [Step]) {
   var session = Session { cluster: Cluster(settings), patience, is_watching }, peak: Size = 0
 
-  var needs_heading = true
   for step in steps {
-    is_listing = step.command is :show(_)
-    starts_table = needs_heading and not is_listing
-
-    // A refused step gets no heading. Steps that take time are never refused, and may print rows as
-    // they go.
-    heading_waits = step.command is not :run(_) | :settle
-    if starts_table and not heading_waits { Console.print(report.heading()) }
-    if is_listing and not needs_heading { Console.print("") }
-    needs_heading = is_listing
-
     session.cluster.reset_peak()
     session.perform(step.command) catch refusal { fail Refused { line: step.line, refusal } }
     peak = max(peak, session.cluster.peak)
-    if starts_table and heading_waits { Console.print(report.heading()) }
-    if not is_listing { Console.print(report.row(session.cluster, step.text)) }
+    if step.command is not :show(_) { session.print_row(step.text) }
     if step.command is :settle and not session.cluster.is_settled() {
       fail Unsettled { line: step.line }
     }
   }
 
-  if not needs_heading { Console.print("") }
+  session.end_table()
   for line in report.summary(session.cluster, peak) { Console.print(line) }
 }
 
@@ -57,15 +51,24 @@ fn Session.perform(edit self, command: Command) {
     :cut(machines) => @cluster.cut(machines)
     :cut_racks(names) => @cluster.cut_racks(names)
     :heal => @cluster.heal()
-    :run(ticks) => for _ in 0..ticks { @tick() }
-    :settle => for _ in 0..@patience {
-      if @cluster.is_settled() { break }
-      @tick()
+    :run(ticks) => @pass_time(ticks)
+    :settle => @pass_time(@patience, until_settled: true)
+    :show(kind) => {
+      @end_table()
+      Console.print(report.listing(@cluster, kind))
     }
-    :show(kind) => Console.print(report.listing(@cluster, kind))
+  }
+}
+
+fn Session.pass_time(edit self, ticks: u32, until_settled: Bool = false) {
+  claim @cluster.has_noted_restored_blocks()
+
+  for _ in 0..ticks {
+    if until_settled and @cluster.is_settled() { break }
+    @tick()
   }
 
-  if command is :run(_) | :settle { @cluster.note_restored_blocks() }
+  @cluster.note_restored_blocks()
 }
 
 fn Session.tick(edit self) {
@@ -73,5 +76,17 @@ fn Session.tick(edit self) {
 
   before = (Risk(@cluster), @cluster.peak)
   @cluster.tick()
-  if before != (Risk(@cluster), @cluster.peak) { Console.print(report.row(@cluster, "...")) }
+  if before != (Risk(@cluster), @cluster.peak) { @print_row("...") }
+}
+
+// The heading waits for the first row, so a step that's refused gets none.
+fn Session.print_row(edit self, step: Str) {
+  if not @is_in_table { Console.print(report.heading()) }
+  @is_in_table = true
+  Console.print(report.row(@cluster, step))
+}
+
+fn Session.end_table(edit self) {
+  if @is_in_table { Console.print("") }
+  @is_in_table = false
 }
