@@ -3,7 +3,7 @@
 // a vote, and can share one layout (view.stet). Nothing here may depend on chance or on the time.
 import ./placement { Placement, Room }
 import ./racks { Racks }
-import ./seating { Seating }
+import ./seating { Route, Seating }
 import ./trio { Block, Machine, Trio }
 
 pub type Seats = u32 where it >= 1
@@ -186,31 +186,26 @@ fn Layout.join(edit self, newcomers: [Machine], rack: Text?) {
   @placement.level()
 }
 
+// Detours begin only when no seat is left that can go directly.
 fn Layout.even_seats(edit self) {
   claim @placement.loads.size == old @placement.loads.size
   claim @placement.places_same_blocks(old @placement)
 
   var seating = Seating(@members, @racks, @placement.loads.keys())
-  while seating.next_handover() is some(handover) {
+  for route in [Route.direct, :detour] {
     invariant is_seating_of(seating, @placement, @members, @racks)
-    invariant every group, _ in @placement.loads {
-      group.is_among(@members) and @racks.allows(group)
+
+    while seating.next_by(route) is some(handover) {
+      invariant is_seating_of(seating, @placement, @members, @racks)
+      invariant every group, _ in @placement.loads {
+        group.is_among(@members) and @racks.allows(group)
+      }
+
+      invariant @placement.loads.size == old @placement.loads.size
+
+      seating.hand_over(handover)
+      @placement.transfer(handover.before, handover.after)
     }
-
-    invariant @placement.loads.size == old @placement.loads.size
-
-    seating.hand_over(handover)
-    @placement.transfer(handover.before, handover.after)
-  }
-
-  while seating.next_detour() is some(handover) {
-    invariant is_seating_of(seating, @placement, @members, @racks)
-    invariant every group, _ in @placement.loads {
-      group.is_among(@members) and @racks.allows(group)
-    }
-
-    seating.hand_over(handover)
-    @placement.transfer(handover.before, handover.after)
   }
 }
 

@@ -2,7 +2,7 @@
 // give every machine the same number of seats, and to seat no two machines together twice, since a
 // repeated pair adds a fatal trio and no partner.
 //
-// Every node has to make the same choices, so nothing here may depend on anything but its
+// The same news has to lead to the same layout, so nothing here may depend on anything but its
 // arguments.
 import ./racks { Racks }
 import ./trio { Machine, Trio }
@@ -21,12 +21,6 @@ pub type Seating {
   }
   claim every machine: Machine { not @seats.has(machine) or @machines.has(machine) }
 
-spec fn are_from(seats: Map<Machine, List<Trio>>, groups: [Trio]) -> Bool {
-  every machine, held in seats {
-    every group in held { groups.has(group) and group.has(machine) }
-  }
-}
-
 spec fn Seating.allows(self, handover: Handover) -> Bool {
   @groups.has(handover.before)
     and not @groups.has(handover.after)
@@ -37,24 +31,25 @@ spec fn Seating.allows(self, handover: Handover) -> Bool {
 // A group before and after one of its members gives its seat to another machine.
 pub data Handover { before: Trio, after: Trio }
 
+// How a seat gets from a busy machine to an idle one.
+pub type Route = direct | detour
+
 // Every member of `groups` has to be in `machines`.
 pub fn Seating.new(machines: [Machine], racks: Racks, groups: [Trio]) -> Seating {
   claim result.machines == machines and identical(result.racks, racks)
   claim every group: Trio { result.groups.has(group) == groups.has(group) }
 
-  var seats = Map.of(machines, machine => (machine, List<Trio>()))
-  for group in groups {
-    invariant are_from(seats, groups)
+  seats = Map.of(machines, machine => (machine, List<Trio>()))
+  var seating = Seating { machines, racks, groups: Set(), seats, meetings: Map() }
+  seating.groups.reserve(groups.size)
+  for done, added in groups {
+    invariant seating.machines == machines and identical(seating.racks, racks)
+    invariant every group: Trio { seating.groups.has(group) == groups[..done].has(group) }
 
-    for member in group.members() { seats[member].push(group) }
+    seating.add(added)
   }
 
-  var meetings = Map<(Machine, Machine), Int>()
-  for group in groups {
-    for pair in group.pairs() { meetings.increment(pair) }
-  }
-
-  Seating { machines, racks, groups: Set.of(groups), seats, meetings }
+  seating
 }
 
 // Leaves it just as `new` would, given the groups with `before` taken out and `after` put last.
@@ -83,7 +78,6 @@ pub fn Seating.hand_over(edit self, handover: Handover) {
   @add(after)
 }
 
-// Leaves it just as `new` would, given the groups with this one put last.
 pub fn Seating.add(edit self, added: Trio) {
   claim @machines == old @machines and identical(@racks, old @racks)
   claim every group: Trio {
@@ -150,9 +144,18 @@ pub fn Seating.new_group(self, survivors: [Machine]) -> Trio? {
   none
 }
 
+pub fn Seating.next_by(self, route: Route) -> Handover? {
+  claim if result is some(handover) { @allows(handover) }
+
+  match route {
+    :direct => @next_handover()
+    :detour => @next_detour()
+  }
+}
+
 // Returns a seat that a machine can hand to one with at least two fewer, or none if there's no such
 // seat. It prefers the busiest giver, and then the idlest taker.
-pub fn Seating.next_handover(self) -> Handover? {
+fn Seating.next_handover(self) -> Handover? {
   claim if result is some(handover) { @allows(handover) }
 
   (busiest, idlest) = try @uneven_pair(@machines)
@@ -180,7 +183,7 @@ pub fn Seating.next_handover(self) -> Handover? {
 //
 // The moves come to an end, since each brings two racks' totals closer, or else leaves the totals
 // alone and brings two machines of one rack closer.
-pub fn Seating.next_detour(self) -> Handover? {
+fn Seating.next_detour(self) -> Handover? {
   claim if result is some(handover) { @allows(handover) }
 
   (busiest, idlest) = try @uneven_pair(@machines)
