@@ -1,3 +1,5 @@
+// The helpers that the parts' tests share, and then the audit, which puts the whole cluster through
+// stories. The small tests are in cluster/, beside the part that each is about.
 import ./report { Risk }
 import ./trio { Trio }
 
@@ -14,6 +16,8 @@ fn Cluster.settle(edit self) -> ignorable Int {
   @now - start
 }
 
+// Tests pass time by this or `settle`, which end as a script's do, by noting the restored blocks. A
+// bare `tick` doesn't, so it's only for the audit, which looks inside a run.
 fn Cluster.run(edit self, ticks: Int) {
   for _ in 0..ticks { @tick() }
   @note_restored_blocks()
@@ -23,8 +27,18 @@ fn Cluster.spread_news(edit self) {
   for id in @nodes.keys() { @deliver_news(id, 0, @operator.changes) }
 }
 
-fn loaded(machines: u32, blocks: u32, policy: Policy, seed: u64 = 1) -> Cluster {
-  var cluster = Cluster(Settings { policy, faults: rough, rate: 2, seed })
+fn on_rough_network(policy: Policy) -> Cluster {
+  Cluster(Settings { policy, faults: rough, rate: 2, seed: 1 })
+}
+
+// Every packet arrives once, in the next tick, and each group holds one block.
+fn on_perfect_network() -> Cluster {
+  faults = Faults { loss: 0, repeats: 0, delay: 1 }
+  Cluster(Settings { policy: Policy { seats: 1, room: 1 }, faults, rate: 1, seed: 1 })
+}
+
+fn loaded(machines: u32, blocks: u32, policy: Policy) -> Cluster {
+  var cluster = on_rough_network(policy)
   cluster.join(machines)
   cluster.write(blocks)
   cluster.settle()
@@ -32,186 +46,13 @@ fn loaded(machines: u32, blocks: u32, policy: Policy, seed: u64 = 1) -> Cluster 
   cluster
 }
 
-test "of all the trios that could fail, just the reported ones destroy data" {
-  cluster = loaded(7, 20, Policy { seats: 2, room: 10 })
-  expect cluster.census.fatal_count() == 5 and cluster.copied == 40
-
-  for a in 1..=7 {
-    for b in a + 1..=7 {
-      for c in b + 1..=7 {
-        var trial = copy cluster
-        trial.destroy([a, b, c])
-        trial.settle()
-        expect trial.census.lost_count() == (cluster.census.at_stake.get(Trio(a, b, c)) else 0)
-      }
-    }
-  }
-}
-
-test "a repair into other groups passes through temporary trios, which the peak counts" {
-  var cluster = loaded(9, 30, Policy { seats: 1, room: 15 })
-  cluster.destroy([9])
-  expect cluster.census.fatal_count() == 2 and cluster.census.fragile_count() == 10
-  cluster.settle()
-  expect cluster.census.at_stake == Map.of_pairs([(Trio(1, 2, 3), 15), (Trio(4, 5, 6), 15)])
-  expect cluster.peak > 3
-}
-
-test "a retiring machine keeps its copies while their replacement is cut off" {
-  var cluster = loaded(3, 5, Policy { seats: 1, room: 10 })
-  cluster.retire([3])
-  cluster.join(1)
-  cluster.cut([4])
-  for _ in 0..500 { cluster.tick() }
-  expect not cluster.is_settled() and cluster.census.at_stake == Map.of_pairs([(Trio(1, 2, 3), 5)])
-
-  cluster.heal()
-  cluster.settle()
-  expect cluster.census.at_stake == Map.of_pairs([(Trio(1, 2, 4), 5)])
-  expect cluster.nodes.keys() == [1, 2, 4]
-}
-
-test "a lone survivor's blocks are restored once there are machines for a group" {
-  var cluster = loaded(3, 5, Policy { seats: 1, room: 10 })
-  cluster.destroy([1, 3])
-  cluster.settle()
-  expect cluster.census.fragile_count() == 5
-  cluster.join(2)
-  cluster.settle()
-  expect cluster.census.at_stake == Map.of_pairs([(Trio(2, 4, 5), 5)])
-}
-
-test "lost blocks take up no room, and get no group" {
-  var cluster = loaded(9, 30, Policy { seats: 1, room: 10 })
-  cluster.destroy([7, 8, 9])
-  cluster.settle()
-  expect cluster.census.lost_count() == 10
-  expect cluster.operator.layout.placement.loads.keys() == [Trio(1, 2, 3), Trio(4, 5, 6)]
-}
-
-test "a block whose last copy is in the mail isn't written off" {
-  faults = Faults { loss: 0, repeats: 0, delay: 1 }
-  var cluster = Cluster(Settings { policy: Policy { seats: 1, room: 1 }, faults, rate: 1, seed: 1 })
-  cluster.join(3)
+// One machine in each of these racks, with one block that has settled on the first three.
+fn one_block_in(racks: [Str]) -> Cluster {
+  var cluster = on_perfect_network()
+  for rack in racks { cluster.join(1, rack) }
   cluster.write(1)
-  while cluster.network.copies_in_flight().is_empty() { cluster.tick() }
-
-  cluster.destroy(copy cluster.census.holders[0])
-  expect cluster.census.lost_count() == 1 and cluster.operator.written_off.is_empty()
-  cluster.join(1)
   cluster.settle()
-  expect cluster.census.lost_count() == 0 and cluster.census.fatal_count() == 1
-}
-
-test "a cluster isn't settled while a block's last copy is in the mail" {
-  faults = Faults { loss: 0, repeats: 0, delay: 1 }
-  var cluster = Cluster(Settings { policy: Policy { seats: 1, room: 1 }, faults, rate: 1, seed: 1 })
-  cluster.join(3)
-  cluster.write(1)
-  while cluster.network.copies_in_flight().is_empty() { cluster.tick() }
-  cluster.destroy(copy cluster.census.holders[0])
-
-  // The news of the failure overtakes the copy, so no node has anything to do.
-  cluster.spread_news()
-  expect cluster.nodes.all((_, node) => node.is_idle()) and not cluster.is_settled()
-
-  // The copy arrives too late, and is written off.
-  cluster.tick()
-  expect cluster.operator.written_off.has(0)
-  cluster.spread_news()
-  expect cluster.is_settled()
-}
-
-test "a block that's lost in the mail leaves its room to a write" {
-  faults = Faults { loss: 0, repeats: 0, delay: 1 }
-  var cluster = Cluster(Settings { policy: Policy { seats: 1, room: 1 }, faults, rate: 1, seed: 1 })
-  cluster.join(4)
-  cluster.write(1)
-  while cluster.network.copies_in_flight().is_empty() { cluster.tick() }
-  holders = copy cluster.census.holders[0]
-  cluster.cut(holders)
-  cluster.destroy(holders)
-  cluster.settle()
-  expect cluster.census.lost_count() == 1
-  expect cluster.write(2) fails :no_room(1)
-  expect cluster.write(1) succeeds
-}
-
-test "a second cut adds to the same side, and a write reaches across it only if it has to" {
-  var cluster = loaded(3, 0, Policy { seats: 1, room: 60 })
-  cluster.cut([1])
-  cluster.cut([2])
-  cluster.write(30)
-  for _ in 0..200 { cluster.tick() }
-  expect cluster.copied == 0 and cluster.nodes.map((_, node) => node.disk.size) == [0, 0, 30]
-
-  // Now each machine gets blocks, which it can't copy until it hears of them.
-  cluster.cut([3])
-  cluster.write(30)
-  for _ in 0..200 { cluster.tick() }
-  expect cluster.census.holders[30..].all(holders => holders.size == 1)
-  expect Set.of(cluster.census.holders[30..]).size == 3
-}
-
-test "a cut changes no block's group, and moves only the blocks that would start beyond it" {
-  var plain = loaded(6, 0, Policy { seats: 2, room: 10 }), split = copy plain
-  cut_off = [1, 2, 3, 4, 5, 6].filter(_ => each(true, false))
-  split.cut(cut_off)
-  plain.write(40)
-  split.write(40)
-
-  homes = split.operator.layout.placement.homes
-  expect homes == plain.operator.layout.placement.homes
-  for block, home in homes {
-    group = home.group else panic("it was written")
-    usual = plain.census.holders[block][0]
-    lowest = group.members().filter(member => not cut_off.has(member)).min()
-    expect split.census.holders[block]
-      == [if cut_off.has(usual) { lowest else usual } else { usual }]
-  }
-}
-
-test "a retiring machine runs while it holds a waiting block, and the cluster settles anyway" {
-  var cluster = loaded(3, 5, Policy { seats: 1, room: 10 })
-  cluster.retire([3])
-  cluster.settle()
-  expect cluster.nodes.has(3) and cluster.census.at_stake == Map.of_pairs([(Trio(1, 2, 3), 5)])
-}
-
-test "an empty machine doesn't stop until it hears that it's retiring" {
-  var cluster = loaded(4, 0, Policy { seats: 1, room: 10 })
-  cluster.cut([4])
-  cluster.retire([4])
-  for _ in 0..200 { cluster.tick() }
-  expect cluster.nodes.has(4)
-  cluster.heal()
-  cluster.settle()
-  expect not cluster.nodes.has(4)
-}
-
-test "more seats mean more fatal trios, more partners and a faster repair" {
-  var few = loaded(30, 900, Policy { seats: 1, room: 90 })
-  var many = loaded(30, 900, Policy { seats: 6, room: 15 })
-  expect few.census.fatal_count() == 10 and many.census.fatal_count() == 60
-  expect few.census.partner_count(1) == 2 and many.census.partner_count(1) == 12
-
-  few.destroy([1])
-  many.destroy([1])
-  expect many.settle() < few.settle()
-}
-
-test "impossible commands are refused" {
-  var cluster = loaded(4, 1, Policy { seats: 1, room: 2 })
-  expect cluster.write(8) fails :no_room(7)
-  expect cluster.destroy([1, 5]) fails :unknown(5)
-  expect cluster.destroy([1, 2, 3, 4, 5]) fails :unknown(5)
-  expect cluster.cut([0]) fails :unknown(0)
-  expect cluster.nodes.size == 4
-
-  cluster.destroy([1])
-  cluster.retire([2])
-  expect cluster.destroy([1]) fails :has_failed(1)
-  expect cluster.retire([2]) fails :has_left(2)
+  cluster
 }
 
 // Checks the rules after every packet, by looking at the disks and not at the census.
@@ -498,6 +339,8 @@ test "the rules and the figures hold for a thousand blocks" {
     audit.act(step)
 
     // Checking after each packet would be too slow at this size, so the peak is taken on trust.
+    // These are bare ticks on purpose: no block is restored until `finish`, so every failure
+    // counts.
     while not audit.cluster.is_settled() {
       expect audit.cluster.now < 20_000
       for _ in 0..50 { audit.cluster.tick() }
@@ -678,245 +521,4 @@ test "the rules hold while machines fail, are replaced and move, time after time
   }
 
   audit_rack_story(Policy { seats: 1, room: 6 }, rough, u64(seed), story)
-}
-
-test "any two racks can fail at any moment of a move, and nothing is lost" {
-  policy = Policy { seats: 1, room: 12 }
-  var cluster = Cluster(Settings { policy, faults: rough, rate: 2, seed: 1 })
-  for rack in ["a", "b", "c"] { cluster.join(2, rack) }
-  cluster.write(20)
-  cluster.settle()
-  cluster.retire([1, 4])
-  cluster.join(2, "d")
-  cluster.join(1, "a")
-
-  pairs: List<List<Text>> = [["a", "b"], ["a", "c"], ["a", "d"], ["b", "c"], ["b", "d"], ["c", "d"]]
-  while not cluster.is_settled() {
-    for pair in pairs {
-      var trial = copy cluster
-      trial.destroy_racks(pair)
-      trial.settle()
-      expect trial.census.lost_count() == 0
-    }
-
-    cluster.tick()
-  }
-
-  expect cluster.copied > 60
-}
-
-// One machine in each of these racks, with one block that has settled on the first three.
-fn one_block_in(racks: [Str]) -> Cluster {
-  faults = Faults { loss: 0, repeats: 0, delay: 1 }
-  var cluster = Cluster(Settings { policy: Policy { seats: 1, room: 1 }, faults, rate: 1, seed: 1 })
-  for rack in racks { cluster.join(1, rack) }
-  cluster.write(1)
-  cluster.settle()
-  cluster
-}
-
-test "a move to a machine's own rack isn't even news, and nor is a refused one" {
-  var cluster = one_block_in(["a", "b", "c"])
-  cluster.move(1, "a")
-  expect cluster.move(1, "b") fails :crowds_group(Trio(1, 2, 3), "b")
-  expect cluster.is_settled()
-
-  cluster.move(1, "d")
-  expect not cluster.is_settled()
-}
-
-test "two holders of a block can't be brought together, though they're no longer a group" {
-  var cluster = one_block_in(["a", "b", "c", "d", "e", "f"])
-  [a, b, c] = cluster.census.holders[0].sorted() else panic("it has three copies")
-  cluster.retire([c])
-  :named(rack) = copy cluster.operator.layout.racks.of(each(b, c)) else panic("it has a name")
-  expect cluster.move(a, rack) fails :crowds_block([a, b, c])
-
-  cluster.settle()
-  expect cluster.move(a, rack) succeeds
-}
-
-test "a copy that failed counts for its rack until the block has been restored" {
-  var cluster = one_block_in(["a", "b", "c"])
-  cluster.destroy([3])
-  cluster.settle()
-  expect cluster.move(1, each("b", "c")) fails :crowds_block([1, 2, 3])
-
-  cluster.join(1, "d")
-  cluster.settle()
-  expect cluster.move(1, "c") succeeds
-}
-
-test "two holders can share a rack if the block is still in three" {
-  var cluster = one_block_in(["a", "b", "c"])
-  cluster.retire([3])
-  cluster.join(1, "d")
-  while cluster.census.holders[0].size < 4 { cluster.tick() }
-  expect cluster.move(4, "c") succeeds
-}
-
-test "two holders can share a rack if the block never was in three" {
-  var cluster = loaded(3, 0, Policy { seats: 1, room: 9 })
-  cluster.cut([3])
-  cluster.write(9)
-  for _ in 0..200 { cluster.tick() }
-  cluster.destroy([3])
-  for machine in [1, 2] { cluster.move(machine, "a") }
-  expect cluster.only_in("a") == cluster.copied and cluster.copied > 0
-}
-
-test "a move is refused while nodes could still copy a block to a group that it would crowd" {
-  var cluster = one_block_in(["a", "b", "c"])
-  cluster.retire([3])
-  cluster.join(1, "d")
-  if each(true, false) {
-    cluster.spread_news()
-  } else {
-    for id in 1..=4 {
-      cluster.network.send(:news(id, 0, cluster.operator.changes), cluster.now)
-    }
-  }
-
-  // The group 1 2 4 is gone before machine 4 has a copy, but nobody has heard so.
-  cluster.retire([2])
-  expect cluster.move(4, "b") fails :old_news
-  expect cluster.move(4, "c") succeeds
-
-  cluster.tick()
-  cluster.cut([1, 2, 3, 4])
-  for _ in 0..50 { cluster.tick() }
-  expect cluster.census.holders[0].sorted() == [1, 2, 4]
-}
-
-test "a copy that could go on old news doesn't count as a block's third rack" {
-  var cluster = one_block_in(["a", "b", "c"])
-  cluster.retire([3])
-  cluster.join(1, "d")
-  cluster.spread_news()
-  cluster.cut([3])
-
-  // Machine 3 still means to leave the block to 1 2 4, which has since left it to 1 2 5.
-  cluster.retire([4])
-  cluster.join(1, "e")
-  for _ in 0..100 { cluster.tick() }
-  expect cluster.census.holders[0].sorted() == [1, 2, 3, 5]
-  cluster.retire([2])
-  expect cluster.move(5, "b") fails :old_news
-
-  cluster.heal()
-  cluster.settle()
-  expect cluster.move(5, "b") succeeds
-}
-
-test "old news doesn't hold up a move if no drop could come of it" {
-  var cluster = one_block_in(["a", "b", "c"])
-  cluster.cut([3])
-  cluster.retire([3])
-  cluster.join(1, "d")
-  for _ in 0..100 { cluster.tick() }
-  expect cluster.move(1, "c") succeeds
-}
-
-test "a block is restored though one of its holders is cut off, and hasn't heard of the failure" {
-  var cluster = one_block_in(["a", "b", "c"])
-  cluster.cut([1])
-  cluster.destroy([3])
-  cluster.join(1, "d")
-  cluster.run(100)
-  cluster.destroy([4])
-  expect cluster.move(2, each("a", "d")) fails :crowds_block([1, 2, 4])
-  expect cluster.move(2, "c") succeeds
-}
-
-test "a failure stops counting for a block that's in three racks, even while it waits" {
-  var cluster = one_block_in(["a", "b", "c"])
-  cluster.cut([3])
-  cluster.retire([3])
-  cluster.join(1, "d")
-  cluster.run(100)
-  cluster.destroy([4])
-  cluster.heal()
-  cluster.settle()
-  expect cluster.operator.layout.waiting.size == 1
-  expect cluster.move(1, "b") fails :crowds_block([1, 2, 3])
-}
-
-test "failed copies all count until the block's live copies have reached a third rack" {
-  var cluster = one_block_in(["a", "b", "c"])
-  cluster.destroy([2])
-  cluster.destroy([3])
-  cluster.join(1, "d")
-  cluster.join(1, "e")
-  cluster.cut([5])
-  cluster.run(100)
-  expect cluster.census.holders[0].sorted() == [1, 4]
-  cluster.move(1, "c")
-  expect cluster.move(4, "b") fails :crowds_block([1, 2, 3, 4])
-}
-
-test "a failed copy counts again if an old one is then dropped on its word" {
-  var cluster = one_block_in(["a", "b", "c"])
-  cluster.retire([3])
-  cluster.join(1, "d")
-  var next = copy cluster
-  while next.census.holds(3, 0) {
-    cluster = copy next
-    next.tick()
-  }
-
-  // Machine 3's last confirmation is in the mail. Until it arrives, the block looks restored.
-  cluster.destroy([4])
-  cluster.note_restored_blocks()
-  expect cluster.keepers(0).sorted() == [1, 2, 3]
-  cluster.settle()
-  expect cluster.census.holders[0].sorted() == [1, 2]
-  expect cluster.move(1, each("b", "d")) fails :crowds_block([1, 2, 4])
-}
-
-test "a move is refused while a failed copy in that rack could come to count again" {
-  var cluster = one_block_in(["a", "b", "c"])
-  cluster.retire([3])
-  cluster.join(1, "d")
-  cluster.spread_news()
-  cluster.cut([3])
-  cluster.run(100)
-
-  // Machine 3 still means to leave the block to 1 2 4, and machine 4 leaves it to 1 2 5.
-  cluster.retire([4])
-  cluster.join(1, "e")
-  cluster.run(100)
-  cluster.destroy([5])
-  cluster.run(100)
-  expect cluster.keepers(0).sorted() == [1, 2, 3]
-  expect cluster.move(1, "e") fails :old_news
-
-  cluster.heal()
-  cluster.settle()
-  expect cluster.move(1, "e") succeeds
-}
-
-test "a view that's shared is the one that a node would work out, and other nodes keep theirs" {
-  // Block 0 starts in the group 1 2 3, moves to 4 5 6, and then moves to 1 2 4.
-  policy = Policy { seats: 1, room: 5 }
-  var cluster = Cluster(Settings { policy, faults: rough, rate: 2, seed: 1 })
-  cluster.join(6)
-  cluster.write(1)
-  cluster.retire([3])
-  cluster.retire([5, 6])
-  history = copy cluster.operator.changes
-  holder = cluster.census.holders[0][0]
-
-  (heard, ahead, end) = (each(0..=4), each(0..=4), each(0..=4))
-  cluster.deliver_news(holder, 0, history[..heard])
-  var alone = copy cluster.nodes[holder], own = View(policy), other = View(policy)
-  own.hear(0, history[..max(heard, end)])
-  alone.adopt(own, 0)
-  other.hear(0, history[..ahead])
-
-  cluster.deliver_news(4, 0, history[..ahead])
-  cluster.deliver_news(holder, 0, history[..end])
-  var helped = copy cluster.nodes[holder]
-  expect helped.view.heard == alone.view.heard and helped.home(0) == alone.home(0)
-  expect helped.tick(0) == alone.tick(0)
-  expect cluster.nodes[4].home(0) == other.home(0)
 }
