@@ -89,54 +89,81 @@ fn holders_on_disk(cluster: Cluster) -> List<List<Machine>> {
 
 fn Audit.check(edit self) {
   holders = holders_on_disk(@cluster)
-  fatal = Set.of(holders.filter(machines => machines.size == 3)).size
-  @peak = max(@peak, fatal)
-  expect @cluster.census.fatal_count() == fatal and @cluster.peak == @peak
+  before = replace(edit @holders, holders)
+  for block, earlier in before {
+    gone = earlier.filter(machine => not holders[block].has(machine))
+    failed = gone.filter(machine => @cluster.failed.has(machine))
+    for machine in failed { @note_failed_copy(machine, block) }
+    for machine in gone.filter(machine => not failed.has(machine)) { @check_drop(machine, block) }
+  }
 
-  // A drop leaves copies in three racks, counting those that failures have destroyed.
-  for block, before in @holders {
-    gone = before.filter(machine => not holders[block].has(machine))
-    died = gone.filter(machine => @cluster.failed.has(machine))
-    @failed_copies.get_or_insert(block, []).extend(died)
-    for machine in died { @failed_with.get_or_insert(machine, Set()).add(block) }
-    if edit @failed_since.get(block) is some(failed) { failed.extend(died) }
-    for dropper in gone.filter(machine => not @cluster.failed.has(machine)) {
-      // A retiring machine may have stopped by now, if this isn't checking after every packet.
-      if @cluster.nodes.get(dropper) is some(node)
-          and node.home(block).version > (@dropped_for.get(block)?.version else 0) {
-        @dropped_for[block] = node.home(block)
-      }
+  @check_fatal_count()
+  @check_three_racks_stay()
+  @check_only_later_failures_lose()
+  @check_write_offs()
+  @check_groups()
+}
 
-      // A drop on the word of machines that have failed can make their copies count again.
-      if @rack_count(holders[block] + @failed_copies[block]) < 3 {
-        group = @dropped_for[block].group else panic("it had one")
-        for member in group.members().filter(machine => @cluster.failed.has(machine)) {
-          expect @failed_with[member].has(block)
-          @failed_copies[block].push_unique(member)
-        }
-      }
+fn Audit.note_failed_copy(edit self, machine: Machine, block: Block) {
+  @failed_copies.get_or_insert(block, []).push(machine)
+  @failed_with.get_or_insert(machine, Set()).add(block)
+  if edit @failed_since.get(block) is some(failed) { failed.push(machine) }
+}
 
-      expect @rack_count(holders[block] + @failed_copies[block]) >= 3
+// A drop leaves copies in three racks, counting those that failures have destroyed.
+fn Audit.check_drop(edit self, dropper: Machine, block: Block) {
+  // A retiring machine may have stopped by now, if this isn't checking after every packet.
+  if @cluster.nodes.get(dropper) is some(node)
+      and node.home(block).version > (@dropped_for.get(block)?.version else 0) {
+    @dropped_for[block] = node.home(block)
+  }
+
+  // A drop on the word of machines that have failed can make their copies count again.
+  if @racks_with_failed(block) < 3 {
+    group = @dropped_for[block].group else panic("it had one")
+    for member in group.members().filter(machine => @cluster.failed.has(machine)) {
+      expect @failed_with[member].has(block)
+      @failed_copies.get_or_insert(block, []).push_unique(member)
     }
   }
 
-  // Nor does anything else take a block out of three racks.
-  for block, machines in holders {
-    if @rack_count(machines + (@failed_copies.get(block) else [])) >= 3 {
+  expect @racks_with_failed(block) >= 3
+}
+
+fn Audit.check_fatal_count(edit self) {
+  fatal = Set.of(@holders.filter(machines => machines.size == 3)).size
+  @peak = max(@peak, fatal)
+  expect @cluster.census.fatal_count() == fatal and @cluster.peak == @peak
+}
+
+// Nothing takes a block out of three racks, counting the failed copies.
+fn Audit.check_three_racks_stay(edit self) {
+  for block in 0..@holders.size {
+    if @racks_with_failed(block) >= 3 {
       @had_three_racks.add(block)
     } else {
       expect not @had_three_racks.has(block)
     }
   }
+}
 
-  // Whatever failed before a settle, it takes three racks' failures after it to lose a block.
-  for block, failed in @failed_since { expect @rack_count(holders[block] + failed) >= 3 }
+// Whatever failed before a settle, it takes three racks' failures after it to lose a block.
+fn Audit.check_only_later_failures_lose(self) {
+  for block, failed in @failed_since { expect @rack_count(@holders[block] + failed) >= 3 }
+}
 
-  expect @cluster.operator.written_off.all(block => holders[block].is_empty())
-  expect @cluster.operator.layout.placement.loads.all(
-    (group, _) => @rack_count(group.members()) == 3
-  )
-  @holders = holders
+fn Audit.check_write_offs(self) {
+  expect @cluster.operator.written_off.all(block => @holders[block].is_empty())
+}
+
+fn Audit.check_groups(self) {
+  for group, _ in @cluster.operator.layout.placement.loads {
+    expect @rack_count(group.members()) == 3
+  }
+}
+
+fn Audit.racks_with_failed(self, block: Block) -> Int {
+  @rack_count(@holders[block] + (@failed_copies.get(block) else []))
 }
 
 fn Audit.rack_count(self, machines: [Machine]) -> Int {
@@ -392,10 +419,7 @@ fn Audit.move(edit self, machine: Machine, rack: Str) {
   moved.names.push_unique(rack)
   breaks_rule = @cluster.operator.layout.placement.loads.any(
     (group, _) => moved.rack_count(group.members()) < 3
-  )
-    or @had_three_racks.any(
-      block => moved.rack_count(@holders[block] + (@failed_copies.get(block) else [])) < 3
-    )
+  ) or @had_three_racks.any(block => moved.racks_with_failed(block) < 3)
 
   moved.cluster.move(machine, rack) catch refusal {
     expect breaks_rule == (refusal is not :old_news)
