@@ -212,6 +212,18 @@ fn Audit.check_summary(self) {
     == expected
 }
 
+// Works out each rack's row from the disks, and by failing that rack in a copy of the cluster.
+fn Audit.check_racks(self) {
+  rows = report.listing(@cluster, :racks).lines()[1..].map(line => line.words().list().join(" "))
+  expect rows == @names.map(name => {
+    machines = @cluster.nodes.keys().filter(machine => @racks.get(machine) == name)
+    copies = @holders.sum(holders => holders.count(holder => machines.has(holder)))
+    var trial = copy @cluster
+    if not machines.is_empty() { trial.destroy_racks([name]) }
+    "{name} {machines.size} {copies} {Risk(trial).lost - Risk(@cluster).lost}"
+  })
+}
+
 fn Audit.tick(edit self) {
   @cluster.begin_tick()
   while @cluster.deliver_next() { @check() }
@@ -261,9 +273,11 @@ fn Audit.finish(edit self) {
 }
 
 type Few = Int where 1 <= it <= 3
+type Joiners = Int where 1 <= it <= 6
+type RackName = a | b | c | d
 
 type Step =
-  | join(Few)
+  | join(Joiners)
   | write(Few)
   | destroy(u8)
   | destroy_holders(u8)  // All of one block's, at once.
@@ -273,6 +287,11 @@ type Step =
   | rebalance
   | run(u8)
   | settle  // After a heal.
+  | join_rack(Few, RackName)
+  | destroy_rack(RackName)
+  | retire_rack(RackName)
+  | cut_rack(RackName)
+  | move(u8, RackName)
 
 type Story = List<Step> where it.size <= 30
 
@@ -294,23 +313,71 @@ fn Audit.act(edit self, step: Step) {
       @note_restored_blocks()
     }
     :settle => @settle()
+    :join_rack(count, rack) => {
+      for index in 1..=count { @racks[@cluster.joined + index] = rack.name }
+      @names.push_unique(rack.name)
+      @cluster.join(u32(count), rack.name)
+    }
+    :destroy_rack(rack) => @cluster.destroy_racks([rack.name]) catch :none_running(_) {}
+    :retire_rack(rack) => @cluster.retire_racks([rack.name]) catch :none_serving(_) {}
+    :cut_rack(rack) => @cluster.cut_racks([rack.name]) catch :none_running(_) {}
+    :move(pick, rack) => for machine in one_of(members, pick) { @move(machine, rack.name) }
   }
 
   @check()
   @check_row()
   @check_summary()
+  @check_racks()
+}
+
+// A move is refused if it would break the rule on racks, and otherwise only if some node is behind.
+fn Audit.move(edit self, machine: Machine, rack: Str) {
+  var moved = copy self
+  moved.racks[machine] = rack
+  moved.names.push_unique(rack)
+  breaks_rule = @cluster.operator.layout.placement.loads.any(
+    (group, _) => moved.rack_count(group.members()) < 3
+  ) or @had_three_racks.any(block => moved.racks_with_failed(block) < 3)
+
+  moved.cluster.move(machine, rack) catch refusal {
+    expect breaks_rule == (refusal is not :old_news)
+    expect breaks_rule
+      or @cluster.nodes.any((_, node) => node.view.heard < @cluster.operator.changes.size)
+    return
+  }
+
+  expect not breaks_rule and holders_on_disk(moved.cluster) == @holders
+  self = moved
 }
 
 fn one_of(machines: [Machine], pick: u8) -> List<Machine> {
   if machines.is_empty() { [] } else { [machines[Int(pick) % machines.size]] }
 }
 
-fn audit_story(policy: Policy, faults: Faults, seed: u64, story: [Step]) {
+const no_racks: List<Step> = [:join(6)]
+const four_racks: List<Step> = RackName.all.map(rack => Step.join_rack(2, rack))
+const slow = Faults { loss: 15, repeats: 40, delay: 8 }
+
+// The machines of `start` join, eight blocks are written, and then the story begins.
+fn audit_story(start: [Step], policy: Policy, faults: Faults, seed: u64, story: [Step]) {
   var audit = Audit { cluster: Cluster(Settings { policy, faults, rate: 2, seed }) }
-  audit.cluster.join(6)
+  for step in start { audit.act(step) }
   audit.cluster.write(8)
+  audit.check()
   for step in story { audit.act(step) }
   audit.finish()
+}
+
+// The nearest step that names no rack.
+fn Step.without_racks(self) -> Step {
+  match self {
+    :join_rack(count, _) => :join(count)
+    :destroy_rack(rack) => :destroy(u8(Int(rack)))
+    :retire_rack(rack) => :retire(u8(Int(rack)))
+    :cut_rack(rack) => :cut(u8(Int(rack)))
+    :move(pick, _) => :run(pick)
+    else => self
+  }
 }
 
 test "the rules hold at every moment of any story" (
@@ -320,7 +387,18 @@ test "the rules hold at every moment of any story" (
   story: Story,
 ) {
   set_time_limit(120s)
-  audit_story(Policy { seats: u32(seats), room: u32(room * 2) }, rough, seed, story)
+  policy = Policy { seats: u32(seats), room: u32(room * 2) }
+  audit_story(no_racks, policy, rough, seed, story.map(step => step.without_racks()))
+}
+
+test "the rules hold at every moment of any story with racks" (
+  seats: Few,
+  room: Few,
+  seed: u64,
+  story: Story,
+) {
+  set_time_limit(120s)
+  audit_story(four_racks, Policy { seats: u32(seats), room: u32(room * 2) }, rough, seed, story)
 }
 
 // Generated stories are mostly short. These are long, and change the groups again while copies
@@ -350,12 +428,81 @@ test "the rules hold through constant change on a slow network" {
     story.push(:run(u8(rng.below(64))))
   }
 
-  audit_story(
-    Policy { seats: 2, room: 6 },
-    Faults { loss: 15, repeats: 40, delay: 8 },
-    u64(seed),
-    story,
-  )
+  audit_story(no_racks, Policy { seats: 2, room: 6 }, slow, u64(seed), story)
+}
+
+test "the rules hold while whole racks come and go on a slow network" {
+  set_time_limit(120s)
+  seed = each(0..30)
+  var rng = random.new(seed), story = List<Step>()
+  for _ in 0..25 {
+    rack = RackName.all[rng.below(4)]
+    changes: List<Step> = [
+      :join_rack(1, rack),
+      :join_rack(1, rack),
+      :join_rack(2, rack),
+      :retire_rack(rack),
+      :destroy_rack(rack),
+      :cut_rack(rack),
+      :retire(u8(rng.below(256))),
+      :write(2),
+      :heal,
+    ]
+    story.extend([changes[rng.below(changes.size)], :run(u8(rng.below(64)))])
+  }
+
+  audit_story(four_racks, Policy { seats: 2, room: 6 }, slow, u64(seed), story)
+}
+
+test "the rules hold while machines move between racks on a slow network" {
+  set_time_limit(120s)
+  seed = each(0..30)
+  var rng = random.new(seed), story = List<Step>()
+  for _ in 0..25 {
+    (pick, rack) = (u8(rng.below(256)), RackName.all[rng.below(4)])
+    changes: List<Step> = [
+      :join_rack(1, rack),
+      :join_rack(1, rack),
+      :retire(pick),
+      :retire(pick),
+      :destroy(pick),
+      :cut(pick),
+      :write(2),
+      :heal,
+    ]
+    story.push(changes[rng.below(changes.size)])
+    for _ in 0..4 {
+      story.push(:move(u8(rng.below(256)), RackName.all[rng.below(4)]))
+    }
+
+    story.push(:run(u8(rng.below(64))))
+  }
+
+  audit_story(four_racks, Policy { seats: 1, room: 6 }, slow, u64(seed), story)
+}
+
+// Generated stories seldom recover from a failure, and then try moves while a block is between
+// groups.
+test "the rules hold while machines fail, are replaced and move, time after time" {
+  set_time_limit(120s)
+  seed = each(0..40)
+  var rng = random.new(seed), story: List<Step> = [:settle]
+  for _ in 0..8 {
+    story.extend([:destroy(u8(rng.below(256))), :join_rack(2, RackName.all[rng.below(4)])])
+    story.push(if rng.below(2) == 0 { :settle } else { :run(u8(rng.below(64))) })
+    for _ in 0..2 {
+      pick = u8(rng.below(256))
+      changes: List<Step> = [:retire(pick), :retire(pick), :destroy(pick), :cut(pick)]
+      story.push(changes[rng.below(changes.size)])
+      for _ in 0..4 {
+        story.push(:move(u8(rng.below(256)), RackName.all[rng.below(4)]))
+      }
+
+      story.push(:run(u8(rng.below(32))))
+    }
+  }
+
+  audit_story(four_racks, Policy { seats: 1, room: 6 }, rough, u64(seed), story)
 }
 
 test "the rules and the figures hold for a thousand blocks" {
@@ -378,171 +525,4 @@ test "the rules and the figures hold for a thousand blocks" {
   }
 
   audit.finish()
-}
-
-type RackName = a | b | c | d
-
-type RackStep =
-  | join(Few, RackName)
-  | destroy(RackName)
-  | retire(RackName)
-  | cut(RackName)
-  | move(u8, RackName)
-  | other(Step)
-
-type RackStory = List<RackStep> where it.size <= 30
-
-fn Audit.act_on_racks(edit self, step: RackStep) {
-  match step {
-    :join(count, rack) => {
-      for index in 1..=count { @racks[@cluster.joined + index] = rack.name }
-      @names.push_unique(rack.name)
-      @cluster.join(u32(count), rack.name)
-    }
-    :destroy(rack) => @cluster.destroy_racks([rack.name]) catch :none_running(_) {}
-    :retire(rack) => @cluster.retire_racks([rack.name]) catch :none_serving(_) {}
-    :cut(rack) => @cluster.cut_racks([rack.name]) catch :none_running(_) {}
-    :move(pick, rack) => for machine in one_of(@cluster.operator.layout.members, pick) {
-      @move(machine, rack.name)
-    }
-    :other(plain) => @act(plain)
-  }
-
-  @check()
-  @check_racks()
-}
-
-// A move is refused if it would break the rule on racks, and otherwise only if some node is behind.
-fn Audit.move(edit self, machine: Machine, rack: Str) {
-  var moved = copy self
-  moved.racks[machine] = rack
-  moved.names.push_unique(rack)
-  breaks_rule = @cluster.operator.layout.placement.loads.any(
-    (group, _) => moved.rack_count(group.members()) < 3
-  ) or @had_three_racks.any(block => moved.racks_with_failed(block) < 3)
-
-  moved.cluster.move(machine, rack) catch refusal {
-    expect breaks_rule == (refusal is not :old_news)
-    expect breaks_rule
-      or @cluster.nodes.any((_, node) => node.view.heard < @cluster.operator.changes.size)
-    return
-  }
-
-  expect not breaks_rule and holders_on_disk(moved.cluster) == @holders
-  self = moved
-}
-
-// Works out each rack's row from the disks, and by failing that rack in a copy of the cluster.
-fn Audit.check_racks(self) {
-  rows = report.listing(@cluster, :racks).lines()[1..].map(line => line.words().list().join(" "))
-  expect rows == @names.map(name => {
-    machines = @cluster.nodes.keys().filter(machine => @racks.get(machine) == name)
-    copies = @holders.sum(holders => holders.count(holder => machines.has(holder)))
-    var trial = copy @cluster
-    if not machines.is_empty() { trial.destroy_racks([name]) }
-    "{name} {machines.size} {copies} {Risk(trial).lost - Risk(@cluster).lost}"
-  })
-}
-
-fn audit_rack_story(policy: Policy, faults: Faults, seed: u64, story: [RackStep]) {
-  var audit = Audit { cluster: Cluster(Settings { policy, faults, rate: 2, seed }) }
-  for rack in RackName.all { audit.act_on_racks(:join(2, rack)) }
-  audit.cluster.write(8)
-  audit.check()
-  for step in story { audit.act_on_racks(step) }
-  audit.finish()
-}
-
-test "the rules hold at every moment of any story with racks" (
-  seats: Few,
-  room: Few,
-  seed: u64,
-  story: RackStory,
-) {
-  set_time_limit(120s)
-  audit_rack_story(Policy { seats: u32(seats), room: u32(room * 2) }, rough, seed, story)
-}
-
-test "the rules hold while whole racks come and go on a slow network" {
-  set_time_limit(120s)
-  seed = each(0..30)
-  var rng = random.new(seed), story = List<RackStep>()
-  for _ in 0..25 {
-    rack = RackName.all[rng.below(4)]
-    changes: List<RackStep> = [
-      :join(1, rack),
-      :join(1, rack),
-      :join(2, rack),
-      :retire(rack),
-      :destroy(rack),
-      :cut(rack),
-      :other(:retire(u8(rng.below(256)))),
-      :other(:write(2)),
-      :other(:heal),
-    ]
-    story.extend([changes[rng.below(changes.size)], :other(:run(u8(rng.below(64))))])
-  }
-
-  audit_rack_story(
-    Policy { seats: 2, room: 6 },
-    Faults { loss: 15, repeats: 40, delay: 8 },
-    u64(seed),
-    story,
-  )
-}
-
-test "the rules hold while machines move between racks on a slow network" {
-  set_time_limit(120s)
-  seed = each(0..30)
-  var rng = random.new(seed), story = List<RackStep>()
-  for _ in 0..25 {
-    (pick, rack) = (u8(rng.below(256)), RackName.all[rng.below(4)])
-    changes: List<RackStep> = [
-      :join(1, rack),
-      :join(1, rack),
-      :other(:retire(pick)),
-      :other(:retire(pick)),
-      :other(:destroy(pick)),
-      :other(:cut(pick)),
-      :other(:write(2)),
-      :other(:heal),
-    ]
-    story.push(changes[rng.below(changes.size)])
-    for _ in 0..4 {
-      story.push(:move(u8(rng.below(256)), RackName.all[rng.below(4)]))
-    }
-
-    story.push(:other(:run(u8(rng.below(64)))))
-  }
-
-  audit_rack_story(
-    Policy { seats: 1, room: 6 },
-    Faults { loss: 15, repeats: 40, delay: 8 },
-    u64(seed),
-    story,
-  )
-}
-
-// Generated stories seldom recover from a failure, and then try moves while a block is between
-// groups.
-test "the rules hold while machines fail, are replaced and move, time after time" {
-  set_time_limit(120s)
-  seed = each(0..40)
-  var rng = random.new(seed), story: List<RackStep> = [:other(:settle)]
-  for _ in 0..8 {
-    story.extend([:other(:destroy(u8(rng.below(256)))), :join(2, RackName.all[rng.below(4)])])
-    story.push(:other(if rng.below(2) == 0 { :settle } else { :run(u8(rng.below(64))) }))
-    for _ in 0..2 {
-      pick = u8(rng.below(256))
-      changes: List<Step> = [:retire(pick), :retire(pick), :destroy(pick), :cut(pick)]
-      story.push(:other(changes[rng.below(changes.size)]))
-      for _ in 0..4 {
-        story.push(:move(u8(rng.below(256)), RackName.all[rng.below(4)]))
-      }
-
-      story.push(:other(:run(u8(rng.below(32)))))
-    }
-  }
-
-  audit_rack_story(Policy { seats: 1, room: 6 }, rough, u64(seed), story)
 }
