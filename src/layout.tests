@@ -8,6 +8,17 @@ fn layout_after(policy: Policy, changes: [Change]) -> Layout {
 
 fn first_machines(count: Int) -> Change { :join(List.filled_by(count, index => index + 1), none) }
 
+// Adds machines to a rack, numbered on from the last.
+fn Layout.join_rack(edit self, count: Int, rack: Text?) {
+  @apply(:join(List.filled_by(count, index => @racks.by_machine.size + 1 + index), rack))
+}
+
+fn racked(policy: Policy, sizes: [Int]) -> Layout {
+  var layout = Layout(policy)
+  for rack, size in sizes { layout.join_rack(size, "{rack}") }
+  layout
+}
+
 fn Layout.groups(self) -> List<Trio> { @placement.loads.keys() }
 
 fn Layout.partners(self, machine: Machine) -> Int {
@@ -89,53 +100,6 @@ test "blocks wait while there's no room anywhere, and a newcomer ends the wait" 
   expect layout.placement.loads == Map.of_pairs([(Trio(1, 3, 4), 4)]) and layout.waiting.is_empty()
 }
 
-type Few = Int where 0 <= it <= 3
-type Step = join(Few) | write(u8) | depart(List<u8>)
-
-test "the rules for groups hold through any changes" (seats: Few, room: Few, steps: List<Step>) {
-  var layout =
-    layout_after(Policy { seats: u32(seats + 1), room: u32(room + 1) }, [first_machines(6)])
-  var joined = 6
-  for step in steps {
-    before = copy layout
-    match step {
-      :join(count) => {
-        layout.apply(:join(List.filled_by(count, index => joined + 1 + index), none))
-        joined += count
-        wanted = (layout.members.size * (seats + 1)).ceil_div(3)
-        needed = layout.placement.homes.count(home => home.group is not none).ceil_div(room + 1)
-        expect layout.groups().size <= max(before.groups().size, max(wanted, needed))
-        held = layout.members.map(machine => layout.groups().count(group => group.has(machine)))
-        expect (held.max() else 0) - (held.min() else 0) <= 1
-      }
-      :write(count) => layout.apply(:write(u32(min(i128(count % 16), layout.spare_room()))))
-      :depart(picks) => {
-        layout.apply(:depart(picks.first_items(3).map(pick => 1 + Int(pick) % joined)))
-        expect_frugal_repair(before, layout)
-      }
-    }
-
-    homes = layout.placement.homes
-    expect layout.groups().all(group => group.members().all(member => layout.members.has(member)))
-    expect layout.groups().all(group => homes.count(home => home.group == group) <= room + 1)
-    expect homes.count(home => home.group is none) == layout.waiting.size
-    expect layout.waiting.is_empty() or layout.spare_room() == 0
-  }
-}
-
-// The repair left sound groups and their blocks alone, and made as few groups as could hold the
-// rest.
-fn expect_frugal_repair(before: Layout, after: Layout) {
-  sound = before.groups().filter(group => group.members().all(member => after.members.has(member)))
-  placed = after.placement.homes.count(home => home.group is not none)
-  expect after.groups().size == max(sound.size, placed.ceil_div(Int(after.placement.room)))
-  for block, home in before.placement.homes {
-    if home.group is some(group) and sound.has(group) {
-      expect after.placement.homes[block] == home
-    }
-  }
-}
-
 test "blocks that are written off leave their room to those that wait" {
   var layout =
     layout_after(Policy { seats: 3, room: 1 }, [first_machines(4), :write(4), :depart([4])])
@@ -154,17 +118,6 @@ test "none of thousands of blocks is forgotten when every group breaks at once" 
 
   layout.apply(:join([10], none))
   expect layout.placement.homes.all(home => home.group is not none) and layout.waiting.is_empty()
-}
-
-// Adds machines to a rack, numbered on from the last.
-fn Layout.join_rack(edit self, count: Int, rack: Text?) {
-  @apply(:join(List.filled_by(count, index => @racks.by_machine.size + 1 + index), rack))
-}
-
-fn racked(policy: Policy, sizes: [Int]) -> Layout {
-  var layout = Layout(policy)
-  for rack, size in sizes { layout.join_rack(size, "{rack}") }
-  layout
 }
 
 test "with two racks there are no groups, and blocks wait until a third joins" {
@@ -187,102 +140,6 @@ test "a move that makes room repairs waiting blocks, and forms just the groups t
 
   layout.apply(:move(1, "3"))
   expect layout.waiting.is_empty() and layout.placement.loads.values() == [5, 2]
-}
-
-type RackStep = join(Few, rack: Few?) | write(u8) | depart(List<u8>) | move(u8, rack: Few)
-
-test "the rules for groups hold through any changes to racks" (
-  seats: Few,
-  room: Few,
-  steps: List<RackStep>,
-) {
-  var layout = racked(Policy { seats: u32(seats + 1), room: u32(room + 1) }, [2, 2, 2])
-  var racks: List<Few?> = [0, 0, 1, 1, 2, 2]
-  for step in steps.first_items(12) {
-    before = copy layout
-    match step {
-      :join(count, rack) => {
-        layout.join_rack(count, rack.map(number => "{number}"))
-        racks.grow_by(count, rack)
-        wanted = (layout.members.size * (seats + 1)).ceil_div(3)
-        needed = (layout.placement.homes.size - layout.waiting.size).ceil_div(room + 1)
-        expect layout.groups().size
-          == min(max(before.groups().size, max(wanted, needed)), allowed(layout, racks).size)
-        expect_even_seats(layout, racks)
-      }
-      :write(count) => layout.apply(:write(u32(min(i128(count % 32), layout.spare_room()))))
-      :depart(picks) => {
-        layout.apply(:depart(picks.first_items(3).map(pick => 1 + Int(pick) % racks.size)))
-        expect_frugal_repair(before, layout)
-      }
-      :move(pick, rack) => {
-        machine = 1 + Int(pick) % racks.size
-        was_in = replace(edit racks[machine - 1], rack)
-        is_allowed = allowed(layout, racks).has_all(Set.of(layout.groups()))
-        expect (layout.group_in_the_way(machine, "{rack}") is none) == is_allowed
-        if is_allowed {
-          layout.apply(:move(machine, "{rack}"))
-        } else {
-          racks[machine - 1] = was_in
-        }
-
-        expect_frugal_repair(before, layout)
-      }
-    }
-
-    trios = allowed(layout, racks)
-    placed = layout.placement.homes.count(home => home.group is not none)
-    expect layout.groups().all(group => trios.has(group))
-    expect layout.spare_room() == trios.size * (room + 1) - placed
-    expect layout.waiting.is_empty() or layout.spare_room() == 0
-  }
-}
-
-// Tries every seat on every machine.
-fn expect_even_seats(layout: Layout, racks: [Few?]) {
-  groups = layout.groups()
-  unused = allowed(layout, racks).difference(Set.of(groups))
-  seats = Map.of(layout.members, machine => (machine, groups.count(group => group.has(machine))))
-  for group in groups {
-    for trio in unused {
-      if group.overlap(trio) < 2 { continue }
-      giver = group.members().filter(machine => not trio.has(machine))[0]
-      taker = trio.members().filter(machine => not group.has(machine))[0]
-      expect seats[giver] - seats[taker] < 2
-    }
-  }
-
-  sizes = layout.members.map(machine => {
-    rack = racks[machine - 1] else return 1
-    layout.members.count(other => racks[other - 1] == rack)
-  })
-
-  if sizes.min() == sizes.max() {
-    expect (seats.values().max() else 0) - (seats.values().min() else 0) <= 1
-  }
-}
-
-// Generated changes seldom leave the racks equal. Here they lose machines, and are filled again.
-test "equal racks have even seats, however they came to be equal" {
-  var rng = random.new(each(0..300))
-  (count, size) = (3 + rng.below(2), 2 + rng.below(3))
-  var layout = Layout(Policy { seats: u32(1 + rng.below(4)), room: 1 }), racks = List<Few?>()
-  for _ in 0..3 {
-    var missing = List<Few>()
-    for rack in 0..count {
-      missing.grow_by(size - layout.members.count(machine => racks[machine - 1] == rack), rack)
-    }
-
-    rng.shuffle(edit missing)
-    for rack in missing {
-      layout.join_rack(1, "{rack}")
-      racks.push(rack)
-      expect_even_seats(layout, racks)
-    }
-
-    layout.apply(:write(u32(min(i128(rng.below(12)), layout.spare_room()))))
-    layout.apply(:depart(layout.members.filter(_ => rng.below(3) == 0)))
-  }
 }
 
 test "the groups that a join forms for waiting blocks are evened too" {
@@ -315,17 +172,165 @@ test "six racks of ten with two seats each repeat just two pairs" {
     == List.filled(4, 3) + List.filled(56, 4)
 }
 
-// The allowed trios of the layout's members, by the test's own list of each machine's rack.
-fn allowed(layout: Layout, racks: [Few?]) -> Set<Trio> {
-  var trios = Set<Trio>()
-  for i, a in layout.members {
-    for j, b in layout.members[..i] {
-      for c in layout.members[..j] {
-        named = [a, b, c].filter_map(machine => racks[machine - 1])
-        if Set.of(named).size == named.size { trios.add(Trio(a, b, c)) }
+type Few = Int where 0 <= it <= 3
+type Step = join(Few, rack: Few?) | write(u8) | depart(List<u8>) | move(u8, rack: Few)
+
+test "the rules for groups hold through any changes" (seats: Few, room: Few, steps: List<Step>) {
+  policy = Policy { seats: u32(seats + 1), room: u32(room + 1) }
+  check_steps(
+    policy,
+    layout_after(policy, [first_machines(6)]),
+    List.filled(6, none),
+    steps.map(step => step.without_racks()),
+  )
+}
+
+test "the rules for groups hold through any changes to racks" (
+  seats: Few,
+  room: Few,
+  steps: List<Step>,
+) {
+  policy = Policy { seats: u32(seats + 1), room: u32(room + 1) }
+  check_steps(policy, racked(policy, [2, 2, 2]), [0, 0, 1, 1, 2, 2], steps.first_items(12))
+}
+
+// Generated changes seldom leave the racks equal. Here they lose machines, and are filled again.
+test "equal racks have even seats, however they came to be equal" {
+  var rng = random.new(each(0..300))
+  (count, size) = (3 + rng.below(2), 2 + rng.below(3))
+  var layout = Layout(Policy { seats: u32(1 + rng.below(4)), room: 1 }), racks = List<Few?>()
+  for _ in 0..3 {
+    var missing = List<Few>()
+    for rack in 0..count {
+      missing.grow_by(size - layout.members.count(machine => racks[machine - 1] == rack), rack)
+    }
+
+    rng.shuffle(edit missing)
+    for rack in missing {
+      layout.join_rack(1, "{rack}")
+      racks.push(rack)
+      expect_even_seats(layout, racks)
+    }
+
+    layout.apply(:write(u32(min(i128(rng.below(12)), layout.spare_room()))))
+    layout.apply(:depart(layout.members.filter(_ => rng.below(3) == 0)))
+  }
+}
+
+// The nearest step that names no rack.
+fn Step.without_racks(self) -> Step {
+  match self {
+    :join(count, _) => :join(count, none)
+    :move(pick, _) => :depart([pick])
+    else => self
+  }
+}
+
+// `racks` is the test's own list of each machine's rack.
+fn check_steps(policy: Policy, take layout: Layout, take racks: List<Few?>, steps: [Step]) {
+  room = Int(policy.room)
+  for step in steps {
+    before = copy layout
+    match step {
+      :join(count, rack) => {
+        layout.join_rack(count, rack.map(number => "{number}"))
+        racks.grow_by(count, rack)
+        wanted = (layout.members.size * policy.seats).ceil_div(3)
+        needed = (layout.placement.homes.size - layout.waiting.size).ceil_div(room)
+        expect layout.groups().size
+          == min(max(before.groups().size, max(wanted, needed)), allowed_count(layout, racks))
+        expect_even_seats(layout, racks)
+      }
+      :write(count) => layout.apply(:write(u32(min(i128(count % 32), layout.spare_room()))))
+      :depart(picks) => {
+        layout.apply(:depart(picks.first_items(3).map(pick => 1 + Int(pick) % racks.size)))
+        expect_frugal_repair(before, layout)
+      }
+      :move(pick, rack) => {
+        machine = 1 + Int(pick) % racks.size
+        was_in = replace(edit racks[machine - 1], rack)
+        is_allowed = layout.groups().all(group => spans_three(group, racks))
+        expect (layout.group_in_the_way(machine, "{rack}") is none) == is_allowed
+        if is_allowed {
+          layout.apply(:move(machine, "{rack}"))
+        } else {
+          racks[machine - 1] = was_in
+        }
+
+        expect_frugal_repair(before, layout)
+      }
+    }
+
+    expect_sound_groups(layout, racks, room)
+  }
+}
+
+// Each group is an allowed trio of members, and isn't overfull. Blocks wait only for want of room.
+fn expect_sound_groups(layout: Layout, racks: [Few?], room: Int) {
+  homes = layout.placement.homes
+  placed = homes.count(home => home.group is not none)
+  expect layout.groups().all(group => group.members().all(member => layout.members.has(member)))
+  expect layout.groups().all(group => spans_three(group, racks))
+  expect layout.groups().all(group => homes.count(home => home.group == group) <= room)
+  expect layout.waiting.size == homes.size - placed
+  expect layout.spare_room() == allowed_count(layout, racks) * room - placed
+  expect layout.waiting.is_empty() or layout.spare_room() == 0
+}
+
+// The repair left sound groups and their blocks alone, and made as few groups as could hold the
+// rest.
+fn expect_frugal_repair(before: Layout, after: Layout) {
+  sound = before.groups().filter(group => group.members().all(member => after.members.has(member)))
+  placed = after.placement.homes.count(home => home.group is not none)
+  expect after.groups().size == max(sound.size, placed.ceil_div(Int(after.placement.room)))
+  for block, home in before.placement.homes {
+    if home.group is some(group) and sound.has(group) {
+      expect after.placement.homes[block] == home
+    }
+  }
+}
+
+// Tries every seat on every machine.
+fn expect_even_seats(layout: Layout, racks: [Few?]) {
+  groups = layout.groups()
+  seats = Map.of(layout.members, machine => (machine, groups.count(group => group.has(machine))))
+  for group in groups {
+    for giver in group.members() {
+      staying = group.members().filter(member => member != giver)
+      for taker, held in seats {
+        if seats[giver] - held < 2 or group.has(taker) { continue }
+        trio = Trio(staying[0], staying[1], taker)
+        expect groups.has(trio) or not spans_three(trio, racks)
       }
     }
   }
 
-  trios
+  sizes = layout.members.map(machine => {
+    rack = racks[machine - 1] else return 1
+    layout.members.count(other => racks[other - 1] == rack)
+  })
+
+  if sizes.min() == sizes.max() {
+    expect (seats.values().max() else 0) - (seats.values().min() else 0) <= 1
+  }
+}
+
+fn spans_three(trio: Trio, racks: [Few?]) -> Bool {
+  named = trio.members().filter_map(machine => racks[machine - 1])
+  Set.of(named).size == named.size
+}
+
+// Tries every trio of the layout's members, unless none has a rack, when there may be hundreds.
+fn allowed_count(layout: Layout, racks: [Few?]) -> Int {
+  size = layout.members.size
+  if racks.all(rack => rack is none) { return size * (size - 1) * (size - 2) / 6 }
+
+  var count = 0
+  for i, a in layout.members {
+    for j, b in layout.members[..i] {
+      count += layout.members[..j].count(c => spans_three(Trio(a, b, c), racks))
+    }
+  }
+
+  count
 }
