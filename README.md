@@ -1,10 +1,25 @@
 # Fewer Ways to Lose
 
-Simulated storage nodes keep each block's three copies inside one of a few groups, called copysets,
-and mend those groups as machines fail, retire and join. The command drives them over a network that
-loses, repeats, delays and splits, and counts the *fatal trios*: the sets of three machines that hold
-a block's only three copies, and so would destroy it if they failed together. Other failures can lose
-data too, while a block has fewer copies or is being moved. NOTES.md says how.
+This program simulates a storage cluster, so that an operator can see how likely it is to lose data, and
+what lowering that risk costs. If copies are scattered at random, almost any three machines that fail
+together will destroy something. Keeping the copies on a few chosen trios leaves far fewer ways to lose,
+but makes it slower to recover from a failure. You give the program a script of joins, writes and
+failures. It plays them out over a network that loses, repeats and delays packets, and reports the risk.
+
+- A *block* is a piece of data. The cluster aims to keep three copies of it, on different machines.
+- A *group*, also called a copyset, is three machines that keep the same blocks. Each block belongs in one
+  group, and `--room` is how many blocks a group can hold.
+- A *seat* is a machine's place in one group. `--seats` is how many groups each machine should sit in.
+- A *fatal trio* is three machines that hold a block's only three copies, and so would destroy it if they
+  failed together.
+- When a machine leaves, a *repair* gives each block of its groups another group, and the machines then copy
+  it there. A block *waits* if no group has room for it and none can be formed.
+- *News* is what the operator has announced, such as who joined or left. Each machine runs a *node*, which
+  hears the news over the network, and so may be behind.
+
+## Running it
+Build the program, and give it a script. This one writes 680 blocks to twelve machines, and then puts them
+through a failure, two newcomers and a retirement.
 
     stet build
     tmp/main examples/tour.txt
@@ -27,56 +42,79 @@ data too, while a block has fewer copies or is being moved. NOTES.md says how.
     Fatal trios: 7 of 220 possible, and 15 at the peak.
     With the same blocks scattered at random: about 210.
 
-| Column | Meaning |
+Each step of the script prints a row, with the time in ticks, the number of machines that are running, the
+number of groups, and these figures:
+
+| Column | What it counts |
 |-|-|
-| fatal | Distinct holder sets of the blocks that have exactly three copies |
-| temporary | Fatal trios that aren't groups, such as those that a move passes through |
+| fatal | The fatal trios |
+| temporary | The fatal trios that aren't groups, as when a block is on its way from one group to another |
 | peak | The most fatal trios at any moment of the step, counted after every packet |
-| partners | The fewest and the most machines that share a block with any one, and so could help rebuild it |
-| fragile, lost | Blocks with one or two copies, and with none |
-| copied | Copies made over the network so far |
+| partners | The fewest and the most machines that share a block with any one machine, and so could help rebuild it |
+| fragile | The blocks with one or two copies |
+| lost | The blocks with no copy on any disk |
+| copied | The copies made over the network so far |
 
-If a run ends with blocks that are fragile, waiting for a group or lost, the summary has a line for each
-of those, in that order.
+A fragile block makes no trio fatal. So the count can fall just after a failure, when the data is in most
+danger, and you should read the two columns together.
 
-## Scripts
-A script comes from a file or standard input. It has one command on each line, and `#` starts a
-comment. Machines are numbered from 1 as they join. Time passes only in `run` and `settle`.
+The summary compares the fatal trios with all trios of running machines. If the script ends with blocks that
+are fragile, waiting or lost, it has a line for each of those, in that order.
+
+More seats mean more fatal trios, but a quicker recovery. To see that, compare the last rows of these runs:
+
+    printf 'join 30\nwrite 9000\nsettle\nfail 1\nsettle\n' | tmp/main --seats 1 --room 900
+    printf 'join 30\nwrite 9000\nsettle\nfail 1\nsettle\n' | tmp/main --seats 6 --room 150
+
+`--watch` adds a row for each tick that changes the risk, and `--help` lists the network's options. The same
+script, options and `--seed` always give the same output. The program exits with 1 if a `settle` takes more
+ticks than `--patience` allows, and with 2 for a mistake in the options or the script, or a step that's
+refused. Lost data is a result, and not an error.
+
+## Writing a script
+A script comes from a file or from standard input. It has one command on each line, and `#` starts a
+comment. Machines are numbered from 1 as they join, and each is *serving* until it fails or is told to
+retire. Time passes only in `run` and `settle`.
 
 | Command | What it does |
 |-|-|
 | `join N` | Adds N machines, and evens out seats and blocks |
 | `join N rack NAME` | Adds them to that rack, which may be new, in use or emptied |
-| `write N` | Writes N blocks. Each starts on one machine, which has to copy it |
+| `write N` | Writes N blocks. Each starts on one member of its group, which has to copy it to the others |
 | `fail M...` | Destroys these machines and their disks, all at once |
 | `retire M...` | Has these machines hand over their copies, and then stop |
 | `move M rack NAME` | Puts a serving machine in that rack, which may be new, in use or emptied, with its copies |
 | `rebalance` | Does what `join` does with no newcomers, to win back partners after repairs |
-| `cut M...`, `heal` | Splits these machines off from the others and the operator, or ends the split |
+| `cut M...` | Splits these machines off from the others and from the operator |
+| `heal` | Ends the split |
 | `fail rack NAME...`, `retire rack NAME...`, `cut rack NAME...` | Does the same to those racks' serving and retiring machines, or for `retire` just the serving ones |
-| `run N`, `settle` | Runs for N ticks, or until there's nothing left to copy or drop |
-| `show groups`, `show machines`, `show trios` | Lists the groups, each machine's partners, or the fatal trios |
+| `run N` | Runs for N ticks |
+| `settle` | Runs until there's nothing left to copy or drop, and every running machine has heard all the news |
+| `show groups`, `show machines`, `show trios` | Lists the groups, each machine's seats, copies and partners, or the fatal trios |
 | `show racks` | Lists the named racks, with their running machines, their copies and what's only there |
 
-A block that would start on a cut-off machine starts on the lowest-numbered member of its group that
-isn't cut off. A cut never changes the choice of group. So if all three members are cut off, the block
-starts beyond the cut anyway, and stays on that one disk until a `heal`.
+A machine that's cut off hears no news. So `settle` can exit with 1 behind a cut even when there's nothing to
+copy, as it does here, where machine 1 can't hear that it has been moved:
 
-`--seats` is how many groups each machine sits in, and `--room` is how many blocks a group holds.
-`--watch` adds a row for each tick that changes the risk, and `--help` lists the network's options.
-The same script, options and `--seed` give the same output. It exits with 1 if a `settle` runs out of
-`--patience`, and with 2 for a mistake in the options or the script. Lost data is a result, not an error.
+    printf 'join 3\nsettle\ncut 1\nmove 1 rack a\nsettle\n' | tmp/main --patience 40
 
-To see the trade between fatal trios and the time that a repair takes, compare these:
+      tick  machines  groups  fatal  temporary  peak  partners  fragile   lost   copied  step
+         0         3       1      0          0     0         0        0      0        0  join 3
+        30         3       1      0          0     0         0        0      0        0  settle
+        30         3       1      0          0     0         0        0      0        0  cut 1
+        30         3       1      0          0     0         0        0      0        0  move 1 rack a
+        70         3       1      0          0     0         0        0      0        0  settle
+    copysets: line 5: not settled after 40 ticks; heal any cut, or raise --patience
 
-    printf 'join 30\nwrite 9000\nsettle\nfail 1\nsettle\n' | tmp/main --seats 1 --room 900
-    printf 'join 30\nwrite 9000\nsettle\nfail 1\nsettle\n' | tmp/main --seats 6 --room 150
+A block that would start on a cut-off machine starts on the lowest-numbered member of its group that isn't
+cut off. A cut never changes the choice of group. So if all three members are cut off, the block starts
+beyond the cut anyway, and stays on that one disk until a `heal`.
 
 ## Surviving a rack's failure
-A group's three machines are always in three different racks. Such a trio is *allowed*, and a machine
-that joins without a rack counts as a rack of its own. With only two racks there are no groups, so
-writes are refused and blocks wait. A rack's name is ASCII letters, digits and hyphens, doesn't begin
-with a hyphen, and case matters.
+A group's three machines are always in three different racks. Such a trio is *allowed*, and a machine that
+joins without a rack counts as a rack of its own. With only two racks there are no groups, so writes are
+refused and blocks wait. A rack's name is made of ASCII letters, digits and hyphens. It can't begin with a
+hyphen, and case matters.
 
     tmp/main examples/racks.txt --room 300
 
@@ -102,116 +140,117 @@ with a hyphen, and case matters.
        403        50      28     20          0    40       2-4     4200      0    16800  fail rack a
       1098        50      28     28          0   112       2-4        0      0    26820  settle
 
-After a plain `join 60`, the same ten machines would take 840 blocks with them. `only here` counts the
-blocks with a copy in that rack and on no disk outside it, which is how much `lost` would rise if the
-rack failed now. It's above 0 just after a write, for example, until the new blocks have been copied.
-Once a rack has been named, `show machines` gives each machine's rack too.
+    Fatal trios: 28 of 19600 possible, and 112 at the peak.
+    With the same blocks scattered at random: about 6832.
 
-Seats are as even as the racks allow. With just three racks each has a machine in every group, so a
-small rack's machines may sit in many more groups than `--seats`.
+Nothing is lost here, but after a plain `join 60` the same ten machines would take 840 blocks with them.
+`only here` counts the blocks with a copy in that rack and on no disk outside it. It's above 0 just after a
+write, for example, until the new blocks have been copied. Once a rack has been named, `show machines` gives
+each machine's rack too.
+
+Seats are as even as the racks allow. With just three racks each has a machine in every group, so a small
+rack's machines may sit in many more groups than `--seats`.
 
 ## Moving a machine to another rack
 `move 1 rack g` takes no time, and machine 1 keeps its number, its copies, its groups and its side of any
-cut. In the six racks above it makes no copies, where retiring it and joining another makes 1,886. If the
-move makes room for waiting blocks, they're repaired at once. Otherwise it forms no groups, and leaves
-the seats for `rebalance` to even out. The rack that it left is still listed.
+cut. In the six racks above, it needs no copying. If a move makes room for waiting blocks, they're repaired
+at once. Otherwise it forms no groups, and leaves the seats for `rebalance` to even out. The rack that the
+machine left is still listed.
 
-A move mustn't let two racks destroy a block, so it's refused with exit 2 in these cases:
+A move mustn't let two racks destroy a block. A serving machine can always move to a new rack, but other
+moves are refused in these cases:
 
 | The move would | What to do |
 |-|-|
 | Put two of a group's machines in one rack | Choose another rack, or retire the machine and join a new one |
-| Leave a block in two racks that has been in three, counting the copies that machines failed with since it was last restored | Choose another rack, or `settle` once the block has a group |
+| Leave a block in two racks that has been in three | Choose another rack, or `settle` once the block has a group |
 | Bring together machines that a node with old news may count on when it drops a copy | `heal` any cut, and `settle` |
 
-A block is *restored* when a `run` or a `settle` ends with it on running machines in three racks. Until
-then a failed copy counts, even if the block never left three racks. A serving machine can always move to
-a new rack.
+A failed machine's copy counts among a block's racks until the block is *restored*, which is when a `run` or
+a `settle` ends with it on running machines in three racks. That's so even if the block never left three
+racks, as it may not if it had four copies. So a move straight after a failure can leave a block's remaining
+copies in two racks, where the failed one was in a third.
 
-## How it works
-The operator announces only what happened, such as who joined or left (src/operator.stet). Each node
-polls for that news, and works out the groups for itself by the same rules (src/layout.stet). It
-offers each block that it holds to the block's group, and drops a copy that it shouldn't have once
-all three members have confirmed theirs (src/node.stet). An observer counts what's on the disks
-(src/census.stet).
+## What you can rely on
+These are proved for any number of machines and blocks, whatever the network loses, repeats or delays.
 
-Nodes that have heard the same news reach the same layout, so the simulation lets them share one, and
-seldom works it out twice. A run with a failure and a join took 1 s and 60 MB for 300 machines and 60,000
-blocks, and 30 s and 0.5 GB for ten times each. Placing a block looks at every group, so with `--room 1`
-time grows with the square of the blocks: on 300 machines, 20,000 took 2 s and 100,000 took 43 s.
+1. **The count is exact.** The number of fatal trios is the number of distinct sets of machines that hold a
+   block with exactly three copies, going by what's on the running machines' disks. The peak takes in that
+   count after every command and every packet, and never falls during a step.
+2. **A block that has had three copies is lost only if three of its holders fail.** A node drops a copy only
+   if it's outside the block's group, as far as it has heard, and all three members have confirmed theirs.
+3. **A block that has been in three racks is lost only if machines in three racks fail,** even if it changes
+   groups or machines are moved. Once a `settle` ends with it on running machines in three racks, those
+   failures all have to come after the `settle`. No group has two machines in one rack.
+4. **Failing a rack loses exactly as many blocks as its `only here`,** at the moment that it fails.
+5. **No block is forgotten.** Each one has a group of serving machines, is waiting, or has been written off
+   because it has no copy on a disk or in the mail. Once the cluster has settled, each surviving block is on
+   just the three machines of its group, unless it's waiting.
+6. **A repair uses a group with room before it creates one.** This is proved of the rules for groups. That
+   each command applies the right rule, and no other, is only tested.
 
-## What's proved
-These hold for any number of machines and blocks, and whatever the network loses, repeats or delays.
+The failures in 2 and 3 needn't come at once. A node may drop a copy, even the last one, on the word of
+machines that have since failed, and NOTES.md has an example. A new block has just one copy at first, so 2
+and 3 don't cover it until it has been copied.
 
-- **The count.** The number of fatal trios is exactly the number of distinct holder sets of blocks with
-  three copies, and the holders that it counts are exactly those on the running machines' disks. Each
-  command or packet leaves the peak at the higher of the old peak and the new count, and the peak
-  never falls while a step is carried out.
-- **Partners.** A machine's partners are just the others that hold one of its blocks.
-- **Repairs.** While any group has room, a block that needs repair goes to an existing one. If a
-  departure makes a new group, every group that lost no member is full. If no block was waiting, a join
-  never raises the number of groups above machines × seats ÷ 3, rounded up.
-- **Drops.** A node drops a copy only if it's outside the block's group, as far as it has heard, and all
-  three members have confirmed that same version of the block's placement. The version goes up whenever
-  the group changes.
-- **Three copies.** A block that once had three copies is lost only if three of its holders fail. After
-  any drop, three machines have the block or had it when they failed. src/cluster/safety.stet has the argument.
-- **Racks.** No group has two machines in one rack, in the operator's layout, or in any node's by the
-  racks that it has heard of. A machine stays in the rack that it joined until a `move` names it. Once a
-  block has had copies in three racks, it's lost only if its holders in three different racks have
-  failed, even if it changes groups or machines are moved.
-- **Restored blocks.** When a `run` or a `settle` ends, no failed copy counts among the racks of a block
-  that's on running machines in three. Once a `settle` ends with a block in three racks, it's lost only if
-  machines in three different racks fail after that, whatever failed before and whatever moves follow.
-- **Writes.** A new block starts on a member of its group, which is cut off only if all three are.
-- **Moves.** A `move` changes one serving machine's rack, and touches no disk, no mail and no cut. One
-  that's refused, or is to the machine's own rack, changes nothing. If no block is waiting, a move
-  changes no group and gives no block a new one. Once every node has heard all the news, a serving
-  machine's move is refused only if it would leave a group or a block in fewer than three racks.
-- **Only here.** Failing a rack raises the number of lost blocks by exactly that rack's `only here`,
-  after moves too.
-- **No block is forgotten.** Each has a group, is waiting, or is written off, and just one of those. In
-  the operator's layout, every group's machines are running, and none has been told to retire. A block
-  waits only if all groups are full and no other allowed trio could be formed, though that rests on a
-  count of allowed trios that's only tested. After each command and each tick, the blocks that are
-  written off are just those with no copy on a disk or in the mail, so none of them takes up room.
-- **Agreement.** Nodes that have heard the same news have the same layout. Whenever the cluster counts
-  as settled, each surviving block is on just the three machines of its group, unless it's waiting.
-- **Refusals.** A refused `write`, `fail` or `retire` changes nothing. `fail` and `retire` are refused
-  just when they name a machine that's unknown or has failed, or `retire` names one that has left. A
-  refused command on racks changes nothing either, and `fail rack` is refused just when one of its racks
-  has no running machine.
+Some smaller things are proved too.
 
-These rules still let a node drop a copy, even the last one, on the word of machines that have since
-failed. NOTES.md has an example, in which three racks fail.
+- A machine's partners are just the others that hold one of its blocks.
+- A new block starts on a member of its group, which is cut off only if all three are.
+- A refused `write`, `fail`, `retire`, `move` or command on racks changes nothing. `fail` and `retire` are
+  refused just when a machine is unknown or has failed, or has already been told to retire in the case of
+  `retire`. `fail rack` is refused just when one of its racks has no running machine.
+- A move changes one machine's rack, and touches no disk, no mail and no cut. Nothing else changes a
+  machine's rack, and a move to its own rack changes nothing. Once every node has heard the news, a serving
+  machine's move is refused only if it would leave a group, or a block that has been in three racks, in
+  fewer than three.
+- Nodes that have heard the same news agree on every group, and on where each block belongs.
+- By the rules for groups, as in 6, a move changes no group unless blocks were waiting. With the same
+  exception, a join never raises the number of groups above machines × seats ÷ 3, rounded up.
+- A block waits only if all groups are full and no other allowed trio could be formed, though that rests on a
+  count of allowed trios that's only tested.
 
-What Repairs and Moves say about groups is proved of each step in src/layout.stet. That a command takes
-the right step, and no other, is only tested.
-
-The proofs are about calls that return, so they don't rule out a panic or an endless loop. That's also
-why `stet prove` lists `Layout.after`, `Layout.spare_room` and `Racks.allowed_trios` under Assumed. They
-stop at the numbers that the cluster holds, and don't cover what's printed.
-
-## What's checked as it runs
-A slip in these would stop the program with a panic: that a write which was accepted finds room, that a
-new group isn't one already, that no group is given more blocks than its room, that equal racks
-with uneven seats have a seat to move, and that a move which a node hears of crowds none of its groups.
+The proofs stop at the numbers that the cluster holds, and don't cover what's printed. They're about calls
+that return, so they don't rule out a panic or an endless loop. That's also why `stet prove` lists
+`Layout.after`, `Layout.spare_room` and `Racks.allowed_trios` under Assumed.
 
 ## What's only tested
-- That the cluster does settle once the network lets messages through, that no disk changes after that,
-  and that a copy has the right contents. Random stories are audited against the disks after every
-  packet.
-- The choice of members and of a block's group, the evening out of seats and blocks, and the number of
-  groups after a join when blocks were waiting. Also that a departure leaves the blocks of other groups
-  where they are, and makes no more new groups than its blocks need.
-- Which member a new block starts on, and that a cut doesn't change its group.
-- How much room is left for a write, and the count of allowed trios. A repair gives up on forming a
-  group when there are that many already.
-- That a command on racks does what naming their machines would, which refusal or advice it gives, and
-  the other columns of `show racks`.
-- Which message a refused `move` gives, which moves are allowed while some node is behind on the news,
-  and the order in which racks are listed.
-- That `--watch` stays quick with many blocks, and that a run stays quick with few racks, or with many
-  groups, joins or moves.
-- That the peak is reset between steps, the peak of the whole run, the fewest and most partners, the
-  other columns, the network's faults, reading the script, and printing the numbers and the summary.
+**It isn't proved that the cluster ever settles.** Tests put it through random stories of failures, cuts and
+moves, and compare it with the disks after every packet. They check that it settles once the network lets
+messages through, that no disk changes after that, and that each copy has the right contents.
+
+These are only tested as well:
+
+- Tests check which machines form a group, which group a block gets and which member it starts on. They also
+  check that seats and blocks are evened out, how many groups a departure makes or a join makes for waiting
+  blocks, and how much room is left for a write.
+- Tests check that a command on racks does what naming their machines would, which moves are allowed while
+  some node is behind on the news, and which message a refusal gives.
+- Tests cover reading the script, the network's faults, the resetting of the peak between steps, and all that's
+  printed.
+- The scripts in test/ check that large runs stay quick.
+
+A few rules are checked as the program runs, and a slip in one would stop it with a panic. An accepted write
+has to find room, a new group can't be one already, and no group can get more blocks than its room. Equal
+racks with uneven seats have to have a seat to hand over, and a move that a node hears of can't put two of a
+group's machines in one rack.
+
+## How large a cluster it can run
+A run with a failure and a join took about 1 s and 60 MB for 300 machines and 60,000 blocks, and about 25 s
+and 0.5 GB for ten times each. Placing a block looks at every group, so with `--room 1` the time grows with
+the square of the blocks. On 300 machines, 20,000 blocks took 2 s, and 100,000 took about 35 s.
+
+## Finding your way in the code
+The operator announces only what happened (src/operator.stet), and the groups follow from that news by fixed
+rules (src/layout.stet). Nodes that have heard the same news reach the same layout, so the simulation lets
+them share one (src/view.stet). A node offers each block that it holds to the block's group, and drops a copy
+that it shouldn't have once all three members have confirmed theirs (src/node.stet). An observer counts
+what's on the disks (src/census.stet).
+
+src/cluster.stet puts those together, and lists its parts. One of them, src/cluster/safety.stet, has the
+argument that drops are safe. The random stories and their audit are in src/cluster.tests, and the tests of
+the whole command are in src/main.tests and src/end_to_end/. NOTES.md has the rules that must always hold,
+and the finer ones that this page leaves out. To check a change, run these:
+
+    stet prove --thorough
+    stet test --thorough --scripts
