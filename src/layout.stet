@@ -193,8 +193,6 @@ fn Layout.even_seats(edit self) {
 
   var seating = Seating(@members, @racks, @placement.loads.keys())
   for route in [Route.direct, :detour] {
-    invariant is_seating_of(seating, @placement, @members, @racks)
-
     while seating.next_by(route) is some(handover) {
       invariant is_seating_of(seating, @placement, @members, @racks)
       invariant every group, _ in @placement.loads {

@@ -43,6 +43,7 @@ pub fn Seating.new(machines: [Machine], racks: Racks, groups: [Trio]) -> Seating
   var seating = Seating { machines, racks, groups: Set(), seats, meetings: Map() }
   seating.groups.reserve(groups.size)
   for done, added in groups {
+    // Without these two, a proof in layout.stet needs the longer search.
     invariant seating.machines == machines and identical(seating.racks, racks)
     invariant every group: Trio { seating.groups.has(group) == groups[..done].has(group) }
 
